@@ -1,0 +1,71 @@
+// The timetable, and the one rule that says when a courier may step from one deck to another.
+// Everything here is in whole ticks and whole paces, so no rounding can decide a step.
+
+// How far apart two gangways can be, in paces, and still meet.
+pub const reach = 64
+
+pub const parcel_count = 3
+
+pub type Tick = Size
+pub type Paces = Int where -100_000 <= it <= 100_000
+pub data Spot { x: Paces, y: Paces }
+
+// A deck is anything that can be stood on. It's known by its position in the sky's list.
+pub type Deck = Size
+
+// Where a deck's gangway is at each tick of one lap. A tower's track is a single spot.
+pub type Track = List<Spot> where it.size >= 1
+
+// The courier starts at the depot, and has one parcel for each address.
+pub data Sky { tracks: List<Track>, depot: Deck, addresses: [Deck; parcel_count] }
+
+pub fn Sky.spot(self, deck: Deck, tick: Tick) -> Spot {
+  require deck < @tracks.size
+
+  track = @tracks[deck]
+  track[tick % track.size]
+}
+
+pub fn squared_gap(a: Spot, b: Spot) -> Int {
+  (across, down) = (Int(a.x) - b.x, Int(a.y) - b.y)
+  across * across + down * down
+}
+
+pub fn Sky.can_step(self, from: Deck, to: Deck, tick: Tick) -> Bool {
+  from != to
+    and from < @tracks.size
+    and to < @tracks.size
+    and squared_gap(@spot(from, tick), @spot(to, tick)) <= reach * reach
+}
+
+// The decks that can be stepped to from this one.
+pub fn Sky.alongside(self, from: Deck, tick: Tick) -> List<Deck> {
+  claim every to: Deck { result.has(to) == @can_step(from, to, tick) }
+
+  var found = List<Deck>()
+  for to in 0..@tracks.size {
+    invariant every deck: Deck {
+      found.has(deck) == (deck < to and @can_step(from, deck, tick))
+    }
+
+    if @can_step(from, to, tick) { found.push(to) }
+  }
+
+  found
+}
+
+pub proof fn gangways_work_both_ways(sky: Sky, a: Deck, b: Deck, tick: Tick) {
+  claim sky.can_step(a, b, tick) == sky.can_step(b, a, tick)
+}
+
+// This is the harm that the rule is there to prevent, worded without its arithmetic.
+pub proof fn nobody_leaps_across_the_sky(sky: Sky, from: Deck, to: Deck, tick: Tick) {
+  require sky.can_step(from, to, tick)
+  claim (Int(sky.spot(from, tick).x) - sky.spot(to, tick).x).abs() <= 64
+  claim (Int(sky.spot(from, tick).y) - sky.spot(to, tick).y).abs() <= 64
+}
+
+pub proof fn every_lap_is_the_same(sky: Sky, deck: Deck, tick: Tick, later: Tick) {
+  require deck < sky.tracks.size and later == tick + sky.tracks[deck].size
+  claim sky.spot(deck, later) == sky.spot(deck, tick)
+}
