@@ -38,6 +38,11 @@ pub fn Sky.can_step(self, from: Deck, to: Deck, tick: Tick) -> Bool {
     and squared_gap(@spot(from, tick), @spot(to, tick)) <= reach * reach
 }
 
+// In each tick a courier either stays put or takes one step.
+pub fn Sky.allows(self, from: Deck, to: Deck, tick: Tick) -> Bool {
+  from == to or @can_step(from, to, tick)
+}
+
 // The decks that can be stepped to from this one.
 pub fn Sky.alongside(self, from: Deck, tick: Tick) -> List<Deck> {
   claim every to: Deck { result.has(to) == @can_step(from, to, tick) }

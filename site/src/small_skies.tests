@@ -1,5 +1,6 @@
 // Skies that are small enough to work out by hand, for the tests of the rules.
-import ./sky { Sky, Spot, Track }
+import ./journey { Journey }
+import ./sky { Deck, Sky, Spot, Track }
 
 pub const depot = 0
 pub const near_tower = 1
@@ -29,4 +30,16 @@ pub fn two_ships() -> Sky {
     depot,
     addresses: [near_tower, far_tower, last_tower],
   }
+}
+
+// A journey among the two ships, given the deck that it's on at each tick from 1.
+pub fn travel(decks: [Deck]) -> Journey {
+  var journey = Journey(Frozen.of(two_ships()))
+  for deck in decks {
+    if not journey.go(deck) {
+      panic("deck {deck} is out of reach at tick {journey.tick()}")
+    }
+  }
+
+  journey
 }

@@ -1,0 +1,63 @@
+// A journey through a sky. The player and the search both make theirs with `Journey.go`, and the
+// type's claim means that there's no other way to get anywhere.
+import ./sky { Deck, Sky, Tick, parcel_count }
+
+pub spec fn is_legal(sky: Sky, decks: [Deck]) -> Bool {
+  decks.size >= 1
+    and decks[0] == sky.depot
+    and every tick in 1..decks.size { sky.allows(decks[tick - 1], decks[tick], tick - 1) }
+}
+
+// `decks` has the deck that the courier stood on at each tick so far.
+pub type Journey { pub readonly sky: Frozen<Sky>, pub readonly decks: List<Deck> }
+  claim is_legal(@sky, @decks)
+
+pub fn Journey.new(sky: Frozen<Sky>) -> Journey {
+  claim result.sky == sky and result.decks == [sky.depot]
+
+  Journey { sky, decks: [sky.depot] }
+}
+
+pub fn Journey.tick(self) -> Tick { @decks.size - 1 }
+
+pub fn Journey.deck(self) -> Deck { @decks[@tick()] }
+
+// Spends one tick in going to a deck. Returns false, and spends nothing, if that's out of reach.
+pub fn Journey.go(edit self, to: Deck) -> Bool {
+  claim result == old (to == @deck() or @sky.can_step(@deck(), to, @tick()))
+  claim if result { @decks == old @decks + [to] } else { identical(self, old self) }
+  claim identical(@sky, old @sky)
+
+  if not @sky.allows(@deck(), to, @tick()) { return false }
+  @decks.push(to)
+  true
+}
+
+pub fn Journey.wait(edit self) {
+  claim @decks == old @decks + [old @deck()] and identical(@sky, old @sky)
+
+  _ = @go(@deck())
+}
+
+// A parcel is delivered at the first tick that the courier stands at its address.
+pub fn Journey.delivered_at(self, parcel: Size) -> Tick? {
+  require parcel < parcel_count
+
+  @decks.find(@sky.addresses[parcel])
+}
+
+pub fn Journey.is_complete(self) -> Bool { @sky.addresses.all(address => @decks.has(address)) }
+
+// Whether a parcel that's still in the bag is addressed to this deck.
+pub fn Journey.is_due_at(self, deck: Deck) -> Bool {
+  @sky.addresses.has(deck) and not @decks.has(deck)
+}
+
+pub fn Journey.step_count(self) -> Size {
+  var count: Size = 0
+  for tick in 1..@decks.size {
+    if @decks[tick] != @decks[tick - 1] { count += 1 }
+  }
+
+  count
+}
