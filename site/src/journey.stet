@@ -9,7 +9,11 @@ pub spec fn is_legal(sky: Sky, decks: [Deck]) -> Bool {
 }
 
 // `decks` has the deck that the courier stood on at each tick so far.
-pub type Journey { pub readonly sky: Frozen<Sky>, pub readonly decks: List<Deck> }
+pub type Journey {
+  pub readonly sky: Frozen<Sky>,
+  pub readonly decks: List<Deck>,
+  pub readonly step_count: Int = 0,
+}
   claim is_legal(@sky, @decks)
 
 pub fn Journey.new(sky: Frozen<Sky>) -> Journey {
@@ -29,6 +33,7 @@ pub fn Journey.go(edit self, to: Deck) -> Bool {
   claim identical(@sky, old @sky)
 
   if not @sky.allows(@deck(), to, @tick()) { return false }
+  if to != @deck() { @step_count += 1 }
   @decks.push(to)
   true
 }
@@ -51,13 +56,4 @@ pub fn Journey.is_complete(self) -> Bool { @sky.addresses.all(address => @decks.
 // Whether a parcel that's still in the bag is addressed to this deck.
 pub fn Journey.is_due_at(self, deck: Deck) -> Bool {
   @sky.addresses.has(deck) and not @decks.has(deck)
-}
-
-pub fn Journey.step_count(self) -> Size {
-  var count: Size = 0
-  for tick in 1..@decks.size {
-    if @decks[tick] != @decks[tick - 1] { count += 1 }
-  }
-
-  count
 }

@@ -29,6 +29,6 @@ test "parcels can be delivered in any order, and the last one completes the jour
     while not journey.go(deck) { journey.wait() }
   }
 
-  expect journey.is_complete() and journey.step_count() == 8
+  expect journey.is_complete() and journey.step_count == 8
   expect [journey.delivered_at(0), journey.delivered_at(1), journey.delivered_at(2)] == [28, 5, 15]
 }
