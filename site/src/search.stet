@@ -10,15 +10,24 @@ data Standing { deck: Deck, delivered: [Bool; parcel_count] }
 
 type Reached = Map<Standing, Journey>
 
+// These decks, one for each tick, make a legal journey that calls at every address.
+pub spec fn is_whole_round(sky: Sky, decks: [Deck]) -> Bool {
+  is_legal(sky, decks) and sky.addresses.all(address => decks.has(address))
+}
+
+pub spec fn is_unbeatable(best: Journey) -> Bool {
+  every rival: List<Deck> {
+    if is_whole_round(best.sky, rival) { best.decks.size <= rival.size }
+  }
+}
+
 // Returns none if the parcels can't all be delivered by the deadline.
 pub fn earliest(sky: Frozen<Sky>, deadline: Tick) -> Journey? {
   claim if result is some(best) { best.sky == sky and best.is_complete() }
-  claim every rival: List<Deck> {
-    if is_legal(sky, rival) and sky.addresses.all(address => rival.has(address)) {
-      match result {
-        some(best) => best.decks.size <= rival.size
-        none => rival.size - 1 > deadline
-      }
+  claim if result is some(best) { is_unbeatable(best) }
+  claim if result is none {
+    every rival: List<Deck> {
+      if is_whole_round(sky, rival) { rival.size - 1 > deadline }
     }
   }
 

@@ -1,0 +1,39 @@
+import ./fleet { deck_count }
+import ./point { Point }
+
+test "a number always gives the same city, so links and records stay good" {
+  expect City(7).sky() == City(7).sky() and City(7).sky() != City(8).sky()
+  expect [1, 2, 3].map(number => City(number).best.tick()) == [214, 238, 314]
+  expect City(1).name() == "Brammouth"
+}
+
+test "every ship and tower has a name of its own" {
+  expect Set.of(List.filled_by(deck_count, fleet.name_of)).size == 44
+}
+
+test "ships fly smoothly over the map, and towers stand apart" {
+  sky = City(each(1, 2, 3, 4, 500, 999_999)).sky()
+  expect sky.tracks.size == deck_count
+  for deck, track in sky.tracks {
+    expect (track.size > 1) == fleet.is_ship(deck)
+    for tick, spot in track {
+      expect 0 < spot.x < 1500 and 0 < spot.y < 1000
+      expect Point.at(spot).distance_to(Point.at(sky.spot(deck, tick + 1))) < 17.0
+    }
+  }
+
+  for tower in 0..tower_count { expect sky.alongside(tower, 0).all(fleet.is_ship) }
+}
+
+test "the parcels go to three different towers, and none to the depot" {
+  sky = City(each(1..12)).sky()
+  expect Set.of(sky.addresses).size == 3
+  expect sky.addresses.all(address => address != sky.depot and not fleet.is_ship(address))
+}
+
+test "wherever a courier ends up, the round can still be finished" {
+  sky = City(each(1, 2, 3)).sky()
+  for deck in 0..deck_count {
+    expect search.earliest(Frozen.of(Sky { ..sky.value, depot: deck }), 900) is not none
+  }
+}
