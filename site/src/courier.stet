@@ -1,0 +1,87 @@
+// The player's side of the rules: which deck is highlighted, and what a press does.
+import ./journey { Journey }
+import ./sky { Deck, Sky, squared_gap }
+
+// `aim` is the highlighted deck. `mark` is one that the player has picked out, in reach or not.
+pub type Courier {
+  pub readonly journey: Journey,
+  pub readonly aim: Deck?,
+  pub readonly mark: Deck? = none,
+}
+  claim is_fair_aim(@journey, @mark, @aim)
+
+// Until the round is over, a deck is highlighted exactly when one is in reach, and it's one of
+// those. Marking a deck that's in reach highlights it, so the player has every step that the
+// search has.
+spec fn is_fair_aim(journey: Journey, mark: Deck?, aim: Deck?) -> Bool {
+  if journey.is_complete() { return aim is none }
+  match aim {
+    some(to) => is_in_reach(journey, to)
+      and (if mark is some(marked) and is_in_reach(journey, marked) { to == marked })
+    none => every to: Deck { not is_in_reach(journey, to) }
+  }
+}
+
+fn is_in_reach(journey: Journey, to: Deck) -> Bool {
+  journey.sky.can_step(journey.deck(), to, journey.tick())
+}
+
+pub fn Courier.new(sky: Frozen<Sky>) -> Courier {
+  journey = Journey(sky)
+  Courier { aim: choose_aim(journey, none, none), journey }
+}
+
+// Lets a tick go by. The clock stops once the last parcel is delivered.
+pub fn Courier.wait(edit self) {
+  claim if old @journey.is_complete() {
+    identical(self, old self)
+  } else {
+    @journey.decks == old @journey.decks + [old @journey.deck()]
+  }
+
+  claim @journey.sky == old @journey.sky
+
+  if @journey.is_complete() { return }
+  @journey.wait()
+  @aim = choose_aim(@journey, @mark, @aim)
+}
+
+// Steps to the highlighted deck, which takes a tick. Returns false if there isn't one.
+pub fn Courier.step(edit self) -> Bool {
+  claim result == (old @aim is not none)
+  claim match old @aim {
+    some(to) => @journey.decks == old @journey.decks + [to]
+    none => identical(self, old self)
+  }
+
+  claim @journey.sky == old @journey.sky
+
+  to = @aim else return false
+  _ = @journey.go(to)
+  if @mark == to { @mark = none }
+  @aim = choose_aim(@journey, @mark, none)
+  true
+}
+
+pub fn Courier.set_mark(edit self, mark: Deck?) {
+  claim @mark == mark and identical(@journey, old @journey)
+
+  @mark = mark
+  @aim = choose_aim(@journey, mark, @aim)
+}
+
+// When several decks are in reach, the highlight goes to the marked one, or else to one that's
+// waiting for a parcel. Failing that it stays where it is, so that it doesn't move under a press.
+// The deck that the courier has just left comes last.
+fn choose_aim(journey: Journey, mark: Deck?, current: Deck?) -> Deck? {
+  claim is_fair_aim(journey, mark, result)
+
+  if journey.is_complete() { return none }
+  if mark is some(marked) and is_in_reach(journey, marked) { return marked }
+  (sky, deck, tick) = (journey.sky, journey.deck(), journey.tick())
+  just_left = journey.decks.last_where(earlier => earlier != deck)
+  sky.alongside(deck, tick).min_by(to => {
+    gap = squared_gap(sky.spot(deck, tick), sky.spot(to, tick))
+    (not journey.is_due_at(to), just_left == to, current != to, gap)
+  })
+}
