@@ -1,0 +1,31 @@
+// Where everything is on a canvas at one moment. Between whole ticks, ships glide from one spot of
+// their timetable to the next.
+import ./lens { Lens }
+import ./point { Point }
+import ./sky { Deck, Sky }
+
+// `time` is in ticks. `seconds` drives what moves even while the clock is stopped, such as clouds.
+pub data Scene { sky: Frozen<Sky>, lens: Lens, time: F64, seconds: F64 = 0.0 }
+
+pub fn Scene.pixel(self, deck: Deck) -> Point { @pixel_at(deck, @time) }
+
+pub fn Scene.pixel_at(self, deck: Deck, time: F64) -> Point {
+  in_lap = time.floor_mod(F64(@sky.tracks[deck].size))
+  tick = in_lap.floor().to_int_clamped(0, 1_000_000)
+  (from, to) = (Point.at(@sky.spot(deck, tick)), Point.at(@sky.spot(deck, tick + 1)))
+  @lens.show(from.toward(to, in_lap - F64(tick)))
+}
+
+pub fn Scene.heading(self, ship: Deck) -> F64 {
+  (@pixel_at(ship, @time + 3.0) - @pixel_at(ship, @time - 3.0)).angle()
+}
+
+// The line that a deck follows from one time to another, with a point for every other tick.
+pub fn Scene.course(self, deck: Deck, from: F64, to: F64) -> List<Point> {
+  count = ((to - from) / 2.0).ceil().to_int_clamped(1, 100_000)
+  List.filled_by(count + 1, index => @pixel_at(deck, min(from + 2.0 * F64(index), to)))
+}
+
+pub fn Scene.whole_loop(self, ship: Deck) -> List<Point> {
+  @course(ship, 0.0, F64(@sky.tracks[ship].size))
+}

@@ -1,0 +1,16 @@
+import ./small_skies { ferry, two_ships }
+
+fn scene_at(time: F64) -> Scene {
+  Scene { sky: Frozen.of(two_ships()), lens: Lens { width: 1500.0, height: 1000.0 }, time }
+}
+
+test "a ship is drawn on its timetable at whole ticks, and on the way to the next between them" {
+  expect scene_at(2.0).pixel(ferry) == Point { x: 200.0, y: 200.0 }
+  expect scene_at(6.5).pixel(ferry) == Point { x: 300.0, y: 125.0 }
+  expect scene_at(-0.5).pixel(ferry) == Point { x: 300.0, y: -75.0 }
+}
+
+test "a course ends exactly where it's asked to" {
+  course = scene_at(0.0).course(ferry, 1.0, 4.0)
+  expect course.map(point => point.x) == [0.0, 400.0, 200.0]
+}
