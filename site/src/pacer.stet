@@ -1,0 +1,59 @@
+// Turns seconds on the wall into ticks. A journey is scored in ticks, so the clock is free to slow
+// down, hurry and stop without changing anyone's score.
+
+pub table Pace | ticks_a_second: F64 {
+  paused       | 0.0
+  careful      | 2.0
+  passing      | 3.4
+  open_sky     | 6.0
+  skipping     | 40.0
+}
+
+pub const hop_seconds = 0.3
+
+// A press this soon after the highlight has jumped was meant for the deck that it jumped from.
+const reaction_seconds = 0.15
+
+// The picture is `lead` ticks ahead of the rules, and the next tick comes when that reaches a half.
+// Presses are ignored for `steadying` more seconds.
+pub type Pacer {
+  pub readonly lead: F64 = 0.0,
+  pub readonly since_step: F64 = F64.infinity(),
+  rate: F64 = 0.0,
+  steadying: F64 = 0.0,
+}
+
+pub fn Pacer.new() -> Pacer { Pacer {} }
+
+// Runs for one frame, and returns whether a tick is due. There's never more than one, so every
+// tick is painted however slow the frames are.
+pub fn Pacer.run(edit self, seconds: F64, pace: Pace) -> Bool {
+  was_steady = @is_steady()
+  @since_step += seconds
+  @steadying = max(@steadying - seconds, 0.0)
+  easing = 1.0 - (-8.0 * seconds).exp()
+
+  // The clock gathers speed gently, but brakes at once.
+  @rate = min(@rate + (pace.ticks_a_second - @rate) * easing, pace.ticks_a_second)
+  if pace == :paused {
+    @lead -= @lead * easing
+    return false
+  }
+
+  // A tick can't end while presses are ignored, or the player would lose its steps.
+  @lead = min(@lead + @rate * seconds, if was_steady { 1.0 } else { max(@lead, 0.0) })
+  if @lead < 0.5 { return false }
+  @lead -= 1.0
+  true
+}
+
+pub fn Pacer.is_steady(self) -> Bool { @steadying == 0.0 }
+
+// A step takes its tick at once, and the picture catches up during the hop.
+pub fn Pacer.note_step(edit self) {
+  @lead -= 1.0
+  @since_step = 0.0
+  @steadying = hop_seconds
+}
+
+pub fn Pacer.note_jump_of_highlight(edit self) { @steadying = reaction_seconds }
