@@ -1,28 +1,20 @@
-import browser
-import ./city { City }
-import ./map_view { MapView }
-import ./paint/pen { fresh_pen }
-import ./paint/traffic
-import ./scene { Scene }
-
-var city = City(1)
-
-fn animate(canvas: HTMLCanvasElement) {
-  loop {
-    seconds = (await Window.next_frame()) / 1000.0
-    (pen, lens) = fresh_pen(canvas) else continue
-    scene = Scene { sky: @city.sky(), lens, time: seconds * 5.0, seconds }
-    traffic.paint_clouds(pen, scene)
-    traffic.paint_loops(pen, scene, 0.3)
-    traffic.paint_towers(pen, scene)
-    traffic.paint_ships(pen, scene)
-  }
-}
+// Mind the Sky Gap: cross a city by stepping between the airships that pass over it.
+import ./game
+import ./keys
+import ./panel { Briefing, Controls, Parcels }
+import ./sky_view { SkyView }
 
 view Page() {
-  <main>
-    <MapView city_number={@city.number}>
-      <canvas role="img" aria-label="The sky" on.mount={await animate(element)}></canvas>
-    </MapView>
+  <main class="dark game" on.keydown={keys.press(event)}>
+    <header>
+      <h1>"Mind the Sky Gap"</h1>
+      <p class="city">"{game.city.name()}, No. {game.city.number}"</p>
+      if game.phase == :playing {
+        <p class="clock"><small>"tick "</small><span>"{game.tick}"</span></p>
+      }
+    </header>
+    <Parcels/>
+    <SkyView/>
+    if game.phase == :briefing { <Briefing/> } else { <Controls/> }
   </main>
 }

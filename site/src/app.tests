@@ -1,12 +1,75 @@
-import test_tabs { css, open_tab, wait }
+import test_tabs { TestColor, css, wait }
+import ./player { open_city, peony, pixel_of, post_office, robin, start_round }
+import ./point { Point }
 
 with test_tabs
 
+const white = TestColor { r: 255, g: 255, b: 255, a: 255 }
+const red_coat = TestColor { r: 232, g: 54, b: 47, a: 255 }
+
 test "the ground fills the map, and again after the window grows" {
-  tab = open_tab("/")
-  tab.resize(800, 600)
-  wait(100ms)
+  tab = open_city().tab
+  wait(200ms)
   tab.resize(1280, 800)
-  wait(100ms)
+  wait(200ms)
   expect tab.color_at(css(".map canvas:first-child"), 900.0, 600.0).a == 255
+}
+
+test "the clock waits for the start, and stops for a pause" {
+  player = open_city()
+  wait(2s)
+  player.tab.press("space")
+  expect player.tick() == 0
+  player.pause_at(5)
+  wait(2s)
+  expect player.tick() == 5
+  player.tab.click("Resume")
+  wait(1s)
+  expect player.tick() > 5
+}
+
+test "a press a tick too early does nothing, and one in time steps across" {
+  player = start_round()
+  player.pause_at(12)
+  player.tab.press("space")
+  expect player.offer() == "Nothing alongside" and player.tick() == 12
+  player.tab.press("p")
+  player.pause_at(13)
+  expect player.offer() == "Step to Robin"
+  player.tab.click(css(".step"))
+  expect player.offer() == "Step to Peony" and player.tick() == 14
+}
+
+test "a double press or a held key takes only one step" {
+  player = start_round()
+  player.pause_at(13)
+  player.tab.press("space")
+  player.tab.key_down("space")
+  wait(1s)
+  player.tab.key_repeat("space")
+  player.tab.key_up("space")
+  expect player.offer() == "Step to Peony" and player.tick() == 14
+}
+
+test "Space still steps after a button has taken the focus" {
+  player = start_round()
+  player.wait_until(13)
+  player.tab.click("Pause")
+  player.tab.press("space")
+  expect player.tick() == 14 and player.tab.is_visible("Resume")
+}
+
+test "the map shows the ships on time, the courier aboard, and a ring round the next step" {
+  player = start_round()
+  player.pause_at(24)
+  envelope = player.color_at(pixel_of(peony, 24))
+  expect envelope.a == 255 and envelope.r > envelope.b > envelope.g
+
+  (on_ring, to_coat) = (pixel_of(post_office, 0) + Point { x: 17.5 }, Point { y: -9.0 })
+  expect player.color_at(on_ring) != white
+  expect player.color_at(pixel_of(post_office, 0) + to_coat) == red_coat
+  player.tab.press("space")
+  wait(1s)
+  expect player.color_at(on_ring) == white
+  expect player.color_at(pixel_of(robin, 25) + to_coat) == red_coat
 }

@@ -1,0 +1,95 @@
+// What's painted over the sky to tell its story: names, parcels and the courier.
+import browser
+import math { pi }
+import ../fleet { Tower }
+import ../journey { Journey }
+import ../point { Point }
+import ../scene { Scene }
+import ./pen { Pen, box, cream, disc, glow, gold, line, night, oval, placed, ring, shape }
+
+const mint: Literal = "#8be0b0"
+pub const coat: Literal = "#e8362f"
+
+// A name on a dark plate, which is kept inside the canvas.
+pub fn paint_label(pen: Pen, scene: Scene, text: Str, at: Point, color: Str) {
+  size = (17.0 * scene.lens.sprite_scale()).clamp(10.0, 15.0)
+  pen.font = "600 {size}px system-ui, sans-serif"
+  pen.text_align = :center
+  pen.text_baseline = :middle
+  half = pen.measure_text(text).width / 2.0 + size * 0.5
+  x = max(min(at.x, scene.lens.width - half), half)
+  y = max(min(at.y, scene.lens.height - size), size)
+  pen.fill_style = "rgb(14 16 38 / 0.8)"
+  pen.begin_path()
+  pen.round_rect(x - half, y - size * 0.8, 2.0 * half, size * 1.6, size * 0.8)
+  pen.fill()
+  pen.fill_style = color
+  pen.fill_text(text, x, y + 0.5)
+}
+
+pub fn paint_tower_names(pen: Pen, scene: Scene, towers: [Tower], color: Str) {
+  for tower in towers {
+    under = scene.pixel(Int(tower)) + Point { y: 66.0 * scene.lens.sprite_scale() + 5.0 }
+    paint_label(pen, scene, tower.title, under, color)
+  }
+}
+
+// Each address has a parcel over it until the scene's time passes its delivery, and then a check.
+pub fn paint_addresses(pen: Pen, scene: Scene, journey: Journey) {
+  size = scene.lens.sprite_scale()
+  for parcel, address in journey.sky.addresses {
+    is_delivered = journey.delivered_at(parcel) is some(tick) and F64(tick) <= scene.time + 0.6
+    paint_tower_names(pen, scene, [Tower.all[address]], if is_delivered { mint } else { gold })
+    bob = if is_delivered { 0.0 } else { 3.0 * (scene.seconds * 2.5 + F64(parcel)).sin() }
+    placed(pen, scene.pixel(address) + Point { y: bob - 70.0 } * size, size, () => {
+      if is_delivered { paint_check(pen) } else { paint_parcel(pen) }
+    })
+  }
+}
+
+fn paint_parcel(pen: Pen) {
+  glow(pen, Point {}, 52.0, "255 201 77", 0.45)
+  shape(pen, [(-10.0, 14.0), (0.0, 28.0), (10.0, 14.0)], gold)
+  disc(pen, Point {}, 20.0, gold)
+  box(pen, -11.0, -9.0, 22.0, 18.0, "#7a4a22")
+  box(pen, -1.5, -9.0, 3.0, 18.0, cream)
+  box(pen, -11.0, -1.5, 22.0, 3.0, cream)
+}
+
+fn paint_check(pen: Pen) {
+  disc(pen, Point { y: 4.0 }, 15.0, mint)
+  line(
+    pen,
+    [Point { x: -7.0, y: 4.0 }, Point { x: -2.0, y: 10.0 }, Point { x: 7.0, y: -2.0 }],
+    night,
+    3.5,
+  )
+}
+
+// `hop` is how far the courier has got from one deck to the next, from 0 to 1.
+pub fn paint_courier(pen: Pen, scene: Scene, from: Point, to: Point, hop: F64) {
+  size = max(scene.lens.sprite_scale(), 0.6)
+  feet = from.toward(to, hop) - Point { y: 26.0 * size * (pi * hop).sin() }
+  placed(pen, feet, size, () => {
+    glow(pen, Point { y: -12.0 }, 34.0, "255 255 255", 0.4)
+    oval(pen, 0.0, 1.0, 9.0, 4.0, night)
+    paint_figure(pen, flutter: 2.5 * (scene.seconds * 9.0).sin())
+  })
+}
+
+fn paint_figure(pen: Pen, flutter: F64) {
+  (neck, head) = (Point { y: -20.0 }, Point { y: -26.0 })
+  line(pen, [Point { x: -3.0 }, Point { y: -12.0 }, Point { x: 3.0 }], cream, 3.5)
+  line(
+    pen,
+    [neck, Point { x: -9.0, y: -21.0 - flutter * 0.5 }, Point { x: -17.0, y: flutter - 20.0 }],
+    cream,
+    3.0,
+  )
+  line(pen, [Point { y: -16.0 }, Point { y: -11.0 }], night, 15.0)
+  line(pen, [Point { y: -16.0 }, Point { y: -11.0 }], coat, 11.5)
+  box(pen, 3.0, -13.0, 8.0, 7.0, gold)
+  disc(pen, head, 6.5, night)
+  disc(pen, head, 5.0, "#f2c49b")
+  shape(pen, [(-5.5, -28.0), (-4.0, -34.0), (4.0, -34.0), (5.0, -30.0), (9.0, -28.0)], coat)
+}

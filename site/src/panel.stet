@@ -1,0 +1,67 @@
+// What stands beside the map: the briefing, the parcels and the controls.
+import icons { Icon }
+import widgets/shortcuts { KeyCaps }
+import ./fleet { Tower }
+import ./game
+
+pub view Briefing() {
+  <section class="briefing">
+    <p class="lead">"You have three parcels, and no ticket."</p>
+    <p>
+      "Thirty-six airships loop over {game.city.name()}, and none will stop for you. "
+      "Step across whenever a ship or a tower comes alongside."
+    </p>
+    <p class="muted">"The wrong way is sometimes the quick way."</p>
+  </section>
+  <div class="controls">
+    <button class="primary step" autofocus on.click={game.start()}>"Start the round"</button>
+  </div>
+}
+
+pub view Parcels() {
+  <ul class="parcels" aria-label="Parcels">
+    for parcel, address in game.courier.journey.sky.addresses key parcel {
+      tower = Tower.all[address]
+      delivered_at = game.courier.journey.delivered_at(parcel)
+      <li class.delivered={delivered_at is not none}>
+        <Icon name={if delivered_at is none { icons.package } else { icons.check }}/>
+        <b>{tower.title}</b>
+        <small>
+          if delivered_at is some(tick) { "tick {tick}" } else { {tower.parcel} }
+        </small>
+      </li>
+    }
+  </ul>
+}
+
+pub view Controls() {
+  <div class="controls">
+    // The button isn't really disabled between ships, since that would take the focus from it.
+    <button
+      class="primary step"
+      autofocus
+      aria-disabled={game.courier.aim is none}
+      on.click={game.step()}
+    >
+      <span role="status">
+        if game.courier.aim is some(aim) {
+          "Step to {fleet.name_of(aim)}"
+        } else if game.courier.journey.is_complete() {
+          "All delivered!"
+        } else {
+          "Nothing alongside"
+        }
+      </span>
+      <Key keys="space"/>
+    </button>
+    <button class="pause" on.click={game.toggle_pause()}>
+      <Icon name={if game.is_paused { icons.play } else { icons.pause }}/>
+      if game.is_paused { "Resume" } else { "Pause" }
+      <Key keys="p"/>
+    </button>
+  </div>
+}
+
+view Key(keys: shortcuts.Keys) {
+  <span class="key" aria-hidden="true"><KeyCaps keys={keys}/></span>
+}

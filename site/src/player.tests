@@ -1,0 +1,49 @@
+// Plays the page as a person would.
+import test_tabs { BrowserTab, TestColor, becomes_true, css, open_blank_tab, wait }
+import ./city { City }
+import ./point { Point }
+import ./sky { Deck, Tick }
+
+// These are decks of city 1. From the Post Office, Robin is in reach from tick 13 to 27, and Peony
+// from 16 to 26.
+pub const post_office = 0
+pub const robin = 10
+pub const peony = 36
+
+pub data Player { tab: BrowserTab }
+
+// In a window of this size the map is 750 by 500 pixels, so a pixel is two paces.
+pub fn open_city() -> Player {
+  tab = open_blank_tab()
+  tab.resize(750 + 336, 500)
+  tab.set_frame_rate(10)
+  tab.visit("/")
+  Player { tab }
+}
+
+pub fn pixel_of(deck: Deck, tick: Tick) -> Point { Point.at(City(1).sky().spot(deck, tick)) / 2.0 }
+
+pub fn start_round() -> Player {
+  player = open_city()
+  player.tab.click("Start the round")
+  player
+}
+
+pub fn Player.tick(self) -> Int {
+  clock = @tab.texts(css(".clock span")).join("")
+  clock.to_int() else panic("the clock says {clock}")
+}
+
+pub fn Player.offer(self) -> Text { @tab.texts(css(".step [role=status]")).join("") }
+
+pub fn Player.wait_until(self, tick: Int) { expect becomes_true(60s, () => @tick() == tick) }
+
+pub fn Player.pause_at(self, tick: Int) {
+  @wait_until(tick)
+  @tab.press("p")
+  wait(1s)
+}
+
+pub fn Player.color_at(self, pixel: Point) -> TestColor {
+  @tab.color_at(css(".game canvas[role=img]"), pixel.x, pixel.y)
+}
