@@ -1,0 +1,76 @@
+// The connections that are coming up, if the courier stays where they are.
+import ./courier { Courier }
+import ./journey { Journey }
+import ./sky { Deck, Sky, Tick }
+
+// How many ticks ahead the board looks. That's more than any ship's lap.
+const horizon = 480
+const usual_rows = 7
+
+// A deck is in reach from the tick `opens` until just before `closes`.
+pub data Connection { key deck: Deck, opens: Tick, closes: Tick }
+
+// The next time that one deck is in reach of another, which may be now.
+pub fn next_connection(sky: Sky, from: Deck, to: Deck, now: Tick) -> Connection? {
+  claim match result {
+    some(next) => next.deck == to
+      and now <= next.opens < next.closes
+      and every tick in now..next.closes { sky.can_step(from, to, tick) == (tick >= next.opens) }
+    none => every tick in now..now + horizon { not sky.can_step(from, to, tick) }
+  }
+
+  for opens in now..now + horizon {
+    if not sky.can_step(from, to, opens) { continue }
+    var closes = opens + 1
+    while closes < now + horizon and sky.can_step(from, to, closes) { closes += 1 }
+    return Connection { deck: to, opens, closes }
+  }
+
+  none
+}
+
+// The first few connections in order, and after those any to the marked deck or to an address.
+pub fn connections(courier: Courier) -> List<Connection> {
+  journey = courier.journey
+  var all = List<Connection>()
+  for deck in 0..journey.sky.tracks.size {
+    all.push(next_connection(journey.sky, journey.deck(), deck, journey.tick()) else continue)
+  }
+
+  all.sort_by(connection => connection.opens)
+  var shown = List<Connection>()
+  for connection in all {
+    if shown.size < usual_rows or is_awaited(courier, connection.deck) { shown.push(connection) }
+  }
+
+  shown
+}
+
+pub fn is_awaited(courier: Courier, deck: Deck) -> Bool {
+  courier.mark == deck or courier.journey.is_due_at(deck)
+}
+
+// The addresses still to be served that this deck passes, soonest first from the given tick.
+pub fn addresses_passed(journey: Journey, deck: Deck, from: Tick) -> List<Deck> {
+  due = journey.sky.addresses.filter(address => journey.is_due_at(address))
+  passes = due.filter_map(address => next_connection(journey.sky, deck, address, from))
+  passes.sorted_by(pass => pass.opens).map(pass => pass.deck)
+}
+
+// Where a skip ends: at the marked connection, or if there's none to come, at the next of any kind.
+// It never runs past a chance to deliver a parcel.
+pub fn skip_stop(courier: Courier, listed: [Connection]) -> Connection? {
+  coming = listed.filter(connection => connection.opens > courier.journey.tick())
+  is_mark_coming = coming.any(connection => courier.mark == connection.deck)
+  coming.first_where(connection => not is_mark_coming or is_awaited(courier, connection.deck))
+}
+
+// The deck that's one row up or down from the marked one. Past either end, nothing is marked.
+pub fn neighbor_of_mark(mark: Deck?, listed: [Connection], is_down: Bool) -> Deck? {
+  row = match listed.find_where(connection => mark == connection.deck) {
+    some(marked) => if is_down { marked + 1 } else { marked - 1 }
+    none => if is_down { 0 } else { listed.size - 1 }
+  }
+
+  listed.get(row)?.deck
+}

@@ -1,0 +1,65 @@
+import ./city { City }
+import ./small_skies { depot, express, far_tower, ferry, last_tower, near_tower, travel, two_ships }
+
+// The courier is on the express at tick 3.
+fn on_express() -> Courier {
+  var courier = Courier(Frozen.of(two_ships()))
+  courier.wait()
+  expect courier.step() and courier.step()
+  courier
+}
+
+test "the board lists each deck's next pass, soonest first" {
+  expect connections(on_express()) == [
+    Connection { deck: far_tower, opens: 4, closes: 5 },
+    Connection { deck: last_tower, opens: 6, closes: 7 },
+    Connection { deck: ferry, opens: 10, closes: 11 },
+  ]
+}
+
+test "a connection that's open now says when it closes" {
+  expect next_connection(City(1).sky(), 0, 10, 20) == Connection { deck: 10, opens: 20, closes: 28 }
+}
+
+test "a long board is cut short, but keeps the addresses and the marked deck" {
+  var courier = Courier(Frozen.of(Sky { ..City(1).sky().value, depot: 27 }))
+  listed = connections(courier)
+  expect listed.size > usual_rows
+  expect listed[usual_rows..].all(connection => courier.journey.is_due_at(connection.deck))
+
+  courier.set_mark(35)
+  expect connections(courier).size == listed.size + 1
+}
+
+test "the board looks further ahead than any lap" {
+  expect City(each(1..20)).sky().tracks.all(track => track.size < horizon)
+}
+
+test "a ship's addresses are in the order that it passes them, without those already served" {
+  expect addresses_passed(travel([]), express, 3) == [far_tower, last_tower]
+  expect addresses_passed(travel([]), express, 5) == [last_tower, far_tower]
+  expect addresses_passed(travel([depot, ferry, ferry]), ferry, 3) == [near_tower]
+  expect addresses_passed(travel([depot, ferry, ferry, near_tower]), ferry, 4) == []
+}
+
+test "a skip goes to the next connection, or the marked one, but stops for a delivery" {
+  var courier = Courier(City(1).sky())
+  expect skip_stop(courier, connections(courier))?.opens == 13
+  courier.set_mark(36)
+  expect skip_stop(courier, connections(courier))?.opens == 16
+
+  courier = on_express()
+  courier.set_mark(ferry)
+  expect skip_stop(courier, connections(courier))?.deck == far_tower
+  expect skip_stop(courier, []) is none
+}
+
+test "the mark moves through the rows, and off either end" {
+  listed = connections(on_express())
+  expect neighbor_of_mark(none, listed, is_down: true) == far_tower
+  expect neighbor_of_mark(far_tower, listed, is_down: true) == last_tower
+  expect neighbor_of_mark(ferry, listed, is_down: true) is none
+  expect neighbor_of_mark(far_tower, listed, is_down: false) is none
+  expect neighbor_of_mark(depot, listed, is_down: false) == ferry
+  expect neighbor_of_mark(none, [], is_down: false) is none
+}
