@@ -64,10 +64,50 @@ h1 { grid-column: 1; font-size: 1.45rem; line-height: 1.2; white-space: nowrap }
 .briefing { grid-area: middle; display: grid; align-content: start; gap: 0.8rem; padding: 1.6rem var(--pad) 0; overflow: auto }
 .briefing .lead { font: italic 1.5rem / 1.25 var(--font-heading) }
 
+.board { grid-area: middle; display: flex; flex-direction: column; min-height: 0; margin-top: var(--pad); border-top: 1px solid var(--edge) }
+.board > header { display: grid; gap: 0.1rem; padding: 0.8rem var(--pad) 0.5rem }
+.board h2 { display: flex; align-items: center; gap: 0.5rem; font-size: 1.2rem }
+.board ol { display: grid; align-content: start; gap: 0.25rem; margin: 0; padding: 0.2rem var(--pad); overflow: auto; list-style: none; scrollbar-width: thin }
+.board li { margin: 0 }
+
+.connection {
+  display: grid;
+  grid-template: "blimp name when" auto "blimp passes when" auto / auto minmax(0, 1fr) auto;
+  align-content: center;
+  align-items: center;
+  gap: 0 0.6rem;
+  width: 100%;
+  height: 2.85rem;
+  padding: 0 0.7rem;
+  border: 1.5px solid transparent;
+  border-radius: var(--radius);
+  background: var(--raised);
+  line-height: 1.2;
+  text-align: start;
+}
+
+.connection:hover { border-color: var(--edge) }
+.connection[aria-pressed="true"] { border: 1.5px dashed var(--cream) }
+.connection.aimed { border: 1.5px solid white; background: #343a6b }
+.connection .swatch { grid-area: blimp }
+.connection b { grid-area: name }
+.connection .when { grid-area: when; color: var(--dim); white-space: nowrap }
+.connection.open .when { color: var(--cream); font-weight: 700 }
+.connection .passes { grid-area: passes }
+.board > header .passes { min-height: 1lh }
+.board h3 { padding: 0 var(--pad) 0.2rem; color: var(--dim); font: 600 0.7rem var(--font-sans); letter-spacing: 0.1em; text-transform: uppercase }
+.passes { overflow: hidden; color: var(--gold); text-overflow: ellipsis; white-space: nowrap }
+
+/* A ship's swatch is a little envelope, and a tower's is a little tower. */
+.swatch { display: inline-block; flex: none; width: 1.4rem; height: 0.7rem; border-radius: 60% 45% 45% 60% / 50% }
+.swatch.tower { height: 1.1rem; border-radius: 0; clip-path: polygon(50% 0, 75% 35%, 62% 35%, 70% 100%, 30% 100%, 38% 35%, 25% 35%) }
+
 .controls { grid-area: controls; display: flex; flex-wrap: wrap; gap: 0.5rem; padding: var(--pad) }
-.controls button { flex: 1; min-height: 2.75rem }
+.controls button { flex: 1; min-width: 0; min-height: 2.75rem; padding-inline: 0.6rem }
+.controls .skip span:not(.key) { overflow: hidden; text-overflow: ellipsis; white-space: nowrap }
+.controls .pause { flex: 0 0 7rem }
 .controls .step { flex-basis: 100%; min-height: 3.75rem; font-size: 1.1rem; font-weight: 700 }
-.controls .step[aria-disabled="true"] { background: var(--raised); color: var(--dim); opacity: 1 }
+.controls .step[aria-disabled="true"] { background: var(--raised); color: var(--dim); opacity: 1; outline-color: var(--dim) }
 
 .key { font-size: 0.8rem }
 .key kbd { background: none; color: inherit; border-color: currentColor; box-shadow: none }
@@ -88,6 +128,14 @@ h1 { grid-column: 1; font-size: 1.45rem; line-height: 1.2; white-space: nowrap }
   .parcels { display: flex; justify-content: space-between; padding-bottom: var(--pad); font-size: 0.85rem }
   .parcels li { gap: 0.25rem }
   .parcels small, .key { display: none }
+  .board { margin: 0; border: 0 }
+  .board > header { display: flex; align-items: baseline; gap: 0.6rem; padding-block: 0.4rem 0.2rem }
+  .board h3 { display: none }
+  .board h2 { font-size: 1rem; white-space: nowrap }
+  .board ol { grid-auto-flow: column; grid-auto-columns: 9.6rem; height: 3.3rem; overflow-y: hidden; scrollbar-width: none }
+  .connection { gap: 0 0.35rem; padding: 0 0.45rem; font-size: 0.85rem }
+  .controls { padding-top: 0.3rem }
+  .controls .step { min-height: 3.25rem }
   .briefing { gap: 0.3rem; padding-top: var(--pad); font-size: 0.9rem }
   .briefing .lead { font-size: 1.2rem }
 }

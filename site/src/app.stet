@@ -1,4 +1,5 @@
 // Mind the Sky Gap: cross a city by stepping between the airships that pass over it.
+import ./board_view { Board }
 import ./game
 import ./keys
 import ./panel { Briefing, Controls, Parcels }
@@ -15,6 +16,11 @@ view Page() {
     </header>
     <Parcels/>
     <SkyView/>
-    if game.phase == :briefing { <Briefing/> } else { <Controls/> }
+    if game.phase == :briefing {
+      <Briefing/>
+    } else {
+      <Board/>
+      <Controls/>
+    }
   </main>
 }

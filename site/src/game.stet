@@ -1,7 +1,9 @@
 // The state of the game, and everything that the player can do to it.
+import ./board
 import ./city { City }
 import ./courier { Courier }
 import ./pacer { Pace, Pacer }
+import ./sky { Deck, Tick }
 
 pub type Phase = briefing | playing
 
@@ -10,14 +12,25 @@ pub var courier = Courier(@city.sky())
 pub var phase = Phase.briefing
 pub var pacer = Pacer()
 pub var is_paused = false
+var skip_until: Tick? = none
 
 pub live tick = @courier.journey.tick()
+pub live is_delivered = @courier.journey.is_complete()
+pub live is_skipping = @skip_until is not none
+pub live connections = if @is_delivered { [] } else { board.connections(@courier) }
+pub live skip_stop = board.skip_stop(@courier, @connections)
+
+// Ships flash by too fast to choose from during a skip, so none is highlighted or stepped to.
+pub live aim = if @is_skipping { none } else { @courier.aim }
 
 // Time slows while there's a step to take, and more for one that the player has been waiting for.
-live pace = if @is_paused or @courier.journey.is_complete() {
+// A skip works during a pause too, which lets the game be played in turns.
+live pace = if @is_skipping {
+  Pace.skipping
+} else if @is_paused or @is_delivered {
   Pace.paused
-} else if @courier.aim is some(aim) {
-  if @courier.mark == aim or @courier.journey.is_due_at(aim) { Pace.careful } else { Pace.passing }
+} else if @aim is some(aim) {
+  if board.is_awaited(@courier, aim) { Pace.careful } else { Pace.passing }
 } else {
   Pace.open_sky
 }
@@ -26,19 +39,46 @@ pub fn start() {
   @courier = Courier(@city.sky())
   @pacer = Pacer()
   @is_paused = false
+  @skip_until = none
   @phase = :playing
 }
 
 pub fn run_frame(seconds: F64) {
   if @phase != :playing or not @pacer.run(seconds, @pace) { return }
-  earlier_aim = @courier.aim
+  earlier_aim = @aim
   @courier.wait()
-  if earlier_aim is not none and @courier.aim != earlier_aim { @pacer.note_jump_of_highlight() }
+  if @skip_until == @tick { stop_skipping() }
+  if earlier_aim is not none and @aim != earlier_aim { @pacer.note_jump_of_highlight() }
 }
 
 pub fn step() {
+  if @is_skipping { return stop_skipping() }
   if @phase != :playing or not @pacer.is_steady() { return }
   if @courier.step() { @pacer.note_step() }
 }
 
-pub fn toggle_pause() { @is_paused = not @is_paused }
+pub fn set_mark(mark: Deck?) {
+  stop_skipping()
+  @courier.set_mark(mark)
+}
+
+pub fn toggle_mark(deck: Deck) {
+  set_mark(if @courier.mark == deck { none } else { deck })
+}
+
+pub fn move_mark(is_down: Bool) {
+  set_mark(board.neighbor_of_mark(@courier.mark, @connections, is_down))
+}
+
+pub fn skip() { @skip_until = @skip_stop?.opens }
+
+fn stop_skipping() {
+  if not @is_skipping { return }
+  @skip_until = none
+  @pacer.note_end_of_skip()
+}
+
+pub fn toggle_pause() {
+  stop_skipping()
+  @is_paused = not @is_paused
+}

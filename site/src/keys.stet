@@ -2,10 +2,13 @@
 import widgets/shortcuts { Command }
 import ./game
 
-pub type Order = step | pause
+pub type Order = step | mark_next | mark_previous | skip | pause
 
 pub const commands: List<Command<Order>> = [
   Command { id: :step, label: "Step across", keys: "space" },
+  Command { id: :mark_next, label: "Mark the next connection", keys: "down" },
+  Command { id: :mark_previous, label: "Mark the one before", keys: "up" },
+  Command { id: :skip, label: "Skip ahead to it", keys: "right" },
   Command { id: :pause, label: "Pause or resume", keys: "p" },
 ]
 
@@ -19,6 +22,9 @@ pub fn press(event: KeyEvent) {
   if event.repeat { return }
   match order {
     :step => game.step()
+    :mark_next => game.move_mark(is_down: true)
+    :mark_previous => game.move_mark(is_down: false)
+    :skip => game.skip()
     :pause => game.toggle_pause()
   }
 }

@@ -56,4 +56,10 @@ pub fn Pacer.note_step(edit self) {
   @steadying = hop_seconds
 }
 
+// After a skip the clock starts from rest, to give the player a moment.
+pub fn Pacer.note_end_of_skip(edit self) {
+  @lead = -0.5
+  @rate = 0.0
+}
+
 pub fn Pacer.note_jump_of_highlight(edit self) { @steadying = reaction_seconds }

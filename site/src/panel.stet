@@ -40,11 +40,13 @@ pub view Controls() {
     <button
       class="primary step"
       autofocus
-      aria-disabled={game.courier.aim is none}
+      aria-disabled={game.aim is none and not game.is_skipping}
       on.click={game.step()}
     >
       <span role="status">
-        if game.courier.aim is some(aim) {
+        if game.is_skipping {
+          "Stop skipping"
+        } else if game.aim is some(aim) {
           "Step to {fleet.name_of(aim)}"
         } else if game.courier.journey.is_complete() {
           "All delivered!"
@@ -53,6 +55,13 @@ pub view Controls() {
         }
       </span>
       <Key keys="space"/>
+    </button>
+    <button class="skip" aria-disabled={game.skip_stop is none} on.click={game.skip()}>
+      <Icon name={icons.fast_forward}/>
+      <span>
+        if game.skip_stop is some(stop) { "Skip to {fleet.name_of(stop.deck)}" } else { "Skip" }
+      </span>
+      <Key keys="right"/>
     </button>
     <button class="pause" on.click={game.toggle_pause()}>
       <Icon name={if game.is_paused { icons.play } else { icons.pause }}/>

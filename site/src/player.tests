@@ -47,3 +47,21 @@ pub fn Player.pause_at(self, tick: Int) {
 pub fn Player.color_at(self, pixel: Point) -> TestColor {
   @tab.color_at(css(".game canvas[role=img]"), pixel.x, pixel.y)
 }
+
+// Each row of the board, as its name and when it's alongside.
+pub fn Player.board(self) -> List<Text> {
+  times = @tab.texts(css(".connection .when"))
+  names = @tab.texts(css(".connection b"))
+  List.filled_by(names.size, row => "{names[row]} {times[row]}")
+}
+
+pub fn Player.skip(self) {
+  @tab.press("right")
+  expect becomes_true(60s, () => @offer() != "Stop skipping")
+}
+
+pub fn Player.press_map(self, pixel: Point) {
+  @tab.point_at(css(".game canvas[role=img]"), pixel.x, pixel.y)
+  @tab.pointer_down()
+  @tab.pointer_up()
+}

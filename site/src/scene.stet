@@ -16,6 +16,17 @@ pub fn Scene.pixel_at(self, deck: Deck, time: F64) -> Point {
   @lens.show(from.toward(to, in_lap - F64(tick)))
 }
 
+// The deck that's nearest to a pointer, if any is close enough.
+pub fn Scene.deck_under(self, pointer: Point) -> Deck? {
+  var nearest: Deck? = none, gap = max(36.0 * @lens.sprite_scale(), 24.0)
+  for deck in 0..@sky.tracks.size {
+    distance = @pixel(deck).distance_to(pointer)
+    if distance < gap { (nearest, gap) = (deck, distance) }
+  }
+
+  nearest
+}
+
 pub fn Scene.heading(self, ship: Deck) -> F64 {
   (@pixel_at(ship, @time + 3.0) - @pixel_at(ship, @time - 3.0)).angle()
 }

@@ -14,3 +14,9 @@ test "a course ends exactly where it's asked to" {
   course = scene_at(0.0).course(ferry, 1.0, 4.0)
   expect course.map(point => point.x) == [0.0, 400.0, 200.0]
 }
+
+test "the pointer picks the nearer of two decks, and nothing in open sky" {
+  expect scene_at(1.0).deck_under(Point { y: 30.0 }) == ferry
+  expect scene_at(1.0).deck_under(Point { y: 20.0 }) == scene_at(1.0).sky.depot
+  expect scene_at(1.0).deck_under(Point { y: 100.0 }) is none
+}

@@ -1,16 +1,45 @@
 // The map that the game is played on.
 import browser
+import ./board_view
 import ./game
+import ./lens { Lens }
 import ./map_view { MapView }
 import ./pacer { hop_seconds }
 import ./paint/pen { fresh_pen }
-import ./paint/play { paint_briefing, paint_play }
+import ./paint/play { Cues, paint_briefing, paint_play }
+import ./point { Point }
 import ./scene { Scene }
+
+// The pointer is kept, and not the deck under it, since ships fly out from under a still mouse.
+var pointer: Point? = none
 
 pub view SkyView() {
   <MapView city_number={game.city.number}>
-    <canvas role="img" aria-label="The sky" on.mount={await animate(element)}></canvas>
+    <canvas
+      role="img"
+      aria-label="The sky over {game.city.name()}"
+      on.mount={await animate(element)}
+      on.pointerdown={press(event)}
+      on.pointermove={if not event.touch { @pointer = Point { x: event.x, y: event.y } }}
+      on.pointerleave={@pointer = none}
+    ></canvas>
   </MapView>
+}
+
+// Only a press on the highlighted deck is a step, so that missing a moving ship costs nothing.
+fn press(event: PointerEvent) {
+  if game.phase != :playing or event.button != 0 { return }
+  scene = scene_in(Lens { width: event.width, height: event.height })
+  match scene.deck_under(Point { x: event.x, y: event.y }) {
+    some(deck) if game.aim == deck => game.step()
+    some(deck) if deck != game.courier.journey.deck() => game.toggle_mark(deck)
+    else => game.set_mark(none)
+  }
+}
+
+fn scene_in(lens: Lens, seconds: F64 = 0.0) -> Scene {
+  time = if game.phase == :briefing { seconds * 4.0 } else { F64(game.tick) + game.pacer.lead }
+  Scene { sky: game.city.sky(), lens, time, seconds }
 }
 
 // The game moves on and is painted in the same frame, so a press never meets a stale highlight.
@@ -29,11 +58,13 @@ fn animate(canvas: HTMLCanvasElement) {
 
 fn paint(canvas: HTMLCanvasElement, seconds: F64) {
   (pen, lens) = fresh_pen(canvas) else return
-  sky = game.city.sky()
-  if game.phase == :briefing {
-    paint_briefing(pen, Scene { sky, lens, time: seconds * 4.0, seconds }, game.courier)
-  } else {
-    scene = Scene { sky, lens, time: F64(game.tick) + game.pacer.lead, seconds }
-    paint_play(pen, scene, game.courier, hop: min(game.pacer.since_step / hop_seconds, 1.0))
-  }
+  scene = scene_in(lens, seconds)
+  if game.phase == :briefing { return paint_briefing(pen, scene, game.courier.journey) }
+  hovered = if @pointer is some(pointer) { scene.deck_under(pointer) } else { board_view.hovered }
+  paint_play(pen, scene, game.courier.journey, Cues {
+    aim: game.aim,
+    previewed: [hovered, game.courier.mark, game.aim].filter_map(deck => deck),
+    connections: game.connections,
+    hop: min(game.pacer.since_step / hop_seconds, 1.0),
+  })
 }

@@ -1,8 +1,9 @@
 // The picture of a round that's being played.
 import browser
 import math { tau }
-import ../courier { Courier }
+import ../board { Connection }
 import ../fleet { Tower }
+import ../journey { Journey }
 import ../point { Point }
 import ../scene { Scene }
 import ../sky { Deck, reach }
@@ -13,12 +14,12 @@ import ./traffic
 
 const highlight: Literal = "#ffffff"
 
-pub fn paint_briefing(pen: Pen, scene: Scene, courier: Courier) {
+pub fn paint_briefing(pen: Pen, scene: Scene, journey: Journey) {
   traffic.paint_clouds(pen, scene)
   traffic.paint_loops(pen, scene, 0.3)
   traffic.paint_towers(pen, scene)
   traffic.paint_ships(pen, scene)
-  paint_addresses(pen, scene, courier.journey)
+  paint_addresses(pen, scene, journey)
   depot = scene.pixel(scene.sky.depot)
   paint_courier(pen, scene, depot, depot, 1.0)
   paint_label(
@@ -30,31 +31,59 @@ pub fn paint_briefing(pen: Pen, scene: Scene, courier: Courier) {
   )
 }
 
-pub fn paint_play(pen: Pen, scene: Scene, courier: Courier, hop: F64) {
-  journey = courier.journey
-  here = scene.pixel(journey.deck())
+// `aim` is the deck that a press would step to, and `previewed` those whose loops are to be shown.
+pub data Cues { aim: Deck?, previewed: List<Deck>, connections: List<Connection>, hop: F64 }
+
+pub fn paint_play(pen: Pen, scene: Scene, journey: Journey, cues: Cues) {
   traffic.paint_clouds(pen, scene)
   traffic.paint_loops(pen, scene, 0.24)
-  if courier.aim is some(aim) { paint_way_ahead(pen, scene, aim, is_dashed: true) }
+  for deck in cues.previewed { paint_way_ahead(pen, scene, deck, is_dashed: true) }
   paint_way_ahead(pen, scene, journey.deck(), is_dashed: false)
   traffic.paint_towers(pen, scene)
-  others = Tower.all.filter(tower => not journey.sky.addresses.has(Int(tower)))
-  paint_tower_names(pen, scene, others, "#b9b6d3")
+  if scene.lens.scale() > 0.4 {
+    others = Tower.all.filter(tower => not journey.sky.addresses.has(Int(tower)))
+    paint_tower_names(pen, scene, others, "#b9b6d3")
+  }
+
+  paint_meeting_places(pen, scene, journey, cues)
   traffic.paint_ships(pen, scene)
   paint_addresses(pen, scene, journey)
-  paint_reach(pen, scene, here)
-  for deck in [courier.aim, journey.deck()] {
-    if deck is some(ship) and fleet.is_ship(ship) { paint_ship(pen, scene, ship) }
-  }
-
-  if courier.aim is some(aim) {
-    paint_gangway(pen, here, scene.pixel(aim), scene.lens.sprite_scale())
-    paint_aim(pen, scene, aim)
-    paint_ship_name(pen, scene, aim, away_from: here, color: highlight)
-  }
-
+  paint_transfer(pen, scene, journey.deck(), cues)
   just_left = journey.decks.last_where(deck => deck != journey.deck()) else journey.deck()
-  paint_courier(pen, scene, scene.pixel(just_left), here, hop)
+  paint_courier(pen, scene, scene.pixel(just_left), scene.pixel(journey.deck()), cues.hop)
+}
+
+// The ships that matter now are painted again, so that they're on top of any crowd.
+fn paint_transfer(pen: Pen, scene: Scene, own: Deck, cues: Cues) {
+  here = scene.pixel(own)
+  paint_reach(pen, scene, here)
+  for deck in cues.previewed + [own] {
+    if fleet.is_ship(deck) { paint_ship(pen, scene, deck) }
+  }
+
+  for deck in cues.previewed {
+    if cues.aim == deck or deck == own { continue }
+    paint_outline(pen, scene, deck, fleet.color_of(deck), width: 1.5)
+    paint_ship_name(pen, scene, deck, away_from: here, color: fleet.color_of(deck))
+  }
+
+  aim = cues.aim else return
+  paint_gangway(pen, here, scene.pixel(aim), scene.lens.sprite_scale())
+  paint_aim(pen, scene, aim)
+  paint_ship_name(pen, scene, aim, away_from: here, color: highlight)
+}
+
+// A bead on the courier's loop at each place where something will come alongside.
+fn paint_meeting_places(pen: Pen, scene: Scene, journey: Journey, cues: Cues) {
+  if not fleet.is_ship(journey.deck()) { return }
+  for connection in cues.connections {
+    if connection.opens <= journey.tick() { continue }
+    place = scene.pixel_at(journey.deck(), F64(connection.opens))
+    radius =
+      (if cues.previewed.has(connection.deck) { 11.0 } else { 6.5 }) * scene.lens.sprite_scale()
+    disc(pen, place, radius + 2.0, night)
+    disc(pen, place, radius, fleet.color_of(connection.deck))
+  }
 }
 
 // A ship's loop, which is boldest where the ship goes next.

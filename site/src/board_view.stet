@@ -1,0 +1,75 @@
+// The list of what's coming alongside.
+import ./board { Connection }
+import ./fleet
+import ./game
+import ./sky { Deck, Tick }
+
+// The deck whose row the pointer is on.
+pub var hovered: Deck? = none
+
+pub view Board() {
+  live deck = game.courier.journey.deck()
+
+  <section class="board" aria-label="Connections">
+    <header>
+      <h2>
+        <Swatch deck={@deck}/>
+        if fleet.is_ship(@deck) { "Aboard " } else { "At the " }
+        {fleet.name_of(@deck)}
+      </h2>
+      <small class="passes">{passes(@deck, game.tick)}</small>
+    </header>
+    <h3>"Coming alongside, in ticks"</h3>
+    <ol key={@deck} tabindex="-1" on.pointerleave={@hovered = none}>
+      for connection in game.connections { <Row connection={connection}/> }
+    </ol>
+  </section>
+}
+
+view Row(connection: Connection) {
+  live is_open = connection.opens == game.tick
+  live is_marked = game.courier.mark == connection.deck
+
+  task keep_mark_in_view {
+    run while @is_marked
+
+    Window.scroll_into_view("connection-{connection.deck}")
+  }
+
+  <li id="connection-{connection.deck}">
+    <button
+      class="plain connection"
+      class.open={@is_open}
+      class.aimed={game.aim == connection.deck}
+      aria-pressed={@is_marked}
+      on.click={game.toggle_mark(connection.deck)}
+      on.pointerenter={if not event.touch { @hovered = connection.deck }}
+    >
+      <Swatch deck={connection.deck}/>
+      <b>{fleet.name_of(connection.deck)}</b>
+      <small class="passes">{passes(connection.deck, connection.opens)}</small>
+      <span class="when">
+        if @is_open {
+          "{connection.closes - game.tick} left"
+        } else {
+          "in {connection.opens - game.tick}"
+        }
+      </span>
+    </button>
+  </li>
+}
+
+// What a deck would be good for, from this tick on.
+fn passes(deck: Deck, from: Tick) -> Text {
+  if game.courier.journey.is_due_at(deck) { return "Deliver here" }
+  addresses = board.addresses_passed(game.courier.journey, deck, from)
+  if addresses.is_empty() { "" } else { "for {addresses.map(fleet.name_of).join(", ")}" }
+}
+
+pub view Swatch(deck: Deck) {
+  <span
+    class="swatch"
+    class.tower={not fleet.is_ship(deck)}
+    style.background-color={fleet.color_of(deck)}
+  ></span>
+}

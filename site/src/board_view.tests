@@ -1,0 +1,66 @@
+import test_tabs { css, wait }
+import ./player { peony, pixel_of, robin, start_round }
+import ./point { Point }
+
+with test_tabs
+
+test "the board counts down to each ship, and then counts the ticks left to catch it" {
+  player = start_round()
+  expect player.tab.texts(css(".board h2")) == ["At the Post Office"]
+  expect player.board()[..2] == ["Robin in 13", "Peony in 16"]
+  player.pause_at(14)
+  expect player.board()[..2] == ["Robin 14 left", "Peony in 2"]
+  expect player.tab.texts(css(".aimed b")) == ["Robin"]
+}
+
+test "a row says which addresses its ship passes, in order" {
+  player = start_round()
+  expect player.tab.texts(css("#connection-36 .passes")) == ["for Opera, Cathedral, Windmill"]
+  expect not player.tab.has_text(css("#connection-10"), "for")
+}
+
+test "a marked ship is skipped to and boarded, though another is alongside first" {
+  player = start_round()
+  player.tab.press("p")
+  expect player.tab.has_text(css(".skip"), "Skip to Robin")
+  player.tab.click(css(".connection b", text: "Peony"))
+  expect player.tab.has_text(css(".skip"), "Skip to Peony")
+  player.skip()
+  wait(1s)
+  expect player.tick() == 16 and player.offer() == "Step to Peony"
+  player.tab.press("space")
+  expect player.tab.texts(css(".board h2")) == ["Aboard Peony"]
+  expect player.tab.count(css(".connection[aria-pressed=true]")) == 0
+}
+
+test "the arrow keys choose between two ships that are both in reach" {
+  player = start_round()
+  player.pause_at(17)
+  for (key, name) in [("down", "Robin"), ("down", "Peony"), ("up", "Robin")] {
+    player.tab.press(key)
+    expect player.offer() == "Step to {name}"
+  }
+}
+
+test "a press during a skip stops it, and doesn't step to a ship that's flashing by" {
+  player = start_round()
+  player.tab.press("p")
+  player.tab.click(css(".connection b", text: "Peony"))
+  player.tab.press("right")
+  player.wait_until(14)
+  player.tab.press("space")
+  wait(1s)
+  expect player.tick() == 14 and player.offer() == "Step to Robin"
+}
+
+test "on the map, a press marks a ship, a miss clears the mark, and only the highlighted one steps" {
+  player = start_round()
+  player.pause_at(17)
+  player.press_map(pixel_of(peony, 17) - Point { x: 4.0 })
+  expect player.offer() == "Step to Peony" and player.tick() == 17
+  player.press_map(Point { x: 5.0, y: 5.0 })
+  expect player.tab.count(css(".connection[aria-pressed=true]")) == 0 and player.tick() == 17
+  player.press_map(pixel_of(robin, 17))
+  player.press_map(pixel_of(robin, 17))
+  expect player.tab.texts(css(".board h2")) == ["Aboard Robin"]
+}
