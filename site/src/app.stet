@@ -3,10 +3,21 @@ import ./board_view { Board }
 import ./game
 import ./keys
 import ./panel { Briefing, Controls, Parcels }
+import ./results { Results }
 import ./sky_view { SkyView }
 
 view Page() {
-  <main class="dark game" on.keydown={keys.press(event)}>
+  <div on.keydown={keys.press(event)}>
+    if game.phase == :finished {
+      <Results city={game.city} journey={game.courier.journey}/>
+    } else {
+      <Round/>
+    }
+  </div>
+}
+
+view Round() {
+  <main class="dark game">
     <header>
       <h1>"Mind the Sky Gap"</h1>
       <p class="city">"{game.city.name()}, No. {game.city.number}"</p>

@@ -73,3 +73,12 @@ test "the map shows the ships on time, the courier aboard, and a ring round the 
   expect player.color_at(on_ring) == white
   expect player.color_at(pixel_of(robin, 25) + to_coat) == red_coat
 }
+
+test "a parcel is ticked off when the courier steps onto its tower" {
+  player = start_round()
+  player.ride(["Peony", "Opera"])
+  expect player.tab.texts(css(".parcels b")) == ["Windmill", "Opera", "Cathedral"]
+  expect player.tab.texts(css(".parcels small"))
+    == ["a bolt of sailcloth", "tick 95", "a bell rope"]
+  expect player.tab.texts(css(".delivered b")) == ["Opera"]
+}

@@ -5,7 +5,7 @@ import ./courier { Courier }
 import ./pacer { Pace, Pacer }
 import ./sky { Deck, Tick }
 
-pub type Phase = briefing | playing
+pub type Phase = briefing | playing | finished
 
 pub var city = City(1)
 pub var courier = Courier(@city.sky())
@@ -49,6 +49,14 @@ pub fn run_frame(seconds: F64) {
   @courier.wait()
   if @skip_until == @tick { stop_skipping() }
   if earlier_aim is not none and @aim != earlier_aim { @pacer.note_jump_of_highlight() }
+}
+
+// The last step is given a moment to land before the results cover it.
+task finish {
+  run while @phase == :playing and @is_delivered
+
+  await sleep(1500ms)
+  @phase = :finished
 }
 
 pub fn step() {

@@ -13,7 +13,7 @@ pub fn Lens.scale(self) -> F64 {
 }
 
 // Ships and towers shrink less than the map does, so that they can still be seen on a phone.
-pub fn Lens.sprite_scale(self) -> F64 { max(@scale(), 0.28 + @scale() * 0.55) }
+pub fn Lens.sprite_scale(self) -> F64 { (0.28 + @scale() * 0.55).clamp(@scale(), @scale() * 1.6) }
 
 // Where a place on the map is on the canvas.
 pub fn Lens.show(self, place: Point) -> Point {

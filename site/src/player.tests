@@ -65,3 +65,31 @@ pub fn Player.press_map(self, pixel: Point) {
   @tab.pointer_down()
   @tab.pointer_up()
 }
+
+// Pauses, and takes each of these decks at its first chance by way of the board.
+pub fn Player.ride(self, names: [Str]) {
+  if @tab.is_visible("Pause") { @tab.click("Pause") }
+  for name in names {
+    row = css(".connection b", text: name)
+    while @tab.count(row) == 0 { @skip() }
+    @tab.click(row)
+    while @offer() != "Step to {name}" { @skip() }
+    @tab.press("space")
+    wait(400ms)
+  }
+}
+
+// The earliest way round city 1, which takes 214 ticks.
+pub const best_way: List<Str> = [
+  "Peony", "Jay", "Opera", "Jay", "Cathedral", "Jay", "Otter", "Amethyst", "Windmill",
+]
+
+// Peony passes all three addresses, but the long way round.
+pub const lazy_way: List<Str> = ["Peony", "Opera", "Peony", "Cathedral", "Peony", "Windmill"]
+
+pub fn finish_round(way: [Str]) -> Player {
+  player = start_round()
+  player.ride(way)
+  wait(2s)
+  player
+}

@@ -18,8 +18,8 @@ pub fn title(city: City, journey: Journey) -> Str {
 
 table title_for(percent_behind: Int) -> Str {
   0        => "Not a tick wasted"
-  1..=25   => "Express delivery"
-  26..=75  => "First-class post"
-  76..=150 => "Second-class post"
+  1..=10   => "Express delivery"
+  11..=40  => "First-class post"
+  41..=100 => "Second-class post"
   else     => "The scenic route"
 }
