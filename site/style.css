@@ -62,6 +62,7 @@ h1 { grid-column: 1; font-size: 1.45rem; line-height: 1.2; white-space: nowrap }
 .parcels small { margin-inline-start: auto }
 
 .briefing { grid-area: middle; display: grid; align-content: start; gap: 0.8rem; padding: 1.6rem var(--pad) 0; overflow: auto }
+.briefing .record { color: var(--mint) }
 .briefing .lead { font: italic 1.5rem / 1.25 var(--font-heading) }
 
 .board { grid-area: middle; display: flex; flex-direction: column; min-height: 0; margin-top: var(--pad); border-top: 1px solid var(--edge) }

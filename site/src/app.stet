@@ -1,10 +1,14 @@
 // Mind the Sky Gap: cross a city by stepping between the airships that pass over it.
+import site
+import widgets/toasts { ToastList }
 import ./board_view { Board }
 import ./game
 import ./keys
 import ./panel { Briefing, Controls, Parcels }
 import ./results { Results }
 import ./sky_view { SkyView }
+
+const config = site.Config { base: "./" }
 
 view Page() {
   <div on.keydown={keys.press(event)}>
@@ -13,6 +17,7 @@ view Page() {
     } else {
       <Round/>
     }
+    <ToastList class="dark"/>
   </div>
 }
 
@@ -20,7 +25,7 @@ view Round() {
   <main class="dark game">
     <header>
       <h1>"Mind the Sky Gap"</h1>
-      <p class="city">"{game.city.name()}, No. {game.city.number}"</p>
+      <p class="city">{game.city_title}</p>
       if game.phase == :playing {
         <p class="clock"><small>"tick "</small><span>"{game.tick}"</span></p>
       }

@@ -1,13 +1,15 @@
 // The state of the game, and everything that the player can do to it.
 import ./board
+import ./choice
 import ./city { City }
 import ./courier { Courier }
 import ./pacer { Pace, Pacer }
+import ./records
 import ./sky { Deck, Tick }
 
 pub type Phase = briefing | playing | finished
 
-pub var city = City(1)
+pub var city = City(choice.number)
 pub var courier = Courier(@city.sky())
 pub var phase = Phase.briefing
 pub var pacer = Pacer()
@@ -35,12 +37,25 @@ live pace = if @is_skipping {
   Pace.open_sky
 }
 
-pub fn start() {
+pub live city_title = "{@city.name()}, "
+  + (if @city.number == choice.today { "today's city" } else { "No. {@city.number}" })
+
+task follow_address {
+  restart on choice.number
+
+  if @city.number == choice.number { return }
+  @city = City(choice.number)
+  reset(:briefing)
+}
+
+pub fn start() { reset(:playing) }
+
+fn reset(to: Phase) {
   @courier = Courier(@city.sky())
   @pacer = Pacer()
   @is_paused = false
   @skip_until = none
-  @phase = :playing
+  @phase = to
 }
 
 pub fn run_frame(seconds: F64) {
@@ -62,7 +77,9 @@ task finish {
 pub fn step() {
   if @is_skipping { return stop_skipping() }
   if @phase != :playing or not @pacer.is_steady() { return }
-  if @courier.step() { @pacer.note_step() }
+  if not @courier.step() { return }
+  @pacer.note_step()
+  if @is_delivered { records.note(@city.number, @tick) }
 }
 
 pub fn set_mark(mark: Deck?) {

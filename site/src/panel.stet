@@ -1,8 +1,10 @@
 // What stands beside the map: the briefing, the parcels and the controls.
 import icons { Icon }
 import widgets/shortcuts { KeyCaps }
+import ./choice
 import ./fleet { Tower }
 import ./game
+import ./records
 
 pub view Briefing() {
   <section class="briefing">
@@ -12,9 +14,13 @@ pub view Briefing() {
       "Step across whenever a ship or a tower comes alongside."
     </p>
     <p class="muted">"The wrong way is sometimes the quick way."</p>
+    if records.best_in(game.city.number) is some(ticks) {
+      <p class="record">"Your best here is {ticks} ticks."</p>
+    }
   </section>
   <div class="controls">
     <button class="primary step" autofocus on.click={game.start()}>"Start the round"</button>
+    <button on.click={choice.go_to_new_city()}><Icon name={icons.dices}/>"New city"</button>
   </div>
 }
 

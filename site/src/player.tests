@@ -13,11 +13,11 @@ pub const peony = 36
 pub data Player { tab: BrowserTab }
 
 // In a window of this size the map is 750 by 500 pixels, so a pixel is two paces.
-pub fn open_city() -> Player {
+pub fn open_city(address: Str = "/?city=1") -> Player {
   tab = open_blank_tab()
   tab.resize(750 + 336, 500)
   tab.set_frame_rate(10)
-  tab.visit("/")
+  tab.visit(address)
   Player { tab }
 }
 

@@ -1,7 +1,9 @@
 // The screen after the deliveries, with the player's journey beside the earliest one.
 import browser
 import icons { Icon }
+import widgets/toasts
 import ./board_view { Swatch }
+import ./choice
 import ./city { City }
 import ./fleet
 import ./game
@@ -10,6 +12,7 @@ import ./legs { Leg, legs_of }
 import ./map_view { MapView }
 import ./paint/pen { fresh_pen }
 import ./paint/trail { paint_trail }
+import ./records
 import ./replay
 import ./scene { Scene }
 import ./verdict
@@ -20,7 +23,7 @@ pub view Results(city: City, journey: Journey) {
   <main class="dark results" on.mount={replay.load(journey.tick())}>
     <header>
       <div>
-        <p class="city">"{city.name()}, No. {city.number}"</p>
+        <p class="city">{game.city_title}</p>
         <h1 tabindex="-1" autofocus>{verdict.title(city, journey)}</h1>
         <p class="summary">
           if @behind == 0 {
@@ -28,10 +31,15 @@ pub view Results(city: City, journey: Journey) {
           } else {
             "You finished {@behind.with_noun("tick", "ticks")} after the earliest journey."
           }
+          if records.best_in(city.number) is some(ticks) and ticks < journey.tick() {
+            " Your best here is {ticks} ticks."
+          }
         </p>
       </div>
       <div class="actions">
-        <button class="primary" on.click={game.start()}>"Try again"</button>
+        <button on.click={await copy_challenge(city, journey)}>"Copy a challenge"</button>
+        <button on.click={game.start()}>"Try again"</button>
+        <button class="primary" on.click={choice.go_to_new_city()}>"New city"</button>
       </div>
     </header>
     <JourneyCard title="Your journey" city={city} journey={journey} span={journey.tick()}/>
@@ -57,6 +65,16 @@ pub view Results(city: City, journey: Journey) {
       <span class="replay-tick">"tick {replay.tick}"</span>
     </footer>
   </main>
+}
+
+fn copy_challenge(city: City, journey: Journey) {
+  link = "{window.location.origin}{window.location.pathname}?city={city.number}"
+  challenge = "I crossed {city.name()} in {journey.tick()} ticks, without a ticket. {link}"
+  if await Clipboard.write(challenge) {
+    toasts.show("Copied your time and a link to this city.", kind: :success)
+  } else {
+    toasts.show("This browser wouldn't copy it. The link is {link}", kind: :error, duration: 0s)
+  }
 }
 
 // `span` is the number of ticks that the card's timeline is wide, which is the same for both.

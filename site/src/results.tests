@@ -44,6 +44,11 @@ test "a slower round is listed and drawn beside the earliest one" {
   end = tab.bounding_box(css("{earliest} .timeline span:last-of-type"))
   expect ((end.x - line.x) / line.width).is_near(214.0 / 257.0, 0.002)
 
+  tab.click("Copy a challenge")
+  challenge = tab.copied() else ""
+  expect challenge.starts_with("I crossed Brammouth in 257 ticks")
+    and challenge.ends_with("/?city=1")
+
   tab.resize(360, 700)
   expect not tab.overflows_horizontally(css("html"))
 }

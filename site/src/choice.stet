@@ -1,0 +1,21 @@
+// Which city is being played. That's in the address, so that a link or Back leads to the same one.
+import router
+import time
+import ./city { CityNumber }
+
+// Everyone gets the same city on a given day, which is numbered by its date in UTC.
+pub var today = number_of_day(time.date(Clock.now()))
+
+pub live number = number_in(router.query("city")) else @today
+
+fn number_of_day(day: time.Date) -> CityNumber {
+  Int(day.year).floor_mod(100) * 10_000 + Int(day.month) * 100 + day.day
+}
+
+fn number_in(query: Text?) -> CityNumber? { CityNumber.of(try (try query).to_int()) }
+
+pub fn go_to_new_city() {
+  var next = @number
+  while next == @number { next = 1 + Random.below(9999) }
+  router.push("?city={next}")
+}

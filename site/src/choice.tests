@@ -1,0 +1,31 @@
+import test_tabs { css, wait }
+import ./player { open_city }
+
+expect time.Date.parse("2027-01-08").map(number_of_day) == 270108
+expect time.Date.parse("2100-01-01").map(number_of_day) == 101
+
+test "an address without a usable number gets today's city" with test_tabs {
+  tab = open_city(address: each("/", "/?city=0", "/?city=1000000", "/?city=paris")).tab
+  expect tab.has_text(css(".city"), "today's city")
+}
+
+test "a new city is in the address, and outlasts a reload" with test_tabs {
+  tab = open_city().tab
+  tab.click("New city")
+  title = tab.texts(css(".city")).join("")
+  (_, chosen) = tab.address().cut('=')
+  expect chosen != "1" and title.ends_with("No. {chosen else ""}")
+  tab.reload()
+  expect tab.is_visible(title)
+}
+
+test "going back in the middle of a round leads to the earlier city's briefing" with test_tabs {
+  tab = open_city().tab
+  tab.click("New city")
+  tab.click("Start the round")
+  tab.press("right")
+  tab.back()
+  wait(1s)
+  expect tab.is_visible("Brammouth, No. 1") and tab.is_visible("Start the round")
+  expect tab.texts(css(".parcels b")) == ["Windmill", "Opera", "Cathedral"]
+}
