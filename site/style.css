@@ -44,17 +44,21 @@ button.primary { background: var(--gold); color: var(--night) }
 .game > header {
   grid-area: header;
   display: grid;
-  grid-template-columns: 1fr auto;
+  grid-template-columns: minmax(0, 1fr) auto auto;
   align-items: center;
   gap: 0;
   padding: var(--pad);
 }
 
-h1 { grid-column: 1; font-size: 1.45rem; line-height: 1.2; white-space: nowrap }
+h1 { grid-column: 1; font-size: 1.35rem; line-height: 1.2; white-space: nowrap }
 .city { grid-column: 1; color: var(--dim); font-size: 0.85rem }
 
 .clock { grid-area: 1 / 2 / span 2; font-size: 1.7rem; font-weight: 700; line-height: 1; text-align: end }
 .clock small { display: block; font-size: 0.7rem; letter-spacing: 0.1em; text-transform: uppercase }
+
+.menu-button { grid-area: 1 / 3 / span 2; margin-inline: 0.5rem -0.4rem }
+
+.paused { position: absolute; top: 0.7rem; left: 50%; padding: 0.2rem 0.9rem; border-radius: 1rem; background: var(--cream); color: var(--night); font-weight: 700; translate: -50%; pointer-events: none }
 
 .parcels { grid-area: parcels; display: grid; gap: 0.3rem; margin: 0; padding: 0 var(--pad) }
 .parcels li { display: flex; align-items: center; gap: 0.5rem; margin: 0; color: var(--gold) }
@@ -62,6 +66,8 @@ h1 { grid-column: 1; font-size: 1.45rem; line-height: 1.2; white-space: nowrap }
 .parcels small { margin-inline-start: auto }
 
 .briefing { grid-area: middle; display: grid; align-content: start; gap: 0.8rem; padding: 1.6rem var(--pad) 0; overflow: auto }
+.briefing .tips { margin: 0.4rem 0; padding: 0.8rem 0; border-block: 1px solid var(--edge); list-style: none; line-height: 1.8 }
+.briefing .tips b { color: var(--gold) }
 .briefing .record { color: var(--mint) }
 .briefing .lead { font: italic 1.5rem / 1.25 var(--font-heading) }
 
@@ -110,11 +116,16 @@ h1 { grid-column: 1; font-size: 1.45rem; line-height: 1.2; white-space: nowrap }
 .controls .step { flex-basis: 100%; min-height: 3.75rem; font-size: 1.1rem; font-weight: 700 }
 .controls .step[aria-disabled="true"] { background: var(--raised); color: var(--dim); opacity: 1; outline-color: var(--dim) }
 
+.menu { width: 34rem; border: 1px solid var(--edge) }
+.menu h2 { outline: none }
+.menu ul { display: grid; gap: 0.4rem; margin-block: 0.8rem; padding-inline-start: 1.1rem }
+.menu footer { display: flex; flex-wrap: wrap; justify-content: end; gap: 0.5rem; margin-top: 1rem }
+
 .key { font-size: 0.8rem }
 .key kbd { background: none; color: inherit; border-color: currentColor; box-shadow: none }
 
 @media (hover: none) {
-  .key { display: none }
+  .key, .menu .shortcuts { display: none }
 }
 
 /* On a phone the map goes in the middle, and the controls go under the thumb. */
@@ -139,4 +150,5 @@ h1 { grid-column: 1; font-size: 1.45rem; line-height: 1.2; white-space: nowrap }
   .controls .step { min-height: 3.25rem }
   .briefing { gap: 0.3rem; padding-top: var(--pad); font-size: 0.9rem }
   .briefing .lead { font-size: 1.2rem }
+  .briefing .tips, .briefing .muted { display: none }
 }

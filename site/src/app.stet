@@ -4,6 +4,7 @@ import widgets/toasts { ToastList }
 import ./board_view { Board }
 import ./game
 import ./keys
+import ./menu { MenuButton }
 import ./panel { Briefing, Controls, Parcels }
 import ./results { Results }
 import ./sky_view { SkyView }
@@ -17,18 +18,19 @@ view Page() {
     } else {
       <Round/>
     }
-    <ToastList class="dark"/>
+    <ToastList/>
   </div>
 }
 
 view Round() {
-  <main class="dark game">
+  <main class="game">
     <header>
       <h1>"Mind the Sky Gap"</h1>
       <p class="city">{game.city_title}</p>
       if game.phase == :playing {
         <p class="clock"><small>"tick "</small><span>"{game.tick}"</span></p>
       }
+      <MenuButton/>
     </header>
     <Parcels/>
     <SkyView/>

@@ -14,6 +14,7 @@ pub var courier = Courier(@city.sky())
 pub var phase = Phase.briefing
 pub var pacer = Pacer()
 pub var is_paused = false
+pub var is_menu_open = false
 var skip_until: Tick? = none
 
 pub live tick = @courier.journey.tick()
@@ -54,12 +55,13 @@ fn reset(to: Phase) {
   @courier = Courier(@city.sky())
   @pacer = Pacer()
   @is_paused = false
+  @is_menu_open = false
   @skip_until = none
   @phase = to
 }
 
 pub fn run_frame(seconds: F64) {
-  if @phase != :playing or not @pacer.run(seconds, @pace) { return }
+  if @phase != :playing or @is_menu_open or not @pacer.run(seconds, @pace) { return }
   earlier_aim = @aim
   @courier.wait()
   if @skip_until == @tick { stop_skipping() }
@@ -68,7 +70,7 @@ pub fn run_frame(seconds: F64) {
 
 // The last step is given a moment to land before the results cover it.
 task finish {
-  run while @phase == :playing and @is_delivered
+  run while @phase == :playing and @is_delivered and not @is_menu_open
 
   await sleep(1500ms)
   @phase = :finished
@@ -107,3 +109,7 @@ pub fn toggle_pause() {
   stop_skipping()
   @is_paused = not @is_paused
 }
+
+pub fn open_menu() { @is_menu_open = true }
+
+pub fn close_menu() { @is_menu_open = false }

@@ -2,7 +2,7 @@
 import widgets/shortcuts { Command }
 import ./game
 
-pub type Order = step | mark_next | mark_previous | skip | pause
+pub type Order = step | mark_next | mark_previous | skip | pause | help
 
 pub const commands: List<Command<Order>> = [
   Command { id: :step, label: "Step across", keys: "space" },
@@ -10,6 +10,7 @@ pub const commands: List<Command<Order>> = [
   Command { id: :mark_previous, label: "Mark the one before", keys: "up" },
   Command { id: :skip, label: "Skip ahead to it", keys: "right" },
   Command { id: :pause, label: "Pause or resume", keys: "p" },
+  Command { id: :help, label: "Show this help", keys: "?" },
 ]
 
 var listener = shortcuts.Listener()
@@ -26,5 +27,6 @@ pub fn press(event: KeyEvent) {
     :mark_previous => game.move_mark(is_down: false)
     :skip => game.skip()
     :pause => game.toggle_pause()
+    :help => game.open_menu()
   }
 }

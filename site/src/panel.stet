@@ -13,7 +13,14 @@ pub view Briefing() {
       "Thirty-six airships loop over {game.city.name()}, and none will stop for you. "
       "Step across whenever a ship or a tower comes alongside."
     </p>
-    <p class="muted">"The wrong way is sometimes the quick way."</p>
+    <ol class="tips">
+      <li><b>"Step"</b>" to whatever is outlined in white."</li>
+      <li><b>"Mark"</b>" a ship to see where it goes."</li>
+      <li><b>"Pause"</b>" to think. Only ticks count."</li>
+    </ol>
+    <p class="muted">
+      "Afterward you'll see the earliest journey that the timetable allowed. The wrong way is sometimes the quick way."
+    </p>
     if records.best_in(game.city.number) is some(ticks) {
       <p class="record">"Your best here is {ticks} ticks."</p>
     }

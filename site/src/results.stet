@@ -20,7 +20,7 @@ import ./verdict
 pub view Results(city: City, journey: Journey) {
   live behind = verdict.ticks_behind(city, journey)
 
-  <main class="dark results" on.mount={replay.load(journey.tick())}>
+  <main class="results" on.mount={replay.load(journey.tick())}>
     <header>
       <div>
         <p class="city">{game.city_title}</p>

@@ -1,0 +1,40 @@
+// The dialog with the rules, the keys, and the ways out of a round.
+import icons { Icon }
+import widgets/dialog
+import widgets/shortcuts
+import ./choice
+import ./game
+import ./keys
+
+pub view MenuButton() {
+  <button class="ghost icon menu-button" aria-label="Help and options" on.click={game.open_menu()}>
+    <Icon name={icons.menu}/>
+  </button>
+  if game.is_menu_open { <Menu/> }
+}
+
+view Menu() {
+  <dialog.Dialog aria-label="How to play" class="menu" on.close={game.close_menu()}>
+    <h2 tabindex="-1" autofocus>"How to play"</h2>
+    <ul>
+      <li>
+        "Stand on each of the three towers with a gold pin, in any order, in as few ticks as you can."
+      </li>
+      <li>
+        "A ship or a tower is in reach while its middle is inside the circle around you. "
+        "A step goes to the one that's outlined in white, and takes a tick."
+      </li>
+      <li>
+        "Mark a ship, on the map or in the list, to see its loop. "
+        "It gets the outline when it arrives, and Skip runs the clock on to it."
+      </li>
+      <li>"Pausing costs nothing. Skip and step while paused to play in turns."</li>
+    </ul>
+    <shortcuts.Sheet commands={keys.commands}/>
+    <footer>
+      if game.phase == :playing { <button on.click={game.start()}>"Start over"</button> }
+      <button on.click={choice.go_to_new_city()}>"New city"</button>
+      <button class="primary" on.click={game.close_menu()}>"Close"</button>
+    </footer>
+  </dialog.Dialog>
+}
