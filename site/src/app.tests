@@ -77,8 +77,20 @@ test "the map shows the ships on time, the courier aboard, and a ring round the 
 test "a parcel is ticked off when the courier steps onto its tower" {
   player = start_round()
   player.ride(["Peony", "Opera"])
+  player.tab.resize(1280, 800)
   expect player.tab.texts(css(".parcels b")) == ["Windmill", "Opera", "Cathedral"]
   expect player.tab.texts(css(".parcels small"))
     == ["a bolt of sailcloth", "tick 95", "a bell rope"]
   expect player.tab.texts(css(".delivered b")) == ["Opera"]
+}
+
+test "a phone, held either way, shows the map, a connection and the controls" {
+  (width, height) = each((360, 640), (800, 360))
+  tab = start_round().tab
+  tab.resize(width, height)
+  wait(200ms)
+  expect not tab.overflows_horizontally(css("html"))
+  (row, step) = (tab.bounding_box(css("#connection-10")), tab.bounding_box(css(".step")))
+  expect row.y + row.height <= step.y and step.y + step.height <= F64(height)
+  expect tab.bounding_box(css(".map")).height >= 350.0
 }

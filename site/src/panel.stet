@@ -53,6 +53,7 @@ pub view Controls() {
     <button
       class="primary step"
       autofocus
+      class.idle={game.aim is none}
       aria-disabled={game.aim is none and not game.is_skipping}
       on.click={game.step()}
     >
@@ -71,14 +72,16 @@ pub view Controls() {
     </button>
     <button class="skip" aria-disabled={game.skip_stop is none} on.click={game.skip()}>
       <Icon name={icons.fast_forward}/>
-      <span>
+      <span class="words">
         if game.skip_stop is some(stop) { "Skip to {fleet.name_of(stop.deck)}" } else { "Skip" }
       </span>
       <Key keys="right"/>
     </button>
     <button class="pause" on.click={game.toggle_pause()}>
       <Icon name={if game.is_paused { icons.play } else { icons.pause }}/>
-      if game.is_paused { "Resume" } else { "Pause" }
+      <span class="words">
+        if game.is_paused { "Resume" } else { "Pause" }
+      </span>
       <Key keys="p"/>
     </button>
   </div>

@@ -5,6 +5,7 @@ import ../fleet { Tower }
 import ../journey { Journey }
 import ../point { Point }
 import ../scene { Scene }
+import ../sky { Deck }
 import ./pen { Pen, box, cream, disc, glow, gold, line, night, oval, placed, ring, shape }
 
 const mint: Literal = "#8be0b0"
@@ -38,13 +39,22 @@ pub fn paint_tower_names(pen: Pen, scene: Scene, towers: [Tower], color: Str) {
 pub fn paint_addresses(pen: Pen, scene: Scene, journey: Journey) {
   size = scene.lens.sprite_scale()
   for parcel, address in journey.sky.addresses {
-    is_delivered = journey.delivered_at(parcel) is some(tick) and F64(tick) <= scene.time + 0.6
-    paint_tower_names(pen, scene, [Tower.all[address]], if is_delivered { mint } else { gold })
+    is_delivered = is_served(scene, journey, address)
     bob = if is_delivered { 0.0 } else { 3.0 * (scene.seconds * 2.5 + F64(parcel)).sin() }
     placed(pen, scene.pixel(address) + Point { y: bob - 70.0 } * size, size, () => {
       if is_delivered { paint_check(pen) } else { paint_parcel(pen) }
     })
   }
+
+  for address in journey.sky.addresses {
+    color = if is_served(scene, journey, address) { mint } else { gold }
+    paint_tower_names(pen, scene, [Tower.all[address]], color)
+  }
+}
+
+// A parcel changes hands in the middle of the step onto its tower.
+fn is_served(scene: Scene, journey: Journey, address: Deck) -> Bool {
+  journey.decks.find(address) is some(tick) and F64(tick) - 0.5 <= scene.time
 }
 
 fn paint_parcel(pen: Pen) {

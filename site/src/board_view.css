@@ -1,0 +1,99 @@
+.board {
+  grid-area: middle;
+  display: flex;
+  flex-direction: column;
+  min-height: 0;
+  margin-top: var(--pad);
+  border-top: 1px solid var(--edge);
+}
+
+.board > header { display: grid; gap: 0.1rem; padding: 0.8rem var(--pad) 0.5rem }
+.board h2 { display: flex; align-items: center; gap: 0.5rem; font-size: 1.2rem }
+
+.board ol {
+  display: grid;
+  align-content: start;
+  gap: 0.25rem;
+  margin: 0;
+  padding: 0.2rem var(--pad);
+  overflow: auto;
+  list-style: none;
+  scrollbar-width: thin;
+}
+
+.board li { margin: 0 }
+
+.connection {
+  display: grid;
+  grid-template: "blimp name when" auto "blimp passes when" auto / auto minmax(0, 1fr) auto;
+  align-content: center;
+  align-items: center;
+  gap: 0 0.6rem;
+  width: 100%;
+  height: 2.85rem;
+  padding: 0 0.7rem;
+  border: 1.5px solid transparent;
+  border-radius: var(--radius);
+  background: var(--raised);
+  line-height: 1.2;
+  text-align: start;
+}
+
+.connection:hover { border-color: var(--edge) }
+.connection[aria-pressed="true"] { border: 1.5px dashed var(--cream) }
+.connection.aimed { border: 1.5px solid white; background: #343a6b }
+.connection .swatch { grid-area: blimp }
+.connection b { grid-area: name }
+.connection .when { grid-area: when; color: var(--dim); white-space: nowrap }
+.connection.open .when { color: var(--cream); font-weight: 700 }
+.connection .passes { grid-area: passes }
+.board > header .passes { min-height: 1lh }
+
+.board h3 {
+  padding: 0 var(--pad) 0.2rem;
+  color: var(--dim);
+  font: 600 0.7rem var(--font-sans);
+  letter-spacing: 0.1em;
+  text-transform: uppercase;
+}
+
+.passes { overflow: hidden; color: var(--gold); text-overflow: ellipsis; white-space: nowrap }
+
+/* A ship's swatch is a little envelope, and a tower's is a little tower. */
+.swatch {
+  display: inline-block;
+  flex: none;
+  width: 1.4rem;
+  height: 0.7rem;
+  border-radius: 60% 45% 45% 60% / 50%;
+}
+
+.swatch.tower {
+  height: 1.1rem;
+  border-radius: 0;
+  clip-path: polygon(50% 0, 75% 35%, 62% 35%, 70% 100%, 30% 100%, 38% 35%, 25% 35%);
+}
+
+@media (max-aspect-ratio: 1), (max-height: 36rem) {
+  .board { margin: 0 }
+  .board > header { display: flex; align-items: center; gap: 0.6rem; padding-block: 0.4rem 0.2rem }
+  .board h2 { font-size: 1rem; white-space: nowrap }
+  .board h3 { display: none }
+}
+
+@media (max-aspect-ratio: 1) {
+  .board ol {
+    grid-auto-flow: column;
+    grid-auto-columns: 9.6rem;
+    height: 3.3rem;
+    overflow-y: hidden;
+    scrollbar-width: none;
+  }
+
+  .connection {
+    grid-template-areas: "blimp name when" "blimp passes passes";
+    gap: 0 0.35rem;
+    padding: 0 0.45rem;
+    font-size: 0.85rem;
+  }
+}

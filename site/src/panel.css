@@ -1,0 +1,66 @@
+.parcels { grid-area: parcels; display: grid; gap: 0.3rem; margin: 0; padding: 0 var(--pad) }
+.parcels li { display: flex; align-items: center; gap: 0.5rem; margin: 0; color: var(--gold) }
+.parcels li.delivered { color: var(--mint) }
+.parcels small { margin-inline-start: auto }
+
+.briefing {
+  grid-area: middle;
+  display: grid;
+  align-content: start;
+  gap: 0.8rem;
+  padding: 1.6rem var(--pad) 0;
+  overflow: auto;
+}
+
+.briefing .tips {
+  margin: 0.4rem 0;
+  padding: 0.8rem 0;
+  border-block: 1px solid var(--edge);
+  list-style: none;
+  line-height: 1.8;
+}
+
+.briefing .tips b { color: var(--gold) }
+.briefing .record { color: var(--mint) }
+.briefing .lead { font: italic 1.5rem / 1.25 var(--font-heading) }
+
+.controls { grid-area: controls; display: flex; flex-wrap: wrap; gap: 0.5rem; padding: var(--pad) }
+.controls button { flex: 1; min-width: 0; min-height: 2.75rem; padding-inline: 0.6rem }
+.controls .words { overflow: hidden; text-overflow: ellipsis; white-space: nowrap }
+.controls .pause { flex: 0 0 7.5rem }
+.controls .step { flex-basis: 100%; min-height: 3.75rem; font-size: 1.1rem; font-weight: 700 }
+
+.controls .step.idle {
+  background: var(--raised);
+  color: var(--dim);
+  opacity: 1;
+  outline-color: var(--dim);
+}
+
+.key { font-size: 0.8rem }
+.key :global(kbd) { background: none; color: inherit; border-color: currentColor; box-shadow: none }
+
+@media (hover: none) {
+  .key { display: none }
+}
+
+@media (max-aspect-ratio: 1), (max-height: 36rem) {
+  .parcels {
+    display: flex;
+    justify-content: space-between;
+    padding-bottom: var(--pad);
+    font-size: 0.85rem;
+  }
+
+  .parcels li { gap: 0.25rem }
+  .parcels small, .key, .briefing .tips, .briefing .muted { display: none }
+  .briefing { gap: 0.3rem; padding-top: var(--pad); font-size: 0.9rem }
+  .briefing .lead { font-size: 1.2rem }
+
+  /* The buttons share one row, and Skip and Pause keep their words only for screen readers. */
+  .controls { flex-wrap: nowrap }
+  .controls button { flex: none }
+  .controls .step { flex: 1; min-height: 3.5rem }
+  .controls .skip, .controls .pause { flex: 0 0 3.5rem; font-size: 1.2rem }
+  .controls .words { position: absolute; width: 1px; clip-path: inset(50%) }
+}
