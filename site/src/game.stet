@@ -15,6 +15,7 @@ pub var phase = Phase.briefing
 pub var pacer = Pacer()
 pub var is_paused = false
 pub var is_menu_open = false
+pub var is_racing = false
 var skip_until: Tick? = none
 
 pub live tick = @courier.journey.tick()
@@ -49,7 +50,11 @@ task follow_address {
   reset(:briefing)
 }
 
-pub fn start() { reset(:playing) }
+// In a race, a ghost takes the earliest journey while the player takes theirs.
+pub fn start(as_race: Bool = false) {
+  reset(:playing)
+  @is_racing = as_race
+}
 
 fn reset(to: Phase) {
   @courier = Courier(@city.sky())

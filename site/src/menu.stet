@@ -32,7 +32,7 @@ view Menu() {
     </ul>
     <shortcuts.Sheet commands={keys.commands}/>
     <footer>
-      if game.phase == :playing { <button on.click={game.start()}>"Start over"</button> }
+      if game.phase == :playing { <button on.click={game.start(as_race: game.is_racing)}>"Start over"</button> }
       <button on.click={choice.go_to_new_city()}>"New city"</button>
       <button class="primary" on.click={game.close_menu()}>"Close"</button>
     </footer>

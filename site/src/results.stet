@@ -39,6 +39,7 @@ pub view Results(city: City, journey: Journey) {
       <div class="actions">
         <button on.click={await copy_challenge(city, journey)}>"Copy a challenge"</button>
         <button on.click={game.start()}>"Try again"</button>
+        <button on.click={game.start(as_race: true)}>"Race the earliest"</button>
         <button class="primary" on.click={choice.go_to_new_city()}>"New city"</button>
       </div>
     </header>

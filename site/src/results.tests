@@ -1,5 +1,5 @@
 import test_tabs { TestColor, css, wait }
-import ./player { Player, best_way, finish_round, lazy_way, peony }
+import ./player { Player, best_way, finish_round, lazy_way, peony, pixel_of }
 import ./point { Point }
 
 with test_tabs
@@ -86,4 +86,16 @@ test "the earliest journey can be played from the page, and then played again" {
   player.tab.click("Try again")
   expect player.tick() == 0 and player.tab.count(css(".delivered")) == 0
   player.wait_until(3)
+}
+
+test "a race has a ghost that sets off on the earliest journey, and a plain round has none" {
+  set_time_limit(120s)
+  is_race = each(true, false)
+  player = finish_round(best_way)
+  player.tab.click(if is_race { "Race the earliest" } else { "Try again" })
+  player.pause_at(36)
+
+  // The ghost's name is on a dark plate over Peony, where there's otherwise only thin cloud.
+  plate = player.color_at(pixel_of(peony, 36) + Point { y: -42.0 })
+  expect (plate.a > 190) == is_race
 }

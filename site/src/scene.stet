@@ -1,5 +1,6 @@
 // Where everything is on a canvas at one moment. Between whole ticks, ships glide from one spot of
 // their timetable to the next.
+import ./journey { Journey }
 import ./lens { Lens }
 import ./point { Point }
 import ./sky { Deck, Sky }
@@ -25,6 +26,14 @@ pub fn Scene.deck_under(self, pointer: Point) -> Deck? {
   }
 
   nearest
+}
+
+// The decks that a journey is between at this time, and how far across it is. While it's riding,
+// and after its end, the two are the same.
+pub fn Scene.crossing(self, journey: Journey) -> (Deck, Deck, F64) {
+  tick = @time.floor().to_int_clamped(0, journey.tick())
+  (from, to) = (journey.decks[tick], journey.decks[min(tick + 1, journey.tick())])
+  (from, to, if from == to { 0.0 } else { max(@time - F64(tick), 0.0) })
 }
 
 pub fn Scene.heading(self, ship: Deck) -> F64 {

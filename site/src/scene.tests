@@ -1,4 +1,4 @@
-import ./small_skies { ferry, two_ships }
+import ./small_skies { depot, ferry, travel, two_ships }
 
 fn scene_at(time: F64) -> Scene {
   Scene { sky: Frozen.of(two_ships()), lens: Lens { width: 1500.0, height: 1000.0 }, time }
@@ -19,4 +19,11 @@ test "the pointer picks the nearer of two decks, and nothing in open sky" {
   expect scene_at(1.0).deck_under(Point { y: 30.0 }) == ferry
   expect scene_at(1.0).deck_under(Point { y: 20.0 }) == scene_at(1.0).sky.depot
   expect scene_at(1.0).deck_under(Point { y: 100.0 }) is none
+}
+
+test "a replayed courier crosses during the tick of the step, and stays put after the end" {
+  journey = travel([depot, ferry])
+  expect scene_at(-0.4).crossing(journey) == (depot, depot, 0.0)
+  expect scene_at(1.25).crossing(journey) == (depot, ferry, 0.25)
+  expect scene_at(9.5).crossing(journey) == (ferry, ferry, 0.0)
 }

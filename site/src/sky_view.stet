@@ -66,6 +66,7 @@ fn paint(canvas: HTMLCanvasElement, seconds: F64) {
     aim: game.aim,
     previewed: [hovered, game.courier.mark, game.aim].filter_map(deck => deck),
     connections: game.connections,
+    ghost: if game.is_racing { game.city.best } else { none },
     hop: min(game.pacer.since_step / hop_seconds, 1.0),
   })
 }

@@ -13,6 +13,7 @@ import ./ships { paint_ship }
 import ./traffic
 
 const highlight: Literal = "#ffffff"
+const ghost_blue: Literal = "#bfe6ff"
 
 pub fn paint_briefing(pen: Pen, scene: Scene, journey: Journey) {
   traffic.paint_clouds(pen, scene)
@@ -32,7 +33,7 @@ pub fn paint_briefing(pen: Pen, scene: Scene, journey: Journey) {
 }
 
 // `aim` is the deck that a press would step to, and `previewed` those whose loops are to be shown.
-pub data Cues { aim: Deck?, previewed: List<Deck>, connections: List<Connection>, hop: F64 }
+pub data Cues { aim: Deck?, previewed: List<Deck>, connections: List<Connection>, ghost: Journey?, hop: F64 }
 
 pub fn paint_play(pen: Pen, scene: Scene, journey: Journey, cues: Cues) {
   traffic.paint_clouds(pen, scene)
@@ -48,9 +49,18 @@ pub fn paint_play(pen: Pen, scene: Scene, journey: Journey, cues: Cues) {
   paint_meeting_places(pen, scene, journey, cues)
   traffic.paint_ships(pen, scene)
   paint_addresses(pen, scene, journey)
+  if cues.ghost is some(ghost) { paint_ghost(pen, scene, ghost) }
   paint_transfer(pen, scene, journey.deck(), cues)
   just_left = journey.decks.last_where(deck => deck != journey.deck()) else journey.deck()
   paint_courier(pen, scene, scene.pixel(just_left), scene.pixel(journey.deck()), cues.hop)
+}
+
+fn paint_ghost(pen: Pen, scene: Scene, ghost: Journey) {
+  (from, to, hop) = scene.crossing(ghost)
+  (start, end) = (scene.pixel(from), scene.pixel(to))
+  faded(pen, 0.6, () => paint_courier(pen, scene, start, end, hop))
+  above = start.toward(end, hop) - Point { y: 36.0 * scene.lens.sprite_scale() + 16.0 }
+  paint_label(pen, scene, "Ghost", above, ghost_blue)
 }
 
 // The ships that matter now are painted again, so that they're on top of any crowd.

@@ -55,14 +55,11 @@ fn paint_step(pen: Pen, scene: Scene, from: Leg, to: Leg) {
   }
 }
 
-// The courier as of the scene's time, with the ships that they're on or between.
-pub fn paint_traveler(pen: Pen, scene: Scene, journey: Journey) {
-  tick = scene.time.floor().to_int_clamped(0, journey.tick())
-  (from, to) = (journey.decks[tick], journey.decks[min(tick + 1, journey.tick())])
+fn paint_traveler(pen: Pen, scene: Scene, journey: Journey) {
+  (from, to, hop) = scene.crossing(journey)
   for deck in [from, to] {
     if fleet.is_ship(deck) { paint_ship(pen, scene, deck) }
   }
 
-  hop = if from == to { 0.0 } else { (scene.time - F64(tick)).clamp(0.0, 1.0) }
   paint_courier(pen, scene, scene.pixel(from), scene.pixel(to), hop)
 }
