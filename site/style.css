@@ -80,6 +80,7 @@ h1 { grid-column: 1; font-size: 1.35rem; line-height: 1.2; white-space: nowrap }
 
 .menu { width: 34rem; border: 1px solid var(--edge) }
 .menu h2 { outline: none }
+.menu label { align-self: center; margin-inline-end: auto }
 .menu ul { display: grid; gap: 0.4rem; margin-block: 0.8rem; padding-inline-start: 1.1rem }
 .menu footer { display: flex; flex-wrap: wrap; justify-content: end; gap: 0.5rem; margin-top: 1rem }
 

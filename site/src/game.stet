@@ -6,6 +6,7 @@ import ./courier { Courier }
 import ./pacer { Pace, Pacer }
 import ./records
 import ./sky { Deck, Tick }
+import ./sound
 
 pub type Phase = briefing | playing | finished
 
@@ -54,6 +55,7 @@ task follow_address {
 pub fn start(as_race: Bool = false) {
   reset(:playing)
   @is_racing = as_race
+  sound.wake()
 }
 
 fn reset(to: Phase) {
@@ -70,7 +72,9 @@ pub fn run_frame(seconds: F64) {
   earlier_aim = @aim
   @courier.wait()
   if @skip_until == @tick { stop_skipping() }
-  if earlier_aim is not none and @aim != earlier_aim { @pacer.note_jump_of_highlight() }
+  if @aim is none or @aim == earlier_aim { return }
+  if earlier_aim is not none { @pacer.note_jump_of_highlight() }
+  sound.play(:alongside)
 }
 
 // The last step is given a moment to land before the results cover it.
@@ -84,9 +88,16 @@ task finish {
 pub fn step() {
   if @is_skipping { return stop_skipping() }
   if @phase != :playing or not @pacer.is_steady() { return }
-  if not @courier.step() { return }
+  to = @aim else return
+  is_delivery = @courier.journey.is_due_at(to)
+  _ = @courier.step()
   @pacer.note_step()
-  if @is_delivered { records.note(@city.number, @tick) }
+  if @is_delivered {
+    records.note(@city.number, @tick)
+    sound.play(:last_delivery)
+  } else {
+    sound.play(if is_delivery { :delivery } else { :step })
+  }
 }
 
 pub fn set_mark(mark: Deck?) {

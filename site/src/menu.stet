@@ -5,6 +5,7 @@ import widgets/shortcuts
 import ./choice
 import ./game
 import ./keys
+import ./sound
 
 pub view MenuButton() {
   <button class="ghost icon menu-button" aria-label="Help and options" on.click={game.open_menu()}>
@@ -32,7 +33,18 @@ view Menu() {
     </ul>
     <shortcuts.Sheet commands={keys.commands}/>
     <footer>
-      if game.phase == :playing { <button on.click={game.start(as_race: game.is_racing)}>"Start over"</button> }
+      <label>
+        <input
+          type="checkbox"
+          role="switch"
+          checked={sound.is_on}
+          on.change={sound.set_on(checked)}
+        />
+        "Sound"
+      </label>
+      if game.phase == :playing {
+        <button on.click={game.start(as_race: game.is_racing)}>"Start over"</button>
+      }
       <button on.click={choice.go_to_new_city()}>"New city"</button>
       <button class="primary" on.click={game.close_menu()}>"Close"</button>
     </footer>

@@ -34,3 +34,13 @@ test "a new city closes the menu" {
   tab.click("New city")
   expect tab.is_visible("Start the round") and not tab.is_visible("How to play")
 }
+
+test "sound that's turned off stays off after a reload" {
+  tab = start_round().tab
+  tab.click("Help and options")
+  expect tab.is_checked("Sound")
+  tab.click("Sound")
+  tab.reload()
+  tab.click("Help and options")
+  expect not tab.is_checked("Sound")
+}

@@ -4,7 +4,6 @@ import ./board_view
 import ./game
 import ./lens { Lens }
 import ./map_view { MapView }
-import ./pacer { hop_seconds }
 import ./paint/pen { fresh_pen }
 import ./paint/play { Cues, paint_briefing, paint_play }
 import ./point { Point }
@@ -67,6 +66,6 @@ fn paint(canvas: HTMLCanvasElement, seconds: F64) {
     previewed: [hovered, game.courier.mark, game.aim].filter_map(deck => deck),
     connections: game.connections,
     ghost: if game.is_racing { game.city.best } else { none },
-    hop: min(game.pacer.since_step / hop_seconds, 1.0),
+    since_step: game.pacer.since_step,
   })
 }

@@ -76,6 +76,17 @@ fn paint_check(pen: Pen) {
   )
 }
 
+// Sparks fly out from a delivery, and fade as `age` goes from 0 to 1.
+pub fn paint_sparks(pen: Pen, scene: Scene, middle: Point, age: F64) {
+  if age >= 1.0 { return }
+  size = scene.lens.sprite_scale()
+  spread = 120.0 * size * (1.0 - (1.0 - age).powi(3))
+  for spark in 0..24 {
+    at = middle + Point.polar(F64(spark) * 2.4, spread * (0.5 + F64(spark % 4) / 6.0))
+    disc(pen, at, 6.0 * size * (1.0 - age), if spark % 2 == 0 { gold } else { mint })
+  }
+}
+
 // `hop` is how far the courier has got from one deck to the next, from 0 to 1.
 pub fn paint_courier(pen: Pen, scene: Scene, from: Point, to: Point, hop: F64) {
   size = max(scene.lens.sprite_scale(), 0.6)

@@ -4,10 +4,12 @@ import math { tau }
 import ../board { Connection }
 import ../fleet { Tower }
 import ../journey { Journey }
+import ../legs { legs_of }
+import ../pacer { hop_seconds }
 import ../point { Point }
 import ../scene { Scene }
 import ../sky { Deck, reach }
-import ./markers { paint_addresses, paint_courier, paint_label, paint_tower_names }
+import ./markers { paint_addresses, paint_courier, paint_label, paint_sparks, paint_tower_names }
 import ./pen { Pen, cream, disc, faded, line, night, ring }
 import ./ships { paint_ship }
 import ./traffic
@@ -33,7 +35,13 @@ pub fn paint_briefing(pen: Pen, scene: Scene, journey: Journey) {
 }
 
 // `aim` is the deck that a press would step to, and `previewed` those whose loops are to be shown.
-pub data Cues { aim: Deck?, previewed: List<Deck>, connections: List<Connection>, ghost: Journey?, hop: F64 }
+pub data Cues {
+  aim: Deck?,
+  previewed: List<Deck>,
+  connections: List<Connection>,
+  ghost: Journey?,
+  since_step: F64,
+}
 
 pub fn paint_play(pen: Pen, scene: Scene, journey: Journey, cues: Cues) {
   traffic.paint_clouds(pen, scene)
@@ -51,8 +59,15 @@ pub fn paint_play(pen: Pen, scene: Scene, journey: Journey, cues: Cues) {
   paint_addresses(pen, scene, journey)
   if cues.ghost is some(ghost) { paint_ghost(pen, scene, ghost) }
   paint_transfer(pen, scene, journey.deck(), cues)
-  just_left = journey.decks.last_where(deck => deck != journey.deck()) else journey.deck()
-  paint_courier(pen, scene, scene.pixel(just_left), scene.pixel(journey.deck()), cues.hop)
+  paint_player(pen, scene, journey, cues.since_step)
+}
+
+fn paint_player(pen: Pen, scene: Scene, journey: Journey, since_step: F64) {
+  legs = legs_of(journey)
+  (previous, current) = (legs[max(legs.size, 2) - 2], legs[legs.size - 1])
+  here = scene.pixel(current.deck)
+  if current.is_delivery(journey) { paint_sparks(pen, scene, here, age: since_step) }
+  paint_courier(pen, scene, scene.pixel(previous.deck), here, min(since_step / hop_seconds, 1.0))
 }
 
 fn paint_ghost(pen: Pen, scene: Scene, ghost: Journey) {
