@@ -1,4 +1,4 @@
-import test_tabs { TestColor, css, wait }
+import test_tabs { TestColor, css, open_blank_tab, wait }
 import ./player { open_city, peony, pixel_of, post_office, robin, start_round }
 import ./point { Point }
 
@@ -93,4 +93,41 @@ test "a phone, held either way, shows the map, a connection and the controls" {
   (row, step) = (tab.bounding_box(css("#connection-10")), tab.bounding_box(css(".step")))
   expect row.y + row.height <= step.y and step.y + step.height <= F64(height)
   expect tab.bounding_box(css(".map")).height >= 350.0
+}
+
+test "a tap on a phone's turned map steps to the highlighted ship" {
+  tab = open_blank_tab()
+  tab.add_touch_screen()
+  tab.resize(390, 800)
+  tab.set_frame_rate(10)
+  tab.visit("/?city=1")
+  tab.tap("Start the round")
+  tab.tap("Pause")
+  tab.tap("Skip to Robin")
+  wait(3s)
+
+  canvas = css("canvas[role=img]")
+  frame = tab.bounding_box(canvas)
+  scale = min(frame.width / 1000.0, frame.height / 1500.0)
+  offset = (pixel_of(robin, 13) * 2.0 - Point { x: 750.0, y: 500.0 }) * scale
+  tab.finger_down(canvas, frame.width / 2.0 + offset.y, frame.height / 2.0 + offset.x)
+  tab.finger_up()
+  expect tab.texts(css(".board h2")) == ["Aboard Robin"]
+}
+
+test "the ships wait while the tab is hidden" {
+  player = start_round()
+  player.wait_until(5)
+  player.tab.hide()
+  wait(10m)
+  player.tab.show()
+  wait(100ms)
+  expect 5 <= player.tick() <= 6
+}
+
+test "pressing things at random breaks nothing" {
+  set_time_limit(120s)
+  tab = start_round().tab
+  tab.run_random_steps(60)
+  expect tab.count(css("h1")) == 1
 }

@@ -20,7 +20,8 @@ pub view Board() {
       <small class="passes">{passes(@deck, game.tick)}</small>
     </header>
     <h3>"Coming alongside, in ticks"</h3>
-    <ol key={@deck} tabindex="-1" on.pointerleave={@hovered = none}>
+    // Each deck gets a fresh list, which is scrolled to its top and has no row hovered.
+    <ol key={@deck} tabindex="-1" on.mount={@hovered = none} on.pointerleave={@hovered = none}>
       for connection in game.connections { <Row connection={connection}/> }
     </ol>
   </section>

@@ -64,3 +64,18 @@ test "on the map, a press marks a ship, a miss clears the mark, and only the hig
   player.press_map(pixel_of(robin, 17))
   expect player.tab.texts(css(".board h2")) == ["Aboard Robin"]
 }
+
+test "a ship's loop is drawn while its row is hovered, and not after" {
+  player = start_round()
+  player.pause_at(2)
+
+  // The loop is dashed, so this looks at several places along it.
+  places = [70, 71, 72, 73].map(tick => pixel_of(peony, tick))
+  expect places.all(place => player.color_at(place).a < 150)
+  player.tab.hover(css(".connection b", text: "Peony"))
+  wait(200ms)
+  expect places.any(place => player.color_at(place).a > 150)
+  player.tab.hover(css(".step"))
+  wait(200ms)
+  expect places.all(place => player.color_at(place).a < 150)
+}

@@ -44,6 +44,7 @@ fn scene_in(lens: Lens, seconds: F64 = 0.0) -> Scene {
 
 // The game moves on and is painted in the same frame, so a press never meets a stale highlight.
 fn animate(canvas: HTMLCanvasElement) {
+  @pointer = none
   var last_frame = await Window.next_frame()
   loop {
     now = await Window.next_frame()
