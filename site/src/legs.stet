@@ -10,8 +10,6 @@ pub fn legs_of(journey: Journey) -> List<Leg> {
 
   var legs: List<Leg> = [Leg { deck: journey.decks[0], first: 0, last: 0 }]
   for tick in 1..journey.decks.size {
-    invariant are_legs_of(legs, journey.decks[..tick])
-
     deck = journey.decks[tick]
     if deck == legs[legs.size - 1].deck {
       legs[legs.size - 1].last = tick

@@ -35,6 +35,7 @@ pub fn earliest(sky: Frozen<Sky>, deadline: Tick) -> Journey? {
   start = Journey(sky)
   reached[standing_of(sky, start.decks)] = start
   for tick in 0..=deadline {
+    // The map has just the standings that can be had by this tick, and no round ended sooner.
     invariant is_sound(sky, reached, tick) and has_everything(sky, reached, tick)
     invariant every rival: List<Deck> {
       if is_legal(sky, rival) and rival.size <= tick { not is_done(standing_of(sky, rival)) }
@@ -58,7 +59,6 @@ fn advance(sky: Sky, edit reached: Reached, tick: Tick) {
   spec before = reached
   arrivals = arrivals_at(sky, reached, tick)
   for standing, journey in arrivals {
-    invariant is_sound(sky, reached, tick + 1)
     invariant every known, _ in before { reached.has(known) }
     invariant every added, _ in arrivals { _rest.has(added) or reached.has(added) }
 
@@ -80,7 +80,6 @@ fn arrivals_at(sky: Sky, reached: Reached, tick: Tick) -> Reached {
 
   var arrivals = Reached()
   for standing, journey in reached {
-    invariant is_sound(sky, arrivals, tick + 1)
     invariant every done, _ in reached {
       _rest.has(done) or has_steps_from(sky, done, tick, reached, arrivals)
     }
@@ -107,8 +106,6 @@ fn add_steps_from(
 
   choices = sky.alongside(standing.deck, tick)
   for index, to in choices {
-    invariant is_sound(sky, arrivals, tick + 1)
-    invariant every known, _ in old arrivals { arrivals.has(known) }
     invariant every tried in choices[..index] {
       reached.has(after_step(sky, standing, tried))
         or arrivals.has(after_step(sky, standing, tried))

@@ -1,14 +1,12 @@
 // How a finished round compares with the earliest one.
 import ./city { City }
 import ./journey { Journey }
-import ./search { is_whole_round }
 
 // Nobody is ever told that they beat the timetable.
 pub fn ticks_behind(city: City, journey: Journey) -> Int {
   require journey.sky == city.best.sky and journey.is_complete()
   claim result >= 0
 
-  prove is_whole_round(city.best.sky, journey.decks)
   Int(journey.tick()) - city.best.tick()
 }
 
