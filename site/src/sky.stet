@@ -70,6 +70,14 @@ pub proof fn nobody_leaps_across_the_sky(sky: Sky, from: Deck, to: Deck, tick: T
   claim (Int(sky.spot(from, tick).y) - sky.spot(to, tick).y).abs() <= 64
 }
 
+// Nor is anybody stranded beside a ship that's plainly within reach.
+pub proof fn close_gangways_meet(sky: Sky, from: Deck, to: Deck, tick: Tick) {
+  require from != to and from < sky.tracks.size and to < sky.tracks.size
+  require (Int(sky.spot(from, tick).x) - sky.spot(to, tick).x).abs() <= 45
+  require (Int(sky.spot(from, tick).y) - sky.spot(to, tick).y).abs() <= 45
+  claim sky.can_step(from, to, tick)
+}
+
 pub proof fn every_lap_is_the_same(sky: Sky, deck: Deck, tick: Tick, later: Tick) {
   require deck < sky.tracks.size and later == tick + sky.tracks[deck].size
   claim sky.spot(deck, later) == sky.spot(deck, tick)
