@@ -1,0 +1,55 @@
+import test_tabs { TestColor, css, wait }
+import ./player { Player, peony, pixel_of, start_round }
+
+with test_tabs
+
+const opera = 4
+const red_coat = TestColor { r: 232, g: 54, b: 47, a: 255 }
+const canary_yellow = TestColor { r: 240, g: 216, b: 79, a: 255 }
+const gold = TestColor { r: 255, g: 201, b: 77, a: 255 }
+const mint = TestColor { r: 139, g: 224, b: 176, a: 255 }
+
+// Peony is flying fast at tick 36, in open sky.
+fn aboard_peony() -> Player {
+  player = start_round()
+  player.ride(["Peony"])
+  player.tab.press("p")
+  player.pause_at(36)
+  player
+}
+
+test "the courier is drawn at this very tick's spot, in a circle of 64 paces" {
+  player = aboard_peony()
+  here = pixel_of(peony, 36)
+  expect player.color_at(here + Point { y: -9.0 }) == red_coat
+  opacities = [29.0, 31.6, 34.5].map(down => player.color_at(here + Point { y: down }).a)
+  expect opacities[1] > opacities[0] + 30 and opacities[1] > opacities[2] + 30
+}
+
+test "a bead shows where a connection opens" {
+  player = aboard_peony()
+  expect player.board().has("Canary in 46")
+  expect player.color_at(pixel_of(peony, 82)) == canary_yellow
+}
+
+test "an address's gold pin turns green when its parcel is delivered" {
+  player = aboard_peony()
+  pin = pixel_of(opera, 0) + Point { y: -39.0 }
+  expect player.color_at(pin + Point { x: -8.5 }) == gold
+  player.ride(["Opera"])
+  wait(1s)
+  expect player.color_at(pin + Point { x: -3.0, y: -3.0 }) == mint
+}
+
+test "a press just as the highlight jumps is ignored, since it was meant for the other ship" {
+  player = start_round()
+  player.tab.click(css(".connection b", text: "Peony"))
+  player.wait_until(15)
+  expect player.offer() == "Step to Robin"
+  player.wait_until(16)
+  player.tab.press("space")
+  expect player.tab.texts(css(".board h2")) == ["At the Post Office"]
+  wait(200ms)
+  player.tab.press("space")
+  expect player.tab.texts(css(".board h2")) == ["Aboard Peony"]
+}
