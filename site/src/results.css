@@ -113,6 +113,7 @@ footer input { flex: 1; min-width: 0 }
 @media (max-aspect-ratio: 1) {
   .results { column-gap: 0.5rem; padding-inline: 0.6rem }
   h1 { font-size: 1.7rem }
+  .actions { display: grid; grid-template-columns: 1fr 1fr; width: 100% }
   .journey > header { flex-direction: column; gap: 0 }
   .journey h2 { font-size: 1rem }
   .journey :global(.map) { aspect-ratio: 2 / 3; max-height: none }

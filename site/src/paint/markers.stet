@@ -46,6 +46,8 @@ pub fn paint_addresses(pen: Pen, scene: Scene, journey: Journey) {
     })
   }
 
+  // On a very small map the names would hide the journey.
+  if scene.lens.scale() < 0.2 { return }
   for address in journey.sky.addresses {
     color = if is_served(scene, journey, address) { mint } else { gold }
     paint_tower_names(pen, scene, [Tower.all[address]], color)
