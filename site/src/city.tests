@@ -25,6 +25,13 @@ test "ships fly smoothly over the map, and towers stand apart" {
   for tower in 0..tower_count { expect sky.alongside(tower, 0).all(fleet.is_ship) }
 }
 
+test "every ship is somewhere else at each tick" (number: CityNumber) {
+  sky = City(number).sky()
+  for ship in tower_count..deck_count {
+    for tick, spot in sky.tracks[ship] { expect sky.spot(ship, tick + 1) != spot }
+  }
+}
+
 test "the parcels go to three different towers, and none to the depot" {
   sky = City(each(1..12)).sky()
   expect Set.of(sky.addresses).size == 3

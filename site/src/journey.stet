@@ -48,12 +48,26 @@ pub fn Journey.wait(edit self) {
 pub fn Journey.delivered_at(self, parcel: Size) -> Tick? {
   require parcel < parcel_count
 
+  spec address = @sky.addresses[parcel]
+  claim match result {
+    some(tick) => tick < @decks.size and @decks[tick] == address and not @decks[..tick].has(address)
+    none => not @decks.has(address)
+  }
+
   @decks.find(@sky.addresses[parcel])
 }
 
-pub fn Journey.is_complete(self) -> Bool { @sky.addresses.all(address => @decks.has(address)) }
+pub fn Journey.is_complete(self) -> Bool {
+  claim result == every parcel in 0..parcel_count { @delivered_at(parcel) is not none }
+
+  @sky.addresses.all(address => @decks.has(address))
+}
 
 // Whether a parcel that's still in the bag is addressed to this deck.
 pub fn Journey.is_due_at(self, deck: Deck) -> Bool {
+  claim result == any parcel in 0..parcel_count {
+    @sky.addresses[parcel] == deck and @delivered_at(parcel) is none
+  }
+
   @sky.addresses.has(deck) and not @decks.has(deck)
 }

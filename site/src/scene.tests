@@ -10,6 +10,13 @@ test "a ship is drawn on its timetable at whole ticks, and on the way to the nex
   expect scene_at(-0.5).pixel(ferry) == Point { x: 300.0, y: -75.0 }
 }
 
+test "every deck is drawn where the rules have it, however late the tick" (tick: u32) {
+  scene = scene_at(F64(tick))
+  for deck in 0..scene.sky.tracks.size {
+    expect scene.pixel(deck) == Point.at(scene.sky.spot(deck, Int(tick)))
+  }
+}
+
 test "a course ends exactly where it's asked to" {
   course = scene_at(0.0).course(ferry, 1.0, 4.0)
   expect course.map(point => point.x) == [0.0, 400.0, 200.0]

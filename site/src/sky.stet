@@ -59,6 +59,21 @@ pub fn Sky.alongside(self, from: Deck, tick: Tick) -> List<Deck> {
   found
 }
 
+// Reach is a circle of 64 paces, edge and all. The sum and the limit are written out afresh, so
+// that a slip in `squared_gap` or `reach` can't hide here too.
+pub proof fn reach_is_a_circle(sky: Sky, from: Deck, to: Deck, tick: Tick) {
+  require from != to and from < sky.tracks.size and to < sky.tracks.size
+
+  spec across = Int(sky.spot(from, tick).x) - sky.spot(to, tick).x
+  spec down = Int(sky.spot(from, tick).y) - sky.spot(to, tick).y
+  claim sky.can_step(from, to, tick) == (across * across + down * down <= 64 * 64)
+}
+
+pub proof fn steps_join_two_real_decks(sky: Sky, from: Deck, to: Deck, tick: Tick) {
+  require sky.can_step(from, to, tick)
+  claim from != to and from < sky.tracks.size and to < sky.tracks.size
+}
+
 pub proof fn gangways_work_both_ways(sky: Sky, a: Deck, b: Deck, tick: Tick) {
   claim sky.can_step(a, b, tick) == sky.can_step(b, a, tick)
 }
@@ -76,6 +91,13 @@ pub proof fn close_gangways_meet(sky: Sky, from: Deck, to: Deck, tick: Tick) {
   require (Int(sky.spot(from, tick).x) - sky.spot(to, tick).x).abs() <= 45
   require (Int(sky.spot(from, tick).y) - sky.spot(to, tick).y).abs() <= 45
   claim sky.can_step(from, to, tick)
+}
+
+// A deck is at each spot of its track in turn, one to a tick, from tick 0 and on every lap.
+pub proof fn decks_keep_their_timetable(sky: Sky, deck: Deck, laps: Size, row: Size, tick: Tick) {
+  require deck < sky.tracks.size and row < sky.tracks[deck].size
+  require tick == laps * sky.tracks[deck].size + row
+  claim sky.spot(deck, tick) == sky.tracks[deck][row]
 }
 
 pub proof fn every_lap_is_the_same(sky: Sky, deck: Deck, tick: Tick, later: Tick) {
