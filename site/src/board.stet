@@ -14,7 +14,7 @@ pub data Connection { key deck: Deck, opens: Tick, closes: Tick }
 pub fn next_connection(sky: Sky, from: Deck, to: Deck, now: Tick) -> Connection? {
   claim match result {
     some(next) => next.deck == to
-      and now <= next.opens < next.closes
+      and now <= next.opens < next.closes <= now + horizon
       and every tick in now..next.closes { sky.can_step(from, to, tick) == (tick >= next.opens) }
     none => every tick in now..now + horizon { not sky.can_step(from, to, tick) }
   }
@@ -58,11 +58,81 @@ pub fn addresses_passed(journey: Journey, deck: Deck, from: Tick) -> List<Deck> 
 }
 
 // Where a skip ends: at the marked connection, or if there's none to come, at the next of any kind.
-// It never runs past a chance to deliver a parcel.
-pub fn skip_stop(courier: Courier, listed: [Connection]) -> Connection? {
-  coming = listed.filter(connection => connection.opens > courier.journey.tick())
-  is_mark_coming = coming.any(connection => courier.mark == connection.deck)
-  coming.first_where(connection => not is_mark_coming or is_awaited(courier, connection.deck))
+// It stops early for a chance to deliver a parcel. It can't go by the list, which has only the
+// present pass of a deck that's alongside, and not its next.
+pub fn skip_stop(courier: Courier) -> Connection? {
+  spec now = courier.journey.tick()
+  claim if result is some(stop) { misses_nothing(courier, stop.opens) }
+  claim match result {
+    some(stop) => stop.opens > now
+      and is_stop(courier, stop.deck, stop.opens)
+      and has_no_stop_before(courier, stop.opens)
+    none => has_no_stop_before(courier, now + horizon)
+  }
+
+  journey = courier.journey
+  is_for_mark = is_mark_coming(courier)
+  for tick in journey.tick() + 1..journey.tick() + horizon {
+    invariant has_no_stop_before(courier, tick)
+
+    for deck in 0..journey.sky.tracks.size {
+      invariant every passed in 0..deck { not is_stop(courier, passed, tick) }
+
+      if is_for_mark and not is_awaited(courier, deck) { continue }
+      if arrives(journey, deck, tick) {
+        return next_connection(journey.sky, journey.deck(), deck, tick)
+      }
+    }
+  }
+
+  none
+}
+
+// This is the harm that a skip mustn't do: go by a tick at which the marked deck, or a tower that's
+// due a parcel, comes into reach.
+pub spec fn misses_nothing(courier: Courier, until: Int) -> Bool {
+  journey = courier.journey
+  every tick: Tick {
+    every deck: Deck {
+      if journey.tick() < tick < until and (courier.mark == deck or journey.is_due_at(deck)) {
+        journey.sky.can_step(journey.deck(), deck, tick - 1)
+          or not journey.sky.can_step(journey.deck(), deck, tick)
+      }
+    }
+  }
+}
+
+spec fn is_stop(courier: Courier, deck: Deck, tick: Tick) -> Bool {
+  tick >= 1
+    and arrives(courier.journey, deck, tick)
+    and (is_awaited(courier, deck) or not is_mark_coming(courier))
+}
+
+spec fn has_no_stop_before(courier: Courier, until: Int) -> Bool {
+  every tick: Tick {
+    every deck: Deck {
+      if courier.journey.tick() < tick < until { not is_stop(courier, deck, tick) }
+    }
+  }
+}
+
+fn arrives(journey: Journey, deck: Deck, tick: Tick) -> Bool {
+  journey.sky.can_step(journey.deck(), deck, tick)
+    and not journey.sky.can_step(journey.deck(), deck, tick - 1)
+}
+
+fn is_mark_coming(courier: Courier) -> Bool {
+  spec here = courier.journey.deck()
+  spec now = courier.journey.tick()
+  claim result
+    == (courier.mark is some(deck)
+      and not courier.journey.sky.can_step(here, deck, now)
+      and any tick in now..now + horizon { courier.journey.sky.can_step(here, deck, tick) })
+
+  journey = courier.journey
+  marked = courier.mark else return false
+  next_connection(journey.sky, journey.deck(), marked, journey.tick()) is some(next)
+    and next.opens > journey.tick()
 }
 
 // The deck that's one row up or down from the marked one. Past either end, nothing is marked.

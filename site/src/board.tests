@@ -1,11 +1,19 @@
-import ./city { City }
-import ./small_skies { depot, express, far_tower, ferry, last_tower, near_tower, travel, two_ships }
+import ./city { City, CityNumber }
+import ./small_skies {
+  depot, express, far_tower, ferry, last_tower, near_tower, track, travel, two_ships,
+}
 
 // The courier is on the express at tick 3.
 fn on_express() -> Courier {
   var courier = Courier(Frozen.of(two_ships()))
   courier.wait()
   expect courier.step() and courier.step()
+  courier
+}
+
+fn standing_on(deck: Deck, city: CityNumber = 1, tick: Tick = 0) -> Courier {
+  var courier = Courier(Frozen.of(Sky { ..City(city).sky().value, depot: deck }))
+  for _ in 0..tick { courier.wait() }
   courier
 }
 
@@ -44,14 +52,35 @@ test "a ship's addresses are in the order that it passes them, without those alr
 
 test "a skip goes to the next connection, or the marked one, but stops for a delivery" {
   var courier = Courier(City(1).sky())
-  expect skip_stop(courier, connections(courier))?.opens == 13
+  expect skip_stop(courier)?.opens == 13
   courier.set_mark(36)
-  expect skip_stop(courier, connections(courier))?.opens == 16
+  expect skip_stop(courier)?.opens == 16
 
   courier = on_express()
   courier.set_mark(ferry)
-  expect skip_stop(courier, connections(courier))?.deck == far_tower
-  expect skip_stop(courier, []) is none
+  expect skip_stop(courier)?.deck == far_tower
+}
+
+test "there's nowhere to skip to if nothing ever comes" {
+  var sky = two_ships()
+  sky.tracks[depot] = track([(5000, 5000)])
+  expect skip_stop(Courier(Frozen.of(sky))) is none
+}
+
+test "a skip that begins beside the marked ship goes on to the next of any kind" {
+  var courier = standing_on(depot, tick: 13)
+  courier.set_mark(10)
+  expect skip_stop(courier) == Connection { deck: 36, opens: 16, closes: 27 }
+}
+
+test "a skip that begins beside an address stops when that address comes round again" {
+  // Aboard Marigold, the Windmill is alongside at tick 32 and again from 235. Poppy is due at 500.
+  (marigold, windmill, poppy) = (11, 7, 8)
+  var courier = standing_on(marigold, city: 1, tick: 32)
+  expect courier.aim == windmill
+  courier.set_mark(poppy)
+  stop = skip_stop(courier) else panic("there's a stop")
+  expect (stop.deck, stop.opens) == (windmill, 235)
 }
 
 test "the mark moves through the rows, and off either end" {

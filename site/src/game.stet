@@ -23,7 +23,7 @@ pub live tick = @courier.journey.tick()
 pub live is_delivered = @courier.journey.is_complete()
 pub live is_skipping = @skip_until is not none
 pub live connections = if @is_delivered { [] } else { board.connections(@courier) }
-pub live skip_stop = board.skip_stop(@courier, @connections)
+pub live skip_stop = if @is_delivered { none } else { board.skip_stop(@courier) }
 
 // Ships flash by too fast to choose from during a skip, so none is highlighted or stepped to.
 pub live aim = if @is_skipping { none } else { @courier.aim }
