@@ -30,20 +30,52 @@ pub fn next_connection(sky: Sky, from: Deck, to: Deck, now: Tick) -> Connection?
 }
 
 // The first few connections in order, and after those any to the marked deck or to an address.
+// Whatever is in reach now is listed however large the crowd, or the player couldn't choose it.
 pub fn connections(courier: Courier) -> List<Connection> {
+  claim every row in result { next_for(courier, row.deck) == row }
+  claim every row in 1..result.size { result[row - 1].opens <= result[row].opens }
+  claim every deck in 0..courier.journey.sky.tracks.size {
+    if next_for(courier, deck) is some(next) and must_be_listed(courier, next) { result.has(next) }
+  }
+
   journey = courier.journey
   var all = List<Connection>()
   for deck in 0..journey.sky.tracks.size {
-    all.push(next_connection(journey.sky, journey.deck(), deck, journey.tick()) else continue)
+    invariant every row in all { next_for(courier, row.deck) == row }
+    invariant every done in 0..deck {
+      if next_for(courier, done) is some(next) { all.has(next) }
+    }
+
+    all.push(next_for(courier, deck) else continue)
   }
 
   all.sort_by(connection => connection.opens)
   var shown = List<Connection>()
-  for connection in all {
-    if shown.size < usual_rows or is_awaited(courier, connection.deck) { shown.push(connection) }
+  for at, connection in all {
+    invariant every row in shown { next_for(courier, row.deck) == row }
+    invariant every row in all[..at] {
+      if must_be_listed(courier, row) { shown.has(row) }
+    }
+
+    is_open = connection.opens == journey.tick()
+    if shown.size < usual_rows or is_open or is_awaited(courier, connection.deck) {
+      shown.push(connection)
+    }
   }
 
   shown
+}
+
+fn next_for(courier: Courier, deck: Deck) -> Connection? {
+  journey = courier.journey
+  next_connection(journey.sky, journey.deck(), deck, journey.tick())
+}
+
+spec fn must_be_listed(courier: Courier, next: Connection) -> Bool {
+  journey = courier.journey
+  journey.sky.can_step(journey.deck(), next.deck, journey.tick())
+    or courier.mark == next.deck
+    or journey.is_due_at(next.deck)
 }
 
 pub fn is_awaited(courier: Courier, deck: Deck) -> Bool {
@@ -129,10 +161,8 @@ fn is_mark_coming(courier: Courier) -> Bool {
       and not courier.journey.sky.can_step(here, deck, now)
       and any tick in now..now + horizon { courier.journey.sky.can_step(here, deck, tick) })
 
-  journey = courier.journey
   marked = courier.mark else return false
-  next_connection(journey.sky, journey.deck(), marked, journey.tick()) is some(next)
-    and next.opens > journey.tick()
+  next_for(courier, marked) is some(next) and next.opens > courier.journey.tick()
 }
 
 // The deck that's one row up or down from the marked one. Past either end, nothing is marked.

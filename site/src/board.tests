@@ -39,6 +39,14 @@ test "a long board is cut short, but keeps the addresses and the marked deck" {
   expect connections(courier).size == listed.size + 1
 }
 
+test "every deck of a crowd is listed, so that any of them can be marked" {
+  // Eight ships are round the Windmill here, and none of them is awaited.
+  courier = standing_on(7, city: 360, tick: 120)
+  crowd = courier.journey.sky.alongside(7, 120)
+  expect crowd.size == 8
+  expect connections(courier)[..8].map(connection => connection.deck) == crowd
+}
+
 test "the board looks further ahead than any lap" {
   expect City(each(1..20)).sky().tracks.all(track => track.size < horizon)
 }
