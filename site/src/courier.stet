@@ -18,8 +18,31 @@ spec fn is_fair_aim(journey: Journey, mark: Deck?, aim: Deck?) -> Bool {
   match aim {
     some(to) => is_in_reach(journey, to)
       and (if mark is some(marked) and is_in_reach(journey, marked) { to == marked })
+      and (mark == to or is_first_choice(journey, to))
     none => every to: Deck { not is_in_reach(journey, to) }
   }
+}
+
+// Unless a mark says otherwise, a tower that's due a parcel is never passed over, and the deck that
+// the courier has just left is only offered if there's no other.
+spec fn is_first_choice(journey: Journey, to: Deck) -> Bool {
+  every other: Deck {
+    if other != to and is_in_reach(journey, other) {
+      (journey.is_due_at(to) or not journey.is_due_at(other)) and just_left(journey) != to
+    }
+  }
+}
+
+// The highlight doesn't move under a press without a cause. It leaves a deck that's still in reach
+// only for the marked one or for a delivery, or if that's the deck that the courier has just left.
+spec fn is_settled(journey: Journey, mark: Deck?, before: Deck?, after: Deck?) -> Bool {
+  if before is some(from) and after is some(to) and from != to and is_in_reach(journey, from) {
+    mark == to or journey.is_due_at(to) or just_left(journey) == from
+  }
+}
+
+fn just_left(journey: Journey) -> Deck? {
+  journey.decks.last_where(earlier => earlier != journey.deck())
 }
 
 fn is_in_reach(journey: Journey, to: Deck) -> Bool {
@@ -27,6 +50,8 @@ fn is_in_reach(journey: Journey, to: Deck) -> Bool {
 }
 
 pub fn Courier.new(sky: Frozen<Sky>) -> Courier {
+  claim result.journey.sky == sky and result.journey.decks == [sky.depot] and result.mark is none
+
   journey = Journey(sky)
   Courier { aim: choose_aim(journey, none, none), journey }
 }
@@ -39,7 +64,8 @@ pub fn Courier.wait(edit self) {
     @journey.decks == old @journey.decks + [old @journey.deck()]
   }
 
-  claim @journey.sky == old @journey.sky
+  claim @journey.sky == old @journey.sky and @mark == old @mark
+  claim is_settled(@journey, @mark, old @aim, @aim)
 
   if @journey.is_complete() { return }
   @journey.wait()
@@ -65,6 +91,7 @@ pub fn Courier.step(edit self) -> Bool {
 
 pub fn Courier.set_mark(edit self, mark: Deck?) {
   claim @mark == mark and identical(@journey, old @journey)
+  claim is_settled(@journey, @mark, old @aim, @aim)
 
   @mark = mark
   @aim = choose_aim(@journey, mark, @aim)
@@ -75,13 +102,14 @@ pub fn Courier.set_mark(edit self, mark: Deck?) {
 // The deck that the courier has just left comes last.
 fn choose_aim(journey: Journey, mark: Deck?, current: Deck?) -> Deck? {
   claim is_fair_aim(journey, mark, result)
+  claim is_settled(journey, mark, current, result)
 
   if journey.is_complete() { return none }
   if mark is some(marked) and is_in_reach(journey, marked) { return marked }
   (sky, deck, tick) = (journey.sky, journey.deck(), journey.tick())
-  just_left = journey.decks.last_where(earlier => earlier != deck)
+  previous = just_left(journey)
   sky.alongside(deck, tick).min_by(to => {
     gap = squared_gap(sky.spot(deck, tick), sky.spot(to, tick))
-    (not journey.is_due_at(to), just_left == to, current != to, gap)
+    (not journey.is_due_at(to), previous == to, current != to, gap)
   })
 }
