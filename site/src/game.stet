@@ -3,7 +3,7 @@ import ./board
 import ./choice
 import ./city { City }
 import ./courier { Courier }
-import ./pacer { Pace, Pacer }
+import ./pacer { FrameTime, Pace, Pacer }
 import ./records
 import ./sky { Deck, Tick }
 import ./sound
@@ -67,7 +67,7 @@ fn reset(to: Phase) {
   @phase = to
 }
 
-pub fn run_frame(seconds: F64) {
+pub fn run_frame(seconds: FrameTime) {
   if @phase != :playing or @is_menu_open or not @pacer.run(seconds, @pace) { return }
   earlier_aim = @aim
   @courier.wait()

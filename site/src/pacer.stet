@@ -14,6 +14,12 @@ pub const hop_seconds = 0.3
 // A press this soon after the highlight has jumped was meant for the deck that it jumped from.
 const reaction_seconds = 0.15
 
+// How long a frame is taken to have lasted, in seconds.
+pub type FrameTime = F64 where 0.0 <= it <= 0.1
+
+// A hidden tab gets no frames, so a long gap counts as a short one.
+pub fn frame_time(milliseconds: F64) -> FrameTime { (milliseconds / 1000.0).clamp(0.0, 0.1) }
+
 // The picture is `lead` ticks ahead of the rules, and the next tick comes when that reaches a half.
 // Presses are ignored for `steadying` more seconds.
 pub type Pacer {
@@ -22,12 +28,22 @@ pub type Pacer {
   rate: F64 = 0.0,
   steadying: F64 = 0.0,
 }
+  claim 0.0 <= @steadying <= 0.3
 
-pub fn Pacer.new() -> Pacer { Pacer {} }
+pub fn Pacer.new() -> Pacer {
+  claim result.is_steady()
+
+  Pacer {}
+}
 
 // Runs for one frame, and returns whether a tick is due. There's never more than one, so every
 // tick is painted however slow the frames are.
-pub fn Pacer.run(edit self, seconds: F64, pace: Pace) -> Bool {
+pub fn Pacer.run(edit self, seconds: FrameTime, pace: Pace) -> Bool {
+  // Presses were heeded before the frame that ends a tick, so the player had a chance at its steps.
+  claim if result { old @is_steady() and pace != :paused }
+  claim @steadying == if seconds >= old @steadying { 0.0 } else { old @steadying - seconds }
+  claim if old @is_steady() { @is_steady() }
+
   was_steady = @is_steady()
   @since_step += seconds
   @steadying = max(@steadying - seconds, 0.0)
@@ -42,7 +58,7 @@ pub fn Pacer.run(edit self, seconds: F64, pace: Pace) -> Bool {
 
   // A tick can't end while presses are ignored, or the player would lose its steps.
   @lead = min(@lead + @rate * seconds, if was_steady { 1.0 } else { max(@lead, 0.0) })
-  if @lead < 0.5 { return false }
+  if @lead < 0.5 or not was_steady { return false }
   @lead -= 1.0
   true
 }
@@ -51,6 +67,8 @@ pub fn Pacer.is_steady(self) -> Bool { @steadying == 0.0 }
 
 // A step takes its tick at once, and the picture catches up during the hop.
 pub fn Pacer.note_step(edit self) {
+  claim @steadying == 0.3
+
   @lead -= 1.0
   @since_step = 0.0
   @steadying = hop_seconds
@@ -58,8 +76,14 @@ pub fn Pacer.note_step(edit self) {
 
 // After a skip the clock starts from rest, to give the player a moment.
 pub fn Pacer.note_end_of_skip(edit self) {
+  claim identical(@steadying, old @steadying)
+
   @lead = -0.5
   @rate = 0.0
 }
 
-pub fn Pacer.note_jump_of_highlight(edit self) { @steadying = reaction_seconds }
+pub fn Pacer.note_jump_of_highlight(edit self) {
+  claim @steadying == 0.15
+
+  @steadying = reaction_seconds
+}

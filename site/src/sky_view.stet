@@ -4,6 +4,7 @@ import ./board_view
 import ./game
 import ./lens { Lens }
 import ./map_view { MapView }
+import ./pacer { frame_time }
 import ./paint/pen { fresh_pen }
 import ./paint/play { Cues, paint_briefing, paint_play }
 import ./point { Point }
@@ -48,9 +49,7 @@ fn animate(canvas: HTMLCanvasElement) {
   var last_frame = await Window.next_frame()
   loop {
     now = await Window.next_frame()
-
-    // A hidden tab gets no frames, so a long gap counts as a short one.
-    game.run_frame(min(now - last_frame, 100.0) / 1000.0)
+    game.run_frame(frame_time(now - last_frame))
     last_frame = now
     is_still = Window.matches_media("(prefers-reduced-motion: reduce)")
     paint(canvas, seconds: if is_still { 0.0 } else { now / 1000.0 })
