@@ -1,10 +1,9 @@
 import test_tabs { TestColor, css, open_blank_tab, wait }
-import ./player { open_city, peony, pixel_of, post_office, robin, start_round }
+import ./player { open_city, peony, pixel_of, post_office, robin, start_round, white }
 import ./point { Point }
 
 with test_tabs
 
-const white = TestColor { r: 255, g: 255, b: 255, a: 255 }
 const red_coat = TestColor { r: 232, g: 54, b: 47, a: 255 }
 
 test "the ground fills the map, and again after the window grows" {

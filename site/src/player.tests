@@ -10,6 +10,8 @@ pub const post_office = 0
 pub const robin = 10
 pub const peony = 36
 
+pub const white = TestColor { r: 255, g: 255, b: 255, a: 255 }
+
 pub data Player { tab: BrowserTab }
 
 // In a window of this size the map is 750 by 500 pixels, so a pixel is two paces.
@@ -35,6 +37,11 @@ pub fn Player.tick(self) -> Int {
 }
 
 pub fn Player.offer(self) -> Text { @tab.texts(css(".step [role=status]")).join("") }
+
+// The name of the deck that the courier is on.
+pub fn Player.deck(self) -> Text {
+  @tab.texts(css(".board h2")).join("").replace("Aboard ", "").replace("At the ", "")
+}
 
 pub fn Player.wait_until(self, tick: Int) { expect becomes_true(60s, () => @tick() == tick) }
 

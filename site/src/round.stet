@@ -16,8 +16,49 @@ pub type Round {
   pub readonly is_menu_open: Bool = false,
   pub readonly skip_until: Tick? = none,
 }
+  // The player is under the same sky as the journey that they're judged against.
+  claim @courier.journey.sky == @city.best.sky
+  claim if @phase == :briefing { @courier.journey.decks.size == 1 and @skip_until is none }
+  claim if @phase == :finished { @courier.journey.is_complete() }
+  // A skip hasn't passed its stop, and nothing that's awaited comes into reach before that.
+  claim if @skip_until is some(stop) {
+    @courier.journey.tick() < stop and board.misses_nothing(@courier, stop)
+  }
+  // These cover any method that's added later too.
+  claim every method {
+    identical(@city, old @city) and moves_as_shown(old self, self)
+  }
+  claim every method except [press] { @courier.journey.deck() == old @courier.journey.deck() }
+  claim every method except [press, run_frame] { @tick() == old @tick() }
+  claim every method except [press, set_mark] { @courier.mark == old @courier.mark }
+  // If the highlight goes from one deck to another, and not by a mark, presses are then ignored.
+  claim every method except [set_mark] {
+    if old @aim() is some(from) and @aim() is some(to) and from != to { not @pacer.is_steady() }
+  }
+
+// At most one tick goes by, and only while the player is there to act on it. In that tick the
+// courier stays put, or steps to the deck that was highlighted.
+spec fn moves_as_shown(before: Round, after: Round) -> Bool {
+  (was, now) = (before.courier.journey.decks, after.courier.journey.decks)
+  has_waited =
+    now == was + [before.courier.journey.deck()] and (before.is_skipping() or not before.is_paused)
+  has_stepped = before.aim() is some(to) and now == was + [to]
+  now == was or (heeds_presses(before) and (has_waited or has_stepped))
+}
+
+pub spec fn heeds_presses(round: Round) -> Bool {
+  round.phase == :playing
+    and not round.is_menu_open
+    and not round.courier.journey.is_complete()
+    and round.pacer.is_steady()
+}
 
 pub fn Round.new(take city: City, is_started: Bool) -> Round {
+  claim identical(result.city, city) and result.courier.journey.decks == [city.best.sky.depot]
+  claim result.phase == if is_started { :playing } else { :briefing }
+  claim result.pacer.is_steady() and result.courier.mark is none
+  claim not (result.is_paused or result.is_menu_open or result.is_skipping())
+
   Round { courier: Courier(city.sky()), city, phase: if is_started { :playing } else { :briefing } }
 }
 
@@ -29,6 +70,8 @@ pub fn Round.is_skipping(self) -> Bool { @skip_until is not none }
 
 // The highlighted deck. Ships flash by too fast to choose from during a skip, so there's none then.
 pub fn Round.aim(self) -> Deck? {
+  claim result == if @skip_until is none { @courier.aim } else { none }
+
   if @is_skipping() { none } else { @courier.aim }
 }
 
@@ -46,6 +89,10 @@ fn Round.pace(self) -> Pace {
 }
 
 pub fn Round.run_frame(edit self, seconds: FrameTime) {
+  // A skip ends at its stop, and no sooner.
+  claim @skip_until == if old @skip_until == @tick() { none } else { old @skip_until }
+  claim @phase == old @phase and @is_menu_open == old @is_menu_open and @is_paused == old @is_paused
+
   pace = @pace()
   if @phase != :playing or @is_menu_open or not @pacer.run(seconds, pace) { return }
   earlier_aim = @aim()
@@ -62,6 +109,16 @@ pub fn Round.run_frame(edit self, seconds: FrameTime) {
 
 // The press of Space, the big button or the highlighted deck. Returns whether it took a step.
 pub fn Round.press(edit self) -> Bool {
+  claim result == old (heeds_presses(self) and @aim() is not none)
+  claim if result {
+    old @aim() is some(to) and @courier.journey.decks == old @courier.journey.decks + [to]
+  } else {
+    identical(@courier, old @courier)
+  }
+
+  claim if result { not @pacer.is_steady() }
+  claim not @is_skipping()
+
   if @is_skipping() {
     @stop_skipping()
     return false
@@ -73,11 +130,20 @@ pub fn Round.press(edit self) -> Bool {
 }
 
 pub fn Round.set_mark(edit self, mark: Deck?) {
+  claim @courier.mark == mark and not @is_skipping()
+  claim heeds_presses(self) == old heeds_presses(self)
+
   @stop_skipping()
   @courier.set_mark(mark)
 }
 
 pub fn Round.skip(edit self) {
+  claim if old @is_under_way() and board.skip_stop(old @courier) is some(stop) {
+    @skip_until == stop.opens
+  }
+
+  claim identical(self, Round { ..old self, skip_until: @skip_until })
+
   if @is_under_way() and board.skip_stop(@courier) is some(stop) { @skip_until = stop.opens }
 }
 
@@ -88,11 +154,17 @@ fn Round.stop_skipping(edit self) {
 }
 
 pub fn Round.toggle_pause(edit self) {
+  claim @is_paused != old @is_paused and not @is_skipping() and identical(@courier, old @courier)
+
   @stop_skipping()
   @is_paused = not @is_paused
 }
 
-pub fn Round.set_menu_open(edit self, is_open: Bool) { @is_menu_open = is_open }
+pub fn Round.set_menu_open(edit self, is_open: Bool) {
+  claim identical(self, Round { ..old self, is_menu_open: is_open })
+
+  @is_menu_open = is_open
+}
 
 pub fn Round.show_results(edit self) {
   if @is_delivered() { @phase = :finished }

@@ -1,0 +1,82 @@
+// The claims stop at round.stet. These try the page's wiring to it.
+import random
+import test_tabs { css, wait }
+import ./player { Player, open_city, pixel_of, post_office, start_round, white }
+import ./point { Point }
+
+with test_tabs
+
+type Move = press_space | press_button | skip | pause | mark | visit_menu | look | wait_a_while
+
+// Presses and skips come up more often than the rest.
+const moves: List<Move> = Move.all + [Move.press_space, Move.press_button, Move.skip, Move.look]
+
+fn make(player: Player, move: Move) {
+  tab = player.tab
+  match move {
+    :press_space => tab.press("space")
+    :press_button => tab.click(css(".step"))
+    :skip => tab.press("right")
+    :pause => tab.press("p")
+    :mark => tab.press("down")
+    :visit_menu => {
+      tab.press("?")
+      tab.press("space")
+      wait(300ms)
+      tab.press("escape")
+    }
+    :look => wait(100ms)
+    :wait_a_while => wait(700ms)
+  }
+}
+
+test "whatever came before, the courier moves only by a press, and to the deck that was offered" {
+  set_time_limit(180s)
+  var rng = random.new(5), steps = 0, stopped_skips = 0
+  player = start_round()
+  for _ in 0..120 {
+    move = moves[rng.below(moves.size)]
+    (offer, deck) = (player.offer(), player.deck())
+    make(player, move)
+    is_press = move is :press_space | :press_button
+    if is_press and offer == "Stop skipping" { stopped_skips += 1 }
+    if player.deck() == deck { continue }
+    expect is_press and offer == "Step to {player.deck()}"
+    steps += 1
+  }
+
+  expect steps >= 5 and stopped_skips >= 3
+}
+
+test "a press that comes just after a change of city takes no step in either" {
+  player = open_city(address: "/?city=2")
+  tab = player.tab
+  tab.click("New city")
+  tab.click("Start the round")
+  player.skip()
+  expect player.offer().starts_with("Step to")
+  tab.back()
+  expect tab.is_visible("Start the round")
+
+  // Space is now the Start button's.
+  tab.press("space")
+  expect tab.has_text(css(".city"), "No. 2")
+  expect player.tick() == 0 and player.deck() == "Post Office"
+}
+
+test "the outline is off during a skip, and is on the offered deck once that's stopped" {
+  player = start_round()
+  player.pause_at(13)
+  player.tab.press("space")
+  wait(1s)
+  player.tab.click(css(".connection b", text: "Post Office"))
+  wait(100ms)
+  on_ring = pixel_of(post_office, 0) + Point { x: 17.5 }
+  expect player.offer() == "Step to Post Office" and player.color_at(on_ring) == white
+  player.tab.press("right")
+  player.wait_until(15)
+  expect player.color_at(on_ring) != white
+  player.tab.press("p")
+  wait(100ms)
+  expect player.offer() == "Step to Post Office" and player.color_at(on_ring) == white
+}
