@@ -80,3 +80,16 @@ test "the outline is off during a skip, and is on the offered deck once that's s
   wait(100ms)
   expect player.offer() == "Step to Post Office" and player.color_at(on_ring) == white
 }
+
+test "the earliest journey can be played with the clock running, in other cities too" {
+  set_time_limit(240s)
+  number = each(2, 270_109, 999_999)
+  best = City(number).best
+  player = open_city(address: "/?city={number}")
+  player.tab.click("Start the round")
+  player.follow(best, (_, _) => player.tab.press("space"))
+  wait(2s)
+  expect player.tab.texts(css("h1")) == ["Not a tick wasted"]
+  summary = "{best.tick()} ticks, {best.step_count} steps"
+  expect player.tab.texts(css(".journey header p")) == [summary, summary]
+}

@@ -1,6 +1,9 @@
 // Plays the page as a person would.
 import test_tabs { BrowserTab, TestColor, becomes_true, css, open_blank_tab, wait }
 import ./city { City }
+import ./fleet
+import ./journey { Journey }
+import ./legs { legs_of }
 import ./point { Point }
 import ./sky { Deck, Tick }
 
@@ -83,6 +86,22 @@ pub fn Player.ride(self, names: [Str]) {
     while @offer() != "Step to {name}" { @skip() }
     @tab.press("space")
     wait(400ms)
+  }
+}
+
+// Takes each step of a journey at its very tick, without a pause or a skip. A press may be ignored
+// at first, so it's made again in each frame until the tick is over.
+pub fn Player.follow(self, journey: Journey, press: fn(Deck, Tick)) {
+  for leg in legs_of(journey)[1..] {
+    (name, tick) = (fleet.name_of(leg.deck), leg.first - 1)
+    @wait_until(tick)
+    if @offer() != "Step to {name}" { @tab.click(css(".connection b", text: name)) }
+    while @tick() == tick {
+      press(leg.deck, tick)
+      wait(100ms)
+    }
+
+    expect @deck() == name
   }
 }
 
