@@ -1,5 +1,7 @@
-import test_tabs { TestColor, css, open_blank_tab, wait }
-import ./player { open_city, peony, pixel_of, post_office, robin, start_round, white }
+import test_tabs { TestColor, css, wait }
+import ./player {
+  open_city, peony, pixel_of, post_office, robin, start_round, start_round_on_phone, white,
+}
 import ./point { Point }
 
 with test_tabs
@@ -95,23 +97,12 @@ test "a phone, held either way, shows the map, a connection and the controls" {
 }
 
 test "a tap on a phone's turned map steps to the highlighted ship" {
-  tab = open_blank_tab()
-  tab.add_touch_screen()
-  tab.resize(390, 800)
-  tab.set_frame_rate(10)
-  tab.visit("/?city=1")
-  tab.tap("Start the round")
-  tab.tap("Pause")
-  tab.tap("Skip to Robin")
+  player = start_round_on_phone()
+  player.tab.tap("Pause")
+  player.tab.tap("Skip to Robin")
   wait(3s)
-
-  canvas = css("canvas[role=img]")
-  frame = tab.bounding_box(canvas)
-  scale = min(frame.width / 1000.0, frame.height / 1500.0)
-  offset = (pixel_of(robin, 13) * 2.0 - Point { x: 750.0, y: 500.0 }) * scale
-  tab.finger_down(canvas, frame.width / 2.0 + offset.y, frame.height / 2.0 + offset.x)
-  tab.finger_up()
-  expect tab.texts(css(".board h2")) == ["Aboard Robin"]
+  player.tap_map(player.turned_pixel_of(robin, 13))
+  expect player.tab.texts(css(".board h2")) == ["Aboard Robin"]
 }
 
 test "the ships wait while the tab is hidden" {

@@ -56,12 +56,17 @@ test "a press during a skip stops it, and doesn't step to a ship that's flashing
 test "on the map, a press marks a ship, a miss clears the mark, and only the highlighted one steps" {
   player = start_round()
   player.pause_at(17)
-  player.press_map(pixel_of(peony, 17) - Point { x: 4.0 })
+
+  // The two ships cross here, and these parts of each stick out of the other's outline.
+  peonys_tail = pixel_of(peony, 17) + Point { x: -2.0, y: -15.0 }
+  robins_nose = pixel_of(robin, 17) + Point { x: 12.0, y: -9.0 }
+  player.press_map(peonys_tail)
   expect player.offer() == "Step to Peony" and player.tick() == 17
   player.press_map(Point { x: 5.0, y: 5.0 })
   expect player.tab.count(css(".connection[aria-pressed=true]")) == 0 and player.tick() == 17
-  player.press_map(pixel_of(robin, 17))
-  player.press_map(pixel_of(robin, 17))
+  player.press_map(robins_nose)
+  expect player.offer() == "Step to Robin" and player.tick() == 17
+  player.press_map(robins_nose)
   expect player.tab.texts(css(".board h2")) == ["Aboard Robin"]
 }
 

@@ -34,6 +34,16 @@ pub fn start_round() -> Player {
   player
 }
 
+pub fn start_round_on_phone() -> Player {
+  tab = open_blank_tab()
+  tab.add_touch_screen()
+  tab.resize(390, 800)
+  tab.set_frame_rate(10)
+  tab.visit("/?city=1")
+  tab.tap("Start the round")
+  Player { tab }
+}
+
 pub fn Player.tick(self) -> Int {
   clock = @tab.texts(css(".clock span")).join("")
   clock.to_int() else panic("the clock says {clock}")
@@ -74,6 +84,19 @@ pub fn Player.press_map(self, pixel: Point) {
   @tab.point_at(css(".game canvas[role=img]"), pixel.x, pixel.y)
   @tab.pointer_down()
   @tab.pointer_up()
+}
+
+// Where a deck of city 1 is on a phone, whose map is turned on its side.
+pub fn Player.turned_pixel_of(self, deck: Deck, tick: Tick) -> Point {
+  frame = @tab.bounding_box(css(".game canvas[role=img]"))
+  scale = min(frame.width / 1000.0, frame.height / 1500.0)
+  offset = (pixel_of(deck, tick) * 2.0 - Point { x: 750.0, y: 500.0 }) * scale
+  Point { x: frame.width / 2.0 + offset.y, y: frame.height / 2.0 + offset.x }
+}
+
+pub fn Player.tap_map(self, pixel: Point) {
+  @tab.finger_down(css(".game canvas[role=img]"), pixel.x, pixel.y)
+  @tab.finger_up()
 }
 
 // Pauses, and takes each of these decks at its first chance by way of the board.

@@ -1,5 +1,6 @@
 // Where everything is on a canvas at one moment. Between whole ticks, ships glide from one spot of
 // their timetable to the next.
+import ./fleet
 import ./journey { Journey }
 import ./lens { Lens }
 import ./point { Point }
@@ -17,8 +18,40 @@ pub fn Scene.pixel_at(self, deck: Deck, time: F64) -> Point {
   @lens.show(from.toward(to, in_lap - F64(tick)))
 }
 
-// The deck that's nearest to a pointer, if any is close enough.
-pub fn Scene.deck_under(self, pointer: Point) -> Deck? {
+// An oval round a deck. It lies along a ship, so that it's plain which one is meant in a crowd.
+// The length and the girth are from its middle to its edge, in pixels.
+pub data Outline { middle: Point, length: F64, girth: F64, angle: F64 }
+
+// The highlight's line is this many pixels thick, with its dark edges.
+pub const outline_width = 6.0
+
+pub fn Scene.outline(self, deck: Deck, margin: F64 = 0.0) -> Outline {
+  (length, girth, angle) = if fleet.is_ship(deck) {
+    (44.0, 22.0, @heading(deck))
+  } else {
+    (32.0, 32.0, 0.0)
+  }
+
+  size = @lens.sprite_scale()
+  Outline {
+    middle: @pixel(deck),
+    length: (length + margin) * size,
+    girth: (girth + margin) * size,
+    angle,
+  }
+}
+
+// Whether a point is inside the outline, or on its line.
+fn Outline.holds(self, point: Point) -> Bool {
+  offset = (point - @middle).turned(-@angle)
+  edge = outline_width / 2.0
+  (offset.x / (@length + edge)).hypot(offset.y / (@girth + edge)) <= 1.0
+}
+
+// The deck that a pointer is on. Decks in reach often overlap, so all that's within the highlighted
+// one's outline is its own. Elsewhere it's the nearest deck, if any is close enough.
+pub fn Scene.deck_under(self, pointer: Point, aim: Deck?) -> Deck? {
+  if aim is some(aimed) and @outline(aimed).holds(pointer) { return aimed }
   var nearest: Deck? = none, gap = max(36.0 * @lens.sprite_scale(), 24.0)
   for deck in 0..@sky.tracks.size {
     distance = @pixel(deck).distance_to(pointer)

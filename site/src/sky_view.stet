@@ -31,7 +31,7 @@ pub view SkyView() {
 fn press(event: PointerEvent) {
   if game.phase != :playing or event.button != 0 { return }
   scene = scene_in(Lens { width: event.width, height: event.height })
-  match scene.deck_under(Point { x: event.x, y: event.y }) {
+  match scene.deck_under(Point { x: event.x, y: event.y }, game.aim) {
     some(deck) if game.aim == deck => game.step()
     some(deck) if deck != game.courier.journey.deck() => game.toggle_mark(deck)
     else => game.set_mark(none)
@@ -60,7 +60,12 @@ fn paint(canvas: HTMLCanvasElement, seconds: F64) {
   (pen, lens) = fresh_pen(canvas) else return
   scene = scene_in(lens, seconds)
   if game.phase == :briefing { return paint_briefing(pen, scene, game.courier.journey) }
-  hovered = if @pointer is some(pointer) { scene.deck_under(pointer) } else { board_view.hovered }
+  hovered = if @pointer is some(pointer) {
+    scene.deck_under(pointer, game.aim)
+  } else {
+    board_view.hovered
+  }
+
   paint_play(pen, scene, game.courier.journey, Cues {
     aim: game.aim,
     previewed: [hovered, game.courier.mark, game.aim].filter_map(deck => deck),

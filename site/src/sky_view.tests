@@ -1,9 +1,11 @@
 import test_tabs { TestColor, css, wait }
-import ./player { Player, peony, pixel_of, start_round }
+import ./player { Player, peony, pixel_of, robin, start_round, start_round_on_phone, white }
 
 with test_tabs
 
 const opera = 4
+const glasshouse = 6
+const jay = 27
 const red_coat = TestColor { r: 232, g: 54, b: 47, a: 255 }
 const canary_yellow = TestColor { r: 240, g: 216, b: 79, a: 255 }
 const gold = TestColor { r: 255, g: 201, b: 77, a: 255 }
@@ -52,4 +54,42 @@ test "a press just as the highlight jumps is ignored, since it was meant for the
   wait(200ms)
   player.tab.press("space")
   expect player.tab.texts(css(".board h2")) == ["Aboard Peony"]
+}
+
+// At tick 58, Peony's middle is inside the ring round the Glasshouse, and Jay's is at its edge.
+fn ride_to_crowd(player: Player) {
+  player.ride(["Peony", "Jay"])
+  wait(1s)
+  expect player.tick() == 58 and player.offer() == "Step to Glasshouse"
+}
+
+test "a press on the outlined tower steps to it, though a ship is on top of it" {
+  set_time_limit(120s)
+  (toward, share) = each((peony, 0.0), (peony, 1.0), (jay, 0.7))
+  player = start_round()
+  ride_to_crowd(player)
+  player.press_map(pixel_of(glasshouse, 58).toward(pixel_of(toward, 58), share))
+  expect player.deck() == "Glasshouse" and player.tick() == 59
+}
+
+test "and so does a tap on a phone" {
+  set_time_limit(120s)
+  (toward, share) = each((peony, 0.0), (peony, 1.0), (jay, 0.7))
+  player = start_round_on_phone()
+  ride_to_crowd(player)
+  middle = player.turned_pixel_of(glasshouse, 58)
+  player.tap_map(middle.toward(player.turned_pixel_of(toward, 58), share))
+  expect player.deck() == "Glasshouse" and player.tick() == 59
+}
+
+test "a press on a ship's white line steps to it, though another ship's middle is nearer" {
+  player = start_round()
+  player.pause_at(17)
+
+  // Robin is heading up and to the right. These are on the line at its tail and its port side.
+  on_line = pixel_of(robin, 17) + each(Point { x: -20.0, y: 14.0 }, Point { x: -13.0, y: -5.0 })
+  expect player.color_at(on_line) == white
+  expect on_line.distance_to(pixel_of(peony, 17)) < on_line.distance_to(pixel_of(robin, 17))
+  player.press_map(on_line)
+  expect player.deck() == "Robin"
 }

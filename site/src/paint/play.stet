@@ -7,7 +7,7 @@ import ../journey { Journey }
 import ../legs { legs_of }
 import ../pacer { hop_seconds }
 import ../point { Point }
-import ../scene { Scene }
+import ../scene { Scene, outline_width }
 import ../sky { Deck, reach }
 import ./markers { paint_addresses, paint_courier, paint_label, paint_sparks, paint_tower_names }
 import ./pen { Pen, cream, disc, faded, line, night, ring }
@@ -134,7 +134,7 @@ fn paint_reach(pen: Pen, scene: Scene, here: Point) {
 }
 
 fn paint_aim(pen: Pen, scene: Scene, aim: Deck) {
-  paint_outline(pen, scene, aim, night, width: 6.0)
+  paint_outline(pen, scene, aim, night, width: outline_width)
   paint_outline(pen, scene, aim, highlight, width: 3.5)
   pulse = (scene.seconds * 1.6).floor_mod(1.0)
   faded(pen, 1.0 - pulse, () => {
@@ -142,19 +142,12 @@ fn paint_aim(pen: Pen, scene: Scene, aim: Deck) {
   })
 }
 
-// An oval that lies along a ship, so that it's plain which one is meant in a crowd.
 fn paint_outline(pen: Pen, scene: Scene, deck: Deck, color: Str, width: F64, margin: F64 = 0.0) {
-  (middle, size) = (scene.pixel(deck), scene.lens.sprite_scale())
-  (length, girth, angle) = if fleet.is_ship(deck) {
-    (44.0, 22.0, scene.heading(deck))
-  } else {
-    (32.0, 32.0, 0.0)
-  }
-
+  oval = scene.outline(deck, margin: margin)
   pen.stroke_style = color
   pen.line_width = width
   pen.begin_path()
-  pen.ellipse(middle.x, middle.y, (length + margin) * size, (girth + margin) * size, angle, 0, tau)
+  pen.ellipse(oval.middle.x, oval.middle.y, oval.length, oval.girth, oval.angle, 0, tau)
   pen.stroke()
 }
 
