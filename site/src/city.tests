@@ -44,3 +44,11 @@ test "wherever a courier ends up, the round can still be finished" {
     expect search.earliest(Frozen.of(Sky { ..sky.value, depot: deck }), 900) is not none
   }
 }
+
+type AnyDeck = Int where 0 <= it < deck_count
+
+// way_back.stet proves this of the decks that a courier can get to. This tries all of them.
+test "no deck of any city is cut off" (number: CityNumber, deck: AnyDeck) {
+  sky = Sky { ..City(number).sky().value, depot: deck }
+  expect search.earliest(Frozen.of(sky), 3000) is not none
+}
