@@ -17,8 +17,11 @@ const fewest_midair_steps = 3
 pub type City { pub readonly number: CityNumber, pub readonly best: Journey }
   claim @best.is_complete()
   claim search.is_unbeatable(@best)
+  claim 150 <= @best.tick() <= 320
 
 pub fn City.new(number: CityNumber) -> City {
+  claim result.number == number
+
   var rng = random.new(number)
   loop {
     best = search.earliest(Frozen.of(lay_out(edit rng)), longest_round) else continue

@@ -1,4 +1,5 @@
 import ./fleet { deck_count }
+import ./legs { legs_of }
 import ./point { Point }
 
 test "a number always gives the same city, so links and records stay good" {
@@ -30,6 +31,12 @@ test "every ship is somewhere else at each tick" (number: CityNumber) {
   for ship in tower_count..deck_count {
     for tick, spot in sky.tracks[ship] { expect sky.spot(ship, tick + 1) != spot }
   }
+}
+
+test "the earliest journey has at least three steps from ship to ship" (number: CityNumber) {
+  aboard = legs_of(City(number).best).map(leg => leg.deck >= 8)
+  legs = List.filled_by(aboard.size - 1, leg => leg)
+  expect legs.count(leg => aboard[leg] and aboard[leg + 1]) >= 3
 }
 
 test "the parcels go to three different towers, and none to the depot" {

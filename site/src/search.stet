@@ -24,7 +24,7 @@ pub spec fn is_unbeatable(best: Journey) -> Bool {
 // Returns none if the parcels can't all be delivered by the deadline.
 pub fn earliest(sky: Frozen<Sky>, deadline: Tick) -> Journey? {
   claim if result is some(best) { best.sky == sky and best.is_complete() }
-  claim if result is some(best) { is_unbeatable(best) }
+  claim if result is some(best) { is_unbeatable(best) and best.tick() <= deadline }
   claim if result is none {
     every rival: List<Deck> {
       if is_whole_round(sky, rival) { rival.size - 1 > deadline }

@@ -6,6 +6,7 @@ import ./journey { Journey }
 pub fn ticks_behind(city: City, journey: Journey) -> Int {
   require journey.sky == city.best.sky and journey.is_complete()
   claim result >= 0
+  claim result == journey.decks.size - city.best.decks.size
 
   Int(journey.tick()) - city.best.tick()
 }
