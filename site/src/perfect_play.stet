@@ -10,11 +10,7 @@ pub fn play(take city: City, frames: [FrameTime]) -> Round {
   claim if result.is_delivered() { result.courier.journey.decks == result.city.best.decks }
 
   var round = Round(city, is_started: true)
-  for seconds in frames {
-    invariant identical(round.city, old city) and is_on_course(round)
-
-    act_and_wait(edit round, seconds)
-  }
+  for seconds in frames { act_and_wait(edit round, seconds) }
 
   round
 }

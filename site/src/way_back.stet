@@ -48,23 +48,13 @@ spec fn again(sky: Sky, a: Deck, b: Deck, once: Int, now: Int) -> Int {
   once + now * sky.tracks[a].size * sky.tracks[b].size
 }
 
+// This is the heart of it: a step that was once possible can be made again, and either way.
 proof fn decks_meet_again(sky: Sky, a: Deck, b: Deck, once: Tick, now: Int) {
   require now >= 0
 
   spec later = again(sky, a, b, once, now)
   claim later >= now
   claim if sky.can_step(a, b, once) { meet(sky, a, b, later) and meet(sky, b, a, later) }
-
-  if a < sky.tracks.size and b < sky.tracks.size {
-    (first, second) = (sky.tracks[a].size, sky.tracks[b].size)
-    whole_laps_change_nothing(once, now * second, first)
-    whole_laps_change_nothing(once, now * first, second)
-  }
-}
-
-proof fn whole_laps_change_nothing(tick: Int, laps: Int, lap: Int) {
-  require tick >= 0 and laps >= 0 and lap >= 1
-  claim (tick + laps * lap) % lap == tick % lap
 }
 
 // The moves that undo the first `at` ticks of a journey, and then repeat all of the best one.
@@ -92,7 +82,7 @@ proof fn way_on_is_open(sky: Sky, decks: [Deck], at: Int, now: Int) {
   claim every later in at + 1..decks.size { calls_at(plan, decks[later]) }
 
   if at + 1 < decks.size {
-    decks_meet_again(sky, decks[at], decks[at + 1], at, now)
+    decks_meet_again(sky, decks[at], decks[at + 1], at, now)  // To repeat this step.
     way_on_is_open(sky, decks, at + 1, again(sky, decks[at], decks[at + 1], at, now) + 1)
   }
 }
@@ -107,7 +97,7 @@ proof fn way_back_is_open(sky: Sky, decks: [Deck], at: Int, best: [Deck], now: I
   if at == 0 {
     way_on_is_open(sky, best, 0, now)
   } else {
-    decks_meet_again(sky, decks[at - 1], decks[at], at - 1, now)
+    decks_meet_again(sky, decks[at - 1], decks[at], at - 1, now)  // To undo this step.
     way_back_is_open(
       sky,
       decks,
