@@ -135,9 +135,11 @@ pub spec fn misses_nothing(courier: Courier, until: Int) -> Bool {
 }
 
 spec fn is_stop(courier: Courier, deck: Deck, tick: Tick) -> Bool {
+  journey = courier.journey
   tick >= 1
-    and arrives(courier.journey, deck, tick)
-    and (is_awaited(courier, deck) or not is_mark_coming(courier))
+    and journey.sky.can_step(journey.deck(), deck, tick)
+    and not journey.sky.can_step(journey.deck(), deck, tick - 1)
+    and (courier.mark == deck or journey.is_due_at(deck) or not is_mark_coming(courier))
 }
 
 spec fn has_no_stop_before(courier: Courier, until: Int) -> Bool {

@@ -25,8 +25,8 @@ pub fn frame_time(milliseconds: F64) -> FrameTime { (milliseconds / 1000.0).clam
 pub type Pacer {
   pub readonly lead: F64 = 0.0,
   pub readonly since_step: F64 = F64.infinity(),
+  pub readonly steadying: F64 = 0.0,
   rate: F64 = 0.0,
-  steadying: F64 = 0.0,
 }
   claim 0.0 <= @steadying <= 0.3
 

@@ -29,7 +29,9 @@ pub type Round {
     identical(@city, old @city) and moves_as_shown(old self, self)
   }
   claim every method except [press] { @courier.journey.deck() == old @courier.journey.deck() }
-  claim every method except [press, run_frame] { @tick() == old @tick() }
+  claim every method except [press, run_frame] {
+    @tick() == old @tick() and @pacer.steadying == old @pacer.steadying
+  }
   claim every method except [press, set_mark] { @courier.mark == old @courier.mark }
   // If the highlight goes from one deck to another, and not by a mark, presses are then ignored.
   claim every method except [set_mark] {
@@ -89,6 +91,13 @@ fn Round.pace(self) -> Pace {
 }
 
 pub fn Round.run_frame(edit self, seconds: FrameTime) {
+  // Presses are ignored afresh only for a jump of the highlight. Otherwise that time runs down.
+  claim if old @aim() is some(from) and @aim() is some(to) and from != to {
+    @pacer.steadying == 0.15
+  } else if @phase == :playing and not @is_menu_open {
+    @pacer.steadying == max(old @pacer.steadying - seconds, 0.0)
+  }
+
   // A skip ends at its stop, and no sooner.
   claim @skip_until == if old @skip_until == @tick() { none } else { old @skip_until }
   claim @phase == old @phase and @is_menu_open == old @is_menu_open and @is_paused == old @is_paused
@@ -116,7 +125,7 @@ pub fn Round.press(edit self) -> Bool {
     identical(@courier, old @courier)
   }
 
-  claim if result { not @pacer.is_steady() }
+  claim @pacer.steadying == if result { 0.3 } else { old @pacer.steadying }
   claim not @is_skipping()
 
   if @is_skipping() {
