@@ -16,7 +16,7 @@ It's written in Stet, whose pages are experimental. It has been tried only in Ch
 
 Stand on each of the three towers with a gold pin, in any order, in as few ticks as you can.
 
-- **Step** to whatever is outlined in white, with Space, the big button, or a press on the ship itself.
+- **Step** to whatever is outlined in white, with Space, the big button, or a press inside the outline.
 - **Mark** a ship, on the map, in the list or with ↑ and ↓, to see its loop. It gets the outline
   when it comes in reach.
 - **Skip** with → to the marked connection, or else to the next one. A skip stops early for a tower
@@ -40,8 +40,15 @@ The brief left these open.
   parcel. Otherwise it stays where it is, and the deck that you've just left comes last.
 - A press with nothing in reach costs nothing. A press is ignored for 0.3 seconds after a step, and
   for 0.15 after the highlight jumps by itself from one deck to another. No tick ends in that time.
-- The clock slows while something is in reach. During a skip nothing is highlighted, and a press
-  only stops the skip.
+- On the map, all that's on or inside the white outline belongs to that deck, even where another is
+  on top of it. Elsewhere a press goes to the nearest deck. The list has every deck that's in reach,
+  so one that's covered can be marked there.
+- The clock slows while something is in reach. During a skip nothing is highlighted, and Space or
+  the big button only stops the skip. Marking and pausing stop it too.
+- A skip stops when the marked deck or a tower that's due a parcel *comes into* reach. One that's
+  alongside already is left behind until its next pass, since in a pause there's no other way to
+  let it go by. So one → too many can cost a delivery. Whether to refuse that skip is an open
+  question.
 - A city is kept only if its earliest journey takes 150 to 320 ticks, with at least three steps from
   ship to ship.
 
@@ -49,29 +56,66 @@ The brief left these open.
 
 These hold for every timetable.
 
+**The sky**
+
+- A deck is at each spot of its timetable in turn, one to a tick, on every lap. Two decks are in
+  reach exactly when they're within a circle of 64 paces, and that works both ways (sky.stet).
 - Every journey, the player's or the search's, starts at the depot, and in each tick either stays
   put or takes a step that's in reach (journey.stet).
-- Reach works both ways. It's never more than 64 paces along either axis, and two decks within 45
-  along both are always in reach. A deck is in the same place a lap later (sky.stet).
-- Until the round is over, the rules choose a deck to highlight exactly when one is in reach, and
-  it's one of those. A step goes to that deck and nowhere else. Marking a deck that's in reach
-  chooses it, so the rules give the player every step that the search has (courier.stet).
+- Wherever a courier has got to, in any city, there's a way to deliver the parcels that are left.
+  That says nothing of how long it takes, or of a deck that nobody can get to (way_back.stet).
+
+**The highlight and the press**
+
+- Until the round is over, the rules choose a deck to highlight exactly when one is in reach. It's
+  the marked one if that's in reach, and otherwise a tower that's due a parcel if one is. The deck
+  that you've just left comes last, and the highlight leaves a deck that's in reach only for one of
+  those three reasons (courier.stet).
+- Whatever the order of frames, marks, skips, pauses and menus, the courier changes decks only by a
+  press, and then goes to the deck that was highlighted. A press does step if one is highlighted,
+  unless presses are being ignored, the menu is open or the round hasn't begun. A round keeps to
+  one city, so a change of city is a new round (round.stet).
+- Presses are ignored for 0.3 seconds of frames after a step, and for 0.15 after a jump of the
+  highlight. No tick ends in that time, or while the menu is open, or in a pause except by a step
+  or a skip. A frame ends at most one tick (pacer.stet, round.stet).
+
+**Skips and the list**
+
+- A skip never runs past a tick at which the marked deck, or a tower that's due a parcel, comes into
+  reach. Unless the player stops it, it ends at the first such tick if the marked deck is on its
+  way, and otherwise at the next arrival of any kind (board.stet, round.stet).
+- Each row of the list is its deck's next connection, and the rows are in order. The list has every
+  deck that's in reach, and any marked deck or due tower that's coming. The list and the skip look
+  480 ticks ahead (board.stet).
+
+**The earliest journey**
+
 - The search's journey delivers all three parcels, and no legal journey does so sooner. If it finds
-  none, there's none by its deadline (search.stet). Every city carries such a journey (city.stet),
-  and no finished round in it comes out ahead of that one (verdict.stet).
-- A connection that's found for a deck is its next one, and is in reach for all the ticks that it
-  gives (board.stet).
+  none, there's none by its deadline (search.stet). Every city carries such a journey, of 150 to 320
+  ticks (city.stet), and no finished round in it comes out ahead of that one (verdict.stet).
+- With the clock running and frames of any length, a player who marks and presses between frames
+  can keep to that journey at every tick (perfect_play.stet). That the clock does run on to its end
+  is only tested.
 - The legs that a journey is split into cover each of its ticks once, on the right deck (legs.stet).
+
+The proofs stop at `Round`. game.stet holds one, passes each key, button and tap on to it, and
+replaces it for a fresh start or another city. "Highlighted" above means `Round.aim`, which the big
+button names at once and the map outlines in the next frame.
 
 ## What's only tested
 
-- That reach is exactly a circle, and that a ship is at the right spot of its lap.
-- All that's drawn or listed, including that the outline is on the deck that the rules chose. Page
-  tests read back pixels, figures and lists, and play the earliest journey of one city to its end.
-- The clock, the keys, the pointer, touch, links and best times.
-- Which connections the list shows, and where a skip stops.
-- That a number yields a city at all, that its ships fly smoothly, and that the round can be
-  finished from any deck. Those are tried on a few cities.
+- That game.stet and the views pass things on rightly. One page test makes 120 random moves, and
+  checks that each step goes to the deck that the button offered.
+- All that's drawn or listed, including that a ship is drawn at its timetable's spot and that the
+  outline is on the deck that the rules chose. Page tests read back pixels, figures and lists.
+- Which deck a press on the map is on. That's tried in crowds, with a mouse and on a phone.
+- That the earliest journey can be played to its end. The page plays it in turns in city 1, and with
+  the clock running in three others. The rules alone play it in generated cities, at even and uneven
+  frame rates. The tests' player reacts within a frame, which a person won't.
+- How fast the clock runs, which rows fill the rest of the list, the keys, links and best times.
+- That a number yields a city at all, that its ships keep moving and fly smoothly, that its earliest
+  journey has three steps from ship to ship, that no lap is as long as 480 ticks, and that no deck
+  is cut off. Those are tried on some hundreds of cities at most.
 
 Nobody has listened to the sound. Only its switch is tested.
 
@@ -79,7 +123,8 @@ Nobody has listened to the sound. Only its switch is tested.
 
 It's all in site/src.
 
-- **Rules:** sky, journey, search, courier, board, legs, verdict and pacer.
+- **Rules:** sky, journey, search, courier, board, legs, verdict, pacer and round.
+- **Proofs that the page doesn't run:** perfect_play and way_back.
 - **The generator:** city, routes and fleet.
 - **State:** game, choice, records, replay and sound.
 - **Views:** app, panel, board_view, sky_view, map_view, menu, results and keys.
