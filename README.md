@@ -114,8 +114,12 @@ button names at once and the map outlines in the next frame.
   frame rates. The tests' player reacts within a frame, which a person won't.
 - How fast the clock runs, which rows fill the rest of the list, the keys, links and best times.
 - That a number yields a city at all, that its ships keep moving and fly smoothly, that its earliest
-  journey has three steps from ship to ship, that no lap is as long as 480 ticks, and that no deck
-  is cut off. Those are tried on some hundreds of cities at most.
+  journey has three steps from ship to ship, and that no lap is as long as 480 ticks. The tests try
+  those on some hundreds of cities at most.
+
+All 999999 cities were also generated once, outside the tests. Each number yields one, and the
+longest lap is 390 ticks. Only No. 692318 has decks that are cut off from the rest: the Opera and
+the green ships, which no courier can get onto and no parcel goes to.
 
 Nobody has listened to the sound. Only its switch is tested.
 

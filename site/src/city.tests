@@ -54,8 +54,26 @@ test "wherever a courier ends up, the round can still be finished" {
 
 type AnyDeck = Int where 0 <= it < deck_count
 
-// way_back.stet proves this of the decks that a courier can get to. This tries all of them.
-test "no deck of any city is cut off" (number: CityNumber, deck: AnyDeck) {
-  sky = Sky { ..City(number).sky().value, depot: deck }
-  expect search.earliest(Frozen.of(sky), 3000) is not none
+fn can_finish_from(sky: Sky, deck: Deck) -> Bool {
+  search.earliest(Frozen.of(Sky { ..sky, depot: deck }), 3000) is not none
+}
+
+fn can_get_to(sky: Sky, deck: Deck) -> Bool {
+  search.earliest(Frozen.of(Sky { ..sky, addresses: [deck, deck, deck] }), 3000) is not none
+}
+
+// way_back.stet proves that there's a way. This sees that the search finds one, and in fair time.
+test "the round can be finished from just the decks that a courier can get to" (
+  number: CityNumber,
+  deck: AnyDeck,
+) {
+  sky = City(number).sky()
+  expect can_finish_from(sky, deck) == can_get_to(sky, deck)
+}
+
+test "a city can have decks that are cut off, but nobody can get onto them" {
+  // The Opera and the three green ships meet only each other.
+  sky = City(692_318).sky()
+  deck = each(4, 20, 21, 22)
+  expect not can_finish_from(sky, deck) and not can_get_to(sky, deck)
 }
