@@ -93,3 +93,36 @@ test "the earliest journey can be played with the clock running, in other cities
   summary = "{best.tick()} ticks, {best.step_count} steps"
   expect player.tab.texts(css(".journey header p")) == [summary, summary]
 }
+
+test "a press to stop a skip takes no step, though the skip has just ended by itself" {
+  player = start_round()
+  player.tab.press("right")
+  player.wait_until(12)
+  expect player.offer() == "Stop skipping"
+  player.wait_until(13)
+  player.tab.press("space")
+  expect player.deck() == "Post Office"
+  wait(200ms)
+  player.tab.press("space")
+  expect player.deck() == "Robin"
+}
+
+test "a double click on the button that stops a skip takes no step" {
+  player = start_round()
+  player.tab.click(css(".connection b", text: "Peony"))
+  player.tab.press("right")
+  player.wait_until(14)
+  player.tab.double_click(css(".step"))
+  expect player.offer() == "Step to Robin" and player.deck() == "Post Office"
+}
+
+test "a double press of Space starts the round and takes no step, though a ship is alongside" {
+  player = open_city(address: "/?city=2")
+  player.tab.press("space")
+  wait(200ms)
+  player.tab.press("space")
+  expect player.offer() == "Step to Thistle" and player.deck() == "Post Office"
+  wait(300ms)
+  player.tab.press("space")
+  expect player.deck() == "Thistle" and player.tick() == 1
+}
