@@ -33,10 +33,21 @@ pub type Round {
     @tick() == old @tick() and @pacer.steadying == old @pacer.steadying
   }
   claim every method except [press, set_mark] { @courier.mark == old @courier.mark }
-  // If the highlight goes from one deck to another, and not by a mark, presses are then ignored.
-  claim every method except [set_mark] {
-    if old @aim() is some(from) and @aim() is some(to) and from != to { not @pacer.is_steady() }
+  // A press that was meant for something else doesn't step. So presses are ignored whenever their
+  // meaning turns into a step, unless the player has brought that about with another control.
+  claim every method except [set_mark, toggle_pause, stop_skipping] {
+    spec (before, after) = (meaning_of_press(old self), meaning_of_press(self))
+    if after is :step(_) and before != after and before != :nothing { not @pacer.is_steady() }
   }
+
+// What the big button says.
+spec type Meaning = start | stop_skipping | step(Deck) | nothing
+
+spec fn meaning_of_press(round: Round) -> Meaning {
+  if round.phase == :briefing { return :start }
+  if round.is_skipping() { return :stop_skipping }
+  if round.aim() is some(to) { :step(to) } else { :nothing }
+}
 
 // At most one tick goes by, and only while the player is there to act on it. In that tick the
 // courier stays put, or steps to the deck that was highlighted.
@@ -58,7 +69,8 @@ pub spec fn heeds_presses(round: Round) -> Bool {
 pub fn Round.new(take city: City, is_started: Bool) -> Round {
   claim identical(result.city, city) and result.courier.journey.decks == [city.best.sky.depot]
   claim result.phase == if is_started { :playing } else { :briefing }
-  claim result.pacer.is_steady() and result.courier.mark is none
+  claim if meaning_of_press(result) is :step(_) { not result.pacer.is_steady() }
+  claim result.courier.mark is none
   claim not (result.is_paused or result.is_menu_open or result.is_skipping())
 
   Round { courier: Courier(city.sky()), city, phase: if is_started { :playing } else { :briefing } }
