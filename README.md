@@ -38,8 +38,9 @@ The brief left these open.
 
 - If several are in reach, the highlight goes to the marked one, or else to a tower that's due a
   parcel. Otherwise it stays where it is, and the deck that you've just left comes last.
-- A press with nothing in reach costs nothing. A press is ignored for 0.3 seconds after a step, and
-  for 0.15 after the highlight jumps by itself from one deck to another. No tick ends in that time.
+- A press with nothing in reach costs nothing. A press is ignored for 0.3 seconds after one that
+  steps, stops a skip or starts the round. It's ignored for 0.15 after a skip ends by itself, or the
+  highlight jumps by itself from one deck to another. No tick ends in that time.
 - On the map, all that's on or inside the white outline belongs to that deck, even where another is
   on top of it. Elsewhere a press goes to the nearest deck. The list has every deck that's in reach,
   so one that's covered can be marked there.
@@ -75,9 +76,11 @@ These hold for every timetable.
   press, and then goes to the deck that was highlighted. A press does step if one is highlighted,
   unless presses are being ignored, the menu is open or the round hasn't begun. A round keeps to
   one city, so a change of city is a new round (round.stet).
-- Presses are ignored for 0.3 seconds of frames after a step, and for 0.15 after a jump of the
-  highlight. No tick ends in that time, or while the menu is open, or in a pause except by a step
-  or a skip. A frame ends at most one tick (pacer.stet, round.stet).
+- Whenever a press stops meaning "start", "stop skipping" or a step to one deck, and comes to mean a
+  step to another, presses are ignored for a moment, unless a mark or a pause made the change. That's
+  0.3 seconds of frames after a press, and 0.15 otherwise. No tick ends in that time, or while the
+  menu is open, or in a pause except by a step or a skip. A frame ends at most one tick (pacer.stet,
+  round.stet).
 
 **Skips and the list**
 

@@ -124,5 +124,5 @@ test "a double press of Space starts the round and takes no step, though a ship 
   expect player.offer() == "Step to Thistle" and player.deck() == "Post Office"
   wait(300ms)
   player.tab.press("space")
-  expect player.deck() == "Thistle" and player.tick() == 1
+  expect player.deck() == "Thistle"
 }

@@ -11,8 +11,12 @@ pub table Pace | ticks_a_second: F64 {
 
 pub const hop_seconds = 0.3
 
-// A press this soon after the highlight has jumped was meant for the deck that it jumped from.
+// A press this soon after the highlight has jumped, or a skip has ended, was meant for what was
+// there before.
 const reaction_seconds = 0.15
+
+// A press this soon after another is the second half of a double press.
+const double_press_seconds = 0.3
 
 // How long a frame is taken to have lasted, in seconds.
 pub type FrameTime = F64 where 0.0 <= it <= 0.1
@@ -82,7 +86,15 @@ pub fn Pacer.note_end_of_skip(edit self) {
   @rate = 0.0
 }
 
-pub fn Pacer.note_jump_of_highlight(edit self) {
+// A press has started the round or stopped a skip.
+pub fn Pacer.note_press(edit self) {
+  claim @steadying == 0.3
+
+  @steadying = double_press_seconds
+}
+
+// What a press would do has changed, and not by anything that the player did.
+pub fn Pacer.note_surprise(edit self) {
   claim @steadying == 0.15
 
   @steadying = reaction_seconds

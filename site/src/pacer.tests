@@ -29,13 +29,13 @@ test "the clock doesn't coast after a skip" {
 test "no tick goes by while presses are ignored" (pace: Pace, is_step: Bool) {
   var pacer = Pacer()
   while not pacer.run(0.016, :skipping) {}
-  if is_step { pacer.note_step() } else { pacer.note_jump_of_highlight() }
+  if is_step { pacer.note_step() } else { pacer.note_surprise() }
   expect not pacer.is_steady()
   while not pacer.is_steady() { expect not pacer.run(0.1, pace) }
 }
 
 type Milliseconds = Int where 0 <= it <= 100
-type Happening = frame(Milliseconds, Pace) | step | jump | end_of_skip
+type Happening = frame(Milliseconds, Pace) | step | press | surprise | end_of_skip
 
 // The README's times are counted down here in whole milliseconds. The pacer's floats may fall on
 // either side when exactly none are left, so that one moment isn't judged.
@@ -52,8 +52,12 @@ test "presses are ignored for just as long as the rules say" (happenings: List<H
         pacer.note_step()
         left = 300
       }
-      :jump => {
-        pacer.note_jump_of_highlight()
+      :press => {
+        pacer.note_press()
+        left = 300
+      }
+      :surprise => {
+        pacer.note_surprise()
         left = 150
       }
       :end_of_skip => pacer.note_end_of_skip()

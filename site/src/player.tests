@@ -75,9 +75,11 @@ pub fn Player.board(self) -> List<Text> {
   List.filled_by(names.size, row => "{names[row]} {times[row]}")
 }
 
+// Skips, and takes a moment to see where that has led.
 pub fn Player.skip(self) {
   @tab.press("right")
   expect becomes_true(60s, () => @offer() != "Stop skipping")
+  wait(200ms)
 }
 
 pub fn Player.press_map(self, pixel: Point) {

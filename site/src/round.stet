@@ -11,7 +11,7 @@ pub type Round {
   pub readonly city: City,
   pub readonly courier: Courier,
   pub readonly phase: Phase,
-  pub readonly pacer: Pacer = Pacer(),
+  pub readonly pacer: Pacer,
   pub readonly is_paused: Bool = false,
   pub readonly is_menu_open: Bool = false,
   pub readonly skip_until: Tick? = none,
@@ -70,10 +70,14 @@ pub fn Round.new(take city: City, is_started: Bool) -> Round {
   claim identical(result.city, city) and result.courier.journey.decks == [city.best.sky.depot]
   claim result.phase == if is_started { :playing } else { :briefing }
   claim if meaning_of_press(result) is :step(_) { not result.pacer.is_steady() }
+  claim result.pacer.steadying == if is_started { 0.3 } else { 0.0 }
   claim result.courier.mark is none
   claim not (result.is_paused or result.is_menu_open or result.is_skipping())
 
-  Round { courier: Courier(city.sky()), city, phase: if is_started { :playing } else { :briefing } }
+  var pacer = Pacer()
+  if is_started { pacer.note_press() }
+  phase = if is_started { Phase.playing } else { Phase.briefing }
+  Round { courier: Courier(city.sky()), city, phase, pacer }
 }
 
 pub fn Round.tick(self) -> Tick { @courier.journey.tick() }
@@ -103,8 +107,11 @@ fn Round.pace(self) -> Pace {
 }
 
 pub fn Round.run_frame(edit self, seconds: FrameTime) {
-  // Presses are ignored afresh only for a jump of the highlight. Otherwise that time runs down.
+  // Presses are ignored afresh only for a jump of the highlight or the end of a skip. Otherwise
+  // that time runs down.
   claim if old @aim() is some(from) and @aim() is some(to) and from != to {
+    @pacer.steadying == 0.15
+  } else if old @is_skipping() and not @is_skipping() {
     @pacer.steadying == 0.15
   } else if @phase == :playing and not @is_menu_open {
     @pacer.steadying == max(old @pacer.steadying - seconds, 0.0)
@@ -121,10 +128,11 @@ pub fn Round.run_frame(edit self, seconds: FrameTime) {
   if @skip_until == @courier.journey.tick() {
     @skip_until = none
     @pacer.note_end_of_skip()
+    @pacer.note_surprise()
   }
 
   if earlier_aim is not none and @courier.aim is not none and @courier.aim != earlier_aim {
-    @pacer.note_jump_of_highlight()
+    @pacer.note_surprise()
   }
 }
 
@@ -137,11 +145,12 @@ pub fn Round.press(edit self) -> Bool {
     identical(@courier, old @courier)
   }
 
-  claim @pacer.steadying == if result { 0.3 } else { old @pacer.steadying }
+  claim @pacer.steadying == if result or old @is_skipping() { 0.3 } else { old @pacer.steadying }
   claim not @is_skipping()
 
   if @is_skipping() {
     @stop_skipping()
+    @pacer.note_press()
     return false
   }
 
