@@ -84,3 +84,22 @@ test "a ship's loop is drawn while its row is hovered, and not after" {
   wait(200ms)
   expect places.all(place => player.color_at(place).a < 150)
 }
+
+test "one skip too many doesn't cost a delivery" {
+  player = start_round()
+  player.ride(["Peony"])
+  while player.offer() != "Step to Opera" { player.skip() }
+  expect player.tick() == 94
+  player.skip()
+  expect player.offer() == "Step to Opera" and player.tick() == 95
+}
+
+test "one skip too many doesn't lose the marked ship" {
+  player = start_round()
+  player.tab.press("p")
+  player.tab.click(css(".connection b", text: "Peony"))
+  player.skip()
+  expect player.offer() == "Step to Peony" and player.tick() == 16
+  player.skip()
+  expect player.offer() == "Step to Peony" and player.tick() == 17
+}
