@@ -121,14 +121,13 @@ pub fn skip_stop(courier: Courier) -> Connection? {
 }
 
 // This is the harm that a skip mustn't do: go by a tick at which the marked deck, or a tower that's
-// due a parcel, comes into reach.
+// due a parcel, could be stepped to.
 pub spec fn misses_nothing(courier: Courier, until: Int) -> Bool {
   journey = courier.journey
   every tick: Tick {
     every deck: Deck {
       if journey.tick() < tick < until and (courier.mark == deck or journey.is_due_at(deck)) {
-        journey.sky.can_step(journey.deck(), deck, tick - 1)
-          or not journey.sky.can_step(journey.deck(), deck, tick)
+        not journey.sky.can_step(journey.deck(), deck, tick)
       }
     }
   }

@@ -20,7 +20,7 @@ pub type Round {
   claim @courier.journey.sky == @city.best.sky
   claim if @phase == :briefing { @courier.journey.decks.size == 1 and @skip_until is none }
   claim if @phase == :finished { @courier.journey.is_complete() }
-  // A skip hasn't passed its stop, and nothing that's awaited comes into reach before that.
+  // A skip hasn't passed its stop, and nothing that's awaited is in reach before that.
   claim if @skip_until is some(stop) {
     @courier.journey.tick() < stop and board.misses_nothing(@courier, stop)
   }
