@@ -46,10 +46,8 @@ The brief left these open.
   so one that's covered can be marked there.
 - The clock slows while something is in reach. During a skip nothing is highlighted, and Space or
   the big button only stops the skip. Marking and pausing stop it too.
-- A skip stops when the marked deck or a tower that's due a parcel *comes into* reach. One that's
-  alongside already is left behind until its next pass, since in a pause there's no other way to
-  let it go by. So one → too many can cost a delivery. Whether to refuse that skip is an open
-  question.
+- While the marked deck or a tower that's due a parcel is alongside, a skip goes just one tick. So
+  one → too many loses it only if that was its last tick in reach.
 - A city is kept only if its earliest journey takes 150 to 320 ticks, with at least three steps from
   ship to ship.
 
@@ -84,9 +82,9 @@ These hold for every timetable.
 
 **Skips and the list**
 
-- A skip never runs past a tick at which the marked deck, or a tower that's due a parcel, comes into
-  reach. Unless the player stops it, it ends at the first such tick if the marked deck is on its
-  way, and otherwise at the next arrival of any kind (board.stet, round.stet).
+- After the tick that it starts from, a skip never runs past one at which the marked deck, or a
+  tower that's due a parcel, is in reach. Unless the player stops it, it ends at the first such
+  tick, or if the marked deck isn't on its way, at any earlier arrival (board.stet, round.stet).
 - Each row of the list is its deck's next connection, and the rows are in order. The list has every
   deck that's in reach, and any marked deck or due tower that's coming. The list and the skip look
   480 ticks ahead (board.stet).

@@ -90,8 +90,9 @@ pub fn addresses_passed(journey: Journey, deck: Deck, from: Tick) -> List<Deck> 
 }
 
 // Where a skip ends: at the marked connection, or if there's none to come, at the next of any kind.
-// It stops early for a chance to deliver a parcel. It can't go by the list, which has only the
-// present pass of a deck that's alongside, and not its next.
+// It stops early for a chance to deliver a parcel, and while an awaited deck stays alongside it
+// goes just one tick. It can't go by the list, which has only the present pass of a deck that's
+// alongside, and not its next.
 pub fn skip_stop(courier: Courier) -> Connection? {
   spec now = courier.journey.tick()
   claim if result is some(stop) { misses_nothing(courier, stop.opens) }
@@ -110,8 +111,13 @@ pub fn skip_stop(courier: Courier) -> Connection? {
     for deck in 0..journey.sky.tracks.size {
       invariant every passed in 0..deck { not is_stop(courier, passed, tick) }
 
-      if is_for_mark and not is_awaited(courier, deck) { continue }
-      if arrives(journey, deck, tick) {
+      stops_here = if is_awaited(courier, deck) {
+        journey.sky.can_step(journey.deck(), deck, tick)
+      } else {
+        not is_for_mark and arrives(journey, deck, tick)
+      }
+
+      if stops_here {
         return next_connection(journey.sky, journey.deck(), deck, tick)
       }
     }
@@ -135,10 +141,11 @@ pub spec fn misses_nothing(courier: Courier, until: Int) -> Bool {
 
 spec fn is_stop(courier: Courier, deck: Deck, tick: Tick) -> Bool {
   journey = courier.journey
-  tick >= 1
-    and journey.sky.can_step(journey.deck(), deck, tick)
-    and not journey.sky.can_step(journey.deck(), deck, tick - 1)
-    and (courier.mark == deck or journey.is_due_at(deck) or not is_mark_coming(courier))
+  is_arrival = tick >= 1 and not journey.sky.can_step(journey.deck(), deck, tick - 1)
+  journey.sky.can_step(journey.deck(), deck, tick)
+    and (courier.mark == deck
+      or journey.is_due_at(deck)
+      or (is_arrival and not is_mark_coming(courier)))
 }
 
 spec fn has_no_stop_before(courier: Courier, until: Int) -> Bool {

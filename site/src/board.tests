@@ -75,20 +75,25 @@ test "there's nowhere to skip to if nothing ever comes" {
   expect skip_stop(Courier(Frozen.of(sky))) is none
 }
 
-test "a skip that begins beside the marked ship goes on to the next of any kind" {
-  var courier = standing_on(depot, tick: 13)
-  courier.set_mark(10)
-  expect skip_stop(courier) == Connection { deck: 36, opens: 16, closes: 27 }
+test "a skip beside the marked ship goes one tick, and from its last to the next of any kind" {
+  // Robin is in reach from tick 13 to 27, and Thistle from 32.
+  (robin, thistle) = (10, 34)
+  (from, deck, to) = each((13, robin, 14), (26, robin, 27), (27, thistle, 32))
+  var courier = standing_on(depot, tick: from)
+  courier.set_mark(robin)
+  stop = skip_stop(courier) else panic("there's a stop")
+  expect (stop.deck, stop.opens) == (deck, to)
 }
 
-test "a skip that begins beside an address stops when that address comes round again" {
-  // Aboard Marigold, the Windmill is alongside at tick 32 and again from 235. Poppy is due at 500.
+test "a skip beside an address goes one tick, and from its last to when it comes round again" {
+  // Aboard Marigold, the Windmill is alongside until 37 and again from 235. Poppy is due at 500.
   (marigold, windmill, poppy) = (11, 7, 8)
-  var courier = standing_on(marigold, city: 1, tick: 32)
+  (from, to) = each((32, 33), (36, 37), (37, 235))
+  var courier = standing_on(marigold, city: 1, tick: from)
   expect courier.aim == windmill
   courier.set_mark(poppy)
   stop = skip_stop(courier) else panic("there's a stop")
-  expect (stop.deck, stop.opens) == (windmill, 235)
+  expect (stop.deck, stop.opens) == (windmill, to)
 }
 
 test "the mark moves through the rows, and off either end" {

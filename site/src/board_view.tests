@@ -89,7 +89,7 @@ test "one skip too many doesn't cost a delivery" {
   player = start_round()
   player.ride(["Peony"])
   while player.offer() != "Step to Opera" { player.skip() }
-  expect player.tick() == 94
+  expect player.tick() == 94 and player.tab.has_text(css(".skip"), "Skip one tick")
   player.skip()
   expect player.offer() == "Step to Opera" and player.tick() == 95
 }

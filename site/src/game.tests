@@ -1,7 +1,7 @@
 // The claims stop at round.stet. These try the page's wiring to it.
 import random
 import test_tabs { css, wait }
-import ./player { Player, open_city, pixel_of, post_office, start_round, white }
+import ./player { Player, glasshouse, open_city, pixel_of, start_round, white }
 import ./point { Point }
 
 with test_tabs
@@ -66,19 +66,15 @@ test "a press that comes just after a change of city takes no step in either" {
 
 test "the outline is off during a skip, and is on the offered deck once that's stopped" {
   player = start_round()
-  player.pause_at(13)
-  player.tab.press("space")
-  wait(1s)
-  player.tab.click(css(".connection b", text: "Post Office"))
-  wait(100ms)
-  on_ring = pixel_of(post_office, 0) + Point { x: 17.5 }
-  expect player.offer() == "Step to Post Office" and player.color_at(on_ring) == white
+  player.ride(["Peony", "Jay"])
+  on_ring = pixel_of(glasshouse, 0) + Point { x: 17.5 }
+  expect player.offer() == "Step to Glasshouse" and player.color_at(on_ring) == white
   player.tab.press("right")
-  player.wait_until(15)
+  player.wait_until(59)
   expect player.color_at(on_ring) != white
   player.tab.press("p")
   wait(100ms)
-  expect player.offer() == "Step to Post Office" and player.color_at(on_ring) == white
+  expect player.offer() == "Step to Glasshouse" and player.color_at(on_ring) == white
 }
 
 test "the earliest journey can be played with the clock running, in other cities too" {

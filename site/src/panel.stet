@@ -73,7 +73,11 @@ pub view Controls() {
     <button class="skip" aria-disabled={game.skip_stop is none} on.click={game.skip()}>
       <Icon name={icons.fast_forward}/>
       <span class="words">
-        if game.skip_stop is some(stop) { "Skip to {fleet.name_of(stop.deck)}" } else { "Skip" }
+        match game.skip_stop {
+          some(stop) if stop.opens == game.tick + 1 => "Skip one tick"
+          some(stop) => "Skip to {fleet.name_of(stop.deck)}"
+          none => "Skip"
+        }
       </span>
       <Key keys="right"/>
     </button>

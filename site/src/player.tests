@@ -10,6 +10,7 @@ import ./sky { Deck, Tick }
 // These are decks of city 1. From the Post Office, Robin is in reach from tick 13 to 27, and Peony
 // from 16 to 26.
 pub const post_office = 0
+pub const glasshouse = 6
 pub const robin = 10
 pub const peony = 36
 

@@ -1,10 +1,11 @@
 import test_tabs { TestColor, css, wait }
-import ./player { Player, peony, pixel_of, robin, start_round, start_round_on_phone, white }
+import ./player {
+  Player, glasshouse, peony, pixel_of, robin, start_round, start_round_on_phone, white,
+}
 
 with test_tabs
 
 const opera = 4
-const glasshouse = 6
 const jay = 27
 const red_coat = TestColor { r: 232, g: 54, b: 47, a: 255 }
 const canary_yellow = TestColor { r: 240, g: 216, b: 79, a: 255 }
