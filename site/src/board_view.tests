@@ -19,6 +19,15 @@ test "a row says which addresses its ship passes, in order" {
   expect not player.tab.has_text(css("#connection-10"), "for")
 }
 
+test "an address that a ship has left by the time that it's boarded comes last in its row" {
+  // Jay comes alongside Marigold at tick 92, which is Jay's last in reach of the Opera.
+  player = start_round()
+  player.ride(["Robin", "Marigold"])
+  expect player.tab.texts(css("#connection-27 .passes")) == ["for Cathedral, Opera"]
+  player.ride(["Jay"])
+  expect player.tab.texts(css(".board > header .passes")) == ["for Cathedral, Opera"]
+}
+
 test "a marked ship is skipped to and boarded, though another is alongside first" {
   player = start_round()
   player.tab.press("p")
