@@ -84,9 +84,30 @@ pub fn is_awaited(courier: Courier, deck: Deck) -> Bool {
 
 // The addresses still to be served that this deck passes, soonest first from the given tick.
 pub fn addresses_passed(journey: Journey, deck: Deck, from: Tick) -> List<Deck> {
+  claim are_in_passing_order(journey.sky, deck, from, result)
+
   due = journey.sky.addresses.filter(address => journey.is_due_at(address))
   passes = due.filter_map(address => next_connection(journey.sky, deck, address, from))
   passes.sorted_by(pass => pass.opens).map(pass => pass.deck)
+}
+
+// The addresses that a connection leads to, in the order that a courier who takes it gets to them.
+pub fn addresses_by_way_of(journey: Journey, connection: Connection) -> List<Deck> {
+  claim are_in_passing_order(journey.sky, connection.deck, connection.opens + 1, result)
+
+  addresses_passed(journey, connection.deck, connection.opens)
+}
+
+// From this tick on, the deck is never in reach of one of these before it has been of the one
+// that's listed ahead of it.
+spec fn are_in_passing_order(sky: Sky, deck: Deck, from: Int, addresses: [Deck]) -> Bool {
+  every at in 1..addresses.size {
+    every tick: Tick {
+      if tick >= from and sky.can_step(deck, addresses[at], tick) {
+        any sooner in from..=tick { sky.can_step(deck, addresses[at - 1], sooner) }
+      }
+    }
+  }
 }
 
 // Where a skip ends: at the marked connection, or if there's none to come, at the next of any kind.

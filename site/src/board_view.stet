@@ -2,7 +2,7 @@
 import ./board { Connection }
 import ./fleet
 import ./game
-import ./sky { Deck, Tick }
+import ./sky { Deck }
 
 // The deck whose row the pointer is on.
 pub var hovered: Deck? = none
@@ -17,7 +17,9 @@ pub view Board() {
         if fleet.is_ship(@deck) { "Aboard " } else { "At the " }
         {fleet.name_of(@deck)}
       </h2>
-      <small class="passes">{passes(@deck, game.tick)}</small>
+      <small class="passes">
+        {bound_for(board.addresses_passed(game.courier.journey, @deck, game.tick))}
+      </small>
     </header>
     <h3>"Coming alongside, in ticks"</h3>
     // Each deck gets a fresh list, which is scrolled to its top and has no row hovered.
@@ -48,7 +50,7 @@ view Row(connection: Connection) {
     >
       <Swatch deck={connection.deck}/>
       <b>{fleet.name_of(connection.deck)}</b>
-      <small class="passes">{passes(connection.deck, connection.opens)}</small>
+      <small class="passes">{good_for(connection)}</small>
       <span class="when">
         if @is_open {
           "{connection.closes - game.tick} left"
@@ -60,10 +62,12 @@ view Row(connection: Connection) {
   </li>
 }
 
-// What a deck would be good for, from this tick on.
-fn passes(deck: Deck, from: Tick) -> Text {
-  if game.courier.journey.is_due_at(deck) { return "Deliver here" }
-  addresses = board.addresses_passed(game.courier.journey, deck, from)
+fn good_for(connection: Connection) -> Text {
+  if game.courier.journey.is_due_at(connection.deck) { return "Deliver here" }
+  bound_for(board.addresses_by_way_of(game.courier.journey, connection))
+}
+
+fn bound_for(addresses: [Deck]) -> Text {
   if addresses.is_empty() { "" } else { "for {addresses.map(fleet.name_of).join(", ")}" }
 }
 
