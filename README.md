@@ -88,6 +88,8 @@ These hold for every timetable.
 - Each row of the list is its deck's next connection, and the rows are in order. The list has every
   deck that's in reach, and any marked deck or due tower that's coming. The list and the skip look
   480 ticks ahead (board.stet).
+- A row names just the addresses still to be served that its ship passes, in the order that a
+  courier who boards it at the first chance gets to them (board.stet).
 
 **The earliest journey**
 

@@ -85,6 +85,7 @@ pub fn is_awaited(courier: Courier, deck: Deck) -> Bool {
 // The addresses still to be served that this deck passes, soonest first from the given tick.
 pub fn addresses_passed(journey: Journey, deck: Deck, from: Tick) -> List<Deck> {
   claim are_in_passing_order(journey.sky, deck, from, result)
+  claim are_all_passed(journey, deck, from, result)
 
   due = journey.sky.addresses.filter(address => journey.is_due_at(address))
   passes = due.filter_map(address => next_connection(journey.sky, deck, address, from))
@@ -94,8 +95,19 @@ pub fn addresses_passed(journey: Journey, deck: Deck, from: Tick) -> List<Deck> 
 // The addresses that a connection leads to, in the order that a courier who takes it gets to them.
 pub fn addresses_by_way_of(journey: Journey, connection: Connection) -> List<Deck> {
   claim are_in_passing_order(journey.sky, connection.deck, connection.opens + 1, result)
+  claim are_all_passed(journey, connection.deck, connection.opens + 1, result)
 
-  addresses_passed(journey, connection.deck, connection.opens)
+  // The step takes a tick.
+  addresses_passed(journey, connection.deck, connection.opens + 1)
+}
+
+spec fn are_all_passed(journey: Journey, deck: Deck, from: Int, addresses: [Deck]) -> Bool {
+  every address: Deck {
+    addresses.has(address)
+      == (journey.is_due_at(address) and any tick: Tick {
+        from <= tick < from + horizon and journey.sky.can_step(deck, address, tick)
+      })
+  }
 }
 
 // From this tick on, the deck is never in reach of one of these before it has been of the one
