@@ -1,5 +1,5 @@
 import test_tabs { css, wait }
-import ./player { open_city }
+import ./player { lazy_way, open_city, start_round }
 
 expect time.Date.parse("2027-01-08").map(number_of_day) == 270108
 expect time.Date.parse("2100-01-01").map(number_of_day) == 101
@@ -28,4 +28,33 @@ test "going back in the middle of a round leads to the earlier city's briefing" 
   wait(1s)
   expect tab.is_visible("Brammouth, No. 1") and tab.is_visible("Start the round")
   expect tab.texts(css(".parcels b")) == ["Windmill", "Opera", "Cathedral"]
+}
+
+test "Back asks before it throws away a journey" with test_tabs {
+  player = open_city(address: "/?city=2")
+  tab = player.tab
+  tab.click("New city")
+  tab.click("Start the round")
+  tab.press("p")
+  player.skip()
+  wait(1s)
+  tab.press("space")
+  (address, deck) = (tab.address(), player.deck())
+  expect deck != "Post Office"
+
+  tab.back()
+  expect tab.address() == address and player.deck() == deck
+  expect tab.browser_messages() == ["Leave this round? Your journey so far will be lost."]
+  tab.set_allowed(:dialogs, true)
+  tab.back()
+  expect tab.is_visible("Cinderwick, No. 2") and tab.is_visible("Start the round")
+}
+
+test "a reload asks from the first step until the last delivery" with test_tabs {
+  set_time_limit(120s)
+  (steps, is_asked) = each((0, false), (1, true), (lazy_way.size, false))
+  player = start_round()
+  player.ride(lazy_way[..steps])
+  player.tab.reload()
+  expect player.tab.browser_messages().has("Leave site?") == is_asked
 }
