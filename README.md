@@ -25,7 +25,8 @@ Stand on each of the three towers with a gold pin, in any order, in as few ticks
   played in turns.
 
 There's a city for each day, by UTC, and `?city=123` opens any of 1 to 999999. Your best time in each
-is kept in the browser. A round that's under way isn't, so a reload starts it again.
+is kept in the browser. A journey isn't, so from the first step to the last delivery, Back and a
+reload ask before they throw it away. A phone may not ask at a reload.
 
 ## The rules
 

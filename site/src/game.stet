@@ -1,4 +1,5 @@
 // The round that's on the page. Its rules are in round.stet, and this adds the sounds and records.
+import router
 import ./board
 import ./choice
 import ./city { City }
@@ -33,6 +34,13 @@ task follow_address {
   restart on choice.number
 
   if @city.number != choice.number { @current = Round(City(choice.number), is_started: false) }
+}
+
+// A round isn't saved, so once there's a journey to lose, Back and a reload ask first.
+task guard_journey {
+  run while @courier.journey.step_count > 0 and not @is_delivered
+
+  await router.ask_before_leaving("Leave this round? Your journey so far will be lost.")
 }
 
 // In a race, a ghost takes the earliest journey while the player takes theirs.
