@@ -9,6 +9,17 @@ test "an address without a usable number gets today's city" with test_tabs {
   expect tab.has_text(css(".city"), "today's city")
 }
 
+// A test's clock starts just after 09:00 UTC on 2027-03-01.
+test "past midnight a round goes on in its city, which is no longer today's" with test_tabs {
+  player = open_city(address: "/")
+  player.tab.click("Start the round")
+  player.pause_at(3)
+  player.tab.hide()
+  wait(16h)
+  player.tab.show()
+  expect player.tab.texts(css(".city")) == ["Harrowstow, No. 270301"] and player.tick() == 3
+}
+
 test "a new city is in the address, and outlasts a reload" with test_tabs {
   tab = open_city().tab
   tab.click("New city")
