@@ -20,6 +20,19 @@ test "past midnight a round goes on in its city, which is no longer today's" wit
   expect player.tab.texts(css(".city")) == ["Harrowstow, No. 270301"] and player.tick() == 3
 }
 
+test "a city is called today's on its own day, and on no other" with test_tabs {
+  day = each(1..=3)
+  tab = open_city(address: "/?city={270_300 + day}").tab
+  tab.hide()
+
+  // This looks at five minutes past each hour, for three days.
+  wait(5m)
+  for hour in 9..9 + 72 {
+    expect tab.has_text(css(".city"), "today's city") == (day == 1 + hour / 24)
+    wait(1h)
+  }
+}
+
 test "a new city is in the address, and outlasts a reload" with test_tabs {
   tab = open_city().tab
   tab.click("New city")
