@@ -4,9 +4,22 @@ import time
 import ./city { CityNumber }
 
 // Everyone gets the same city on a given day, which is numbered by its date in UTC.
-pub var today = number_of_day(time.date(Clock.now()))
+pub var today = number_for_now()
 
-pub live number = number_in(router.query("city")) else @today
+// This doesn't follow the date, or midnight would end a round.
+var day_opened = @today
+
+pub live number = number_in(router.query("city")) else @day_opened
+
+// One sleep until midnight would run late if the device slept too.
+task follow_date {
+  loop {
+    await sleep(1m)
+    @today = number_for_now()
+  }
+}
+
+fn number_for_now() -> CityNumber { number_of_day(time.date(Clock.now())) }
 
 fn number_of_day(day: time.Date) -> CityNumber {
   Int(day.year).floor_mod(100) * 10_000 + Int(day.month) * 100 + day.day
