@@ -51,6 +51,16 @@ test "the arrow keys choose between two ships that are both in reach" {
   }
 }
 
+test "the keyboard can mark a ship that's too far off to be listed, and skip to it" {
+  player = start_round()
+  player.tab.press("p")
+  expect not player.board().any(row => row.starts_with("Camellia"))
+  for _ in 0..7 { player.tab.press("shift+up") }
+  expect player.tab.texts(css(".connection[aria-pressed=true] b")) == ["Camellia"]
+  player.skip()
+  expect player.offer() == "Step to Camellia"
+}
+
 test "a press during a skip stops it, and doesn't step to a ship that's flashing by" {
   player = start_round()
   player.tab.press("p")
