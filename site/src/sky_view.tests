@@ -1,4 +1,6 @@
 import test_tabs { TestColor, css, wait }
+import ./city { City }
+import ./sky { Deck, Sky }
 import ./player {
   Player, glasshouse, peony, pixel_of, robin, start_round, start_round_on_phone, white,
 }
@@ -93,4 +95,24 @@ test "a press on a ship's white line steps to it, though another ship's middle i
   expect on_line.distance_to(pixel_of(peony, 17)) < on_line.distance_to(pixel_of(robin, 17))
   player.press_map(on_line)
   expect player.deck() == "Robin"
+}
+
+// A ship's loop is dashed, and is boldest just ahead of it.
+fn shows_loop(player: Player, sky: Sky, ship: Deck) -> Bool {
+  [8, 9, 10, 11, 12, 13].any(tick => {
+    player.color_at(Point.at(sky.spot(ship, tick)) / 2.0).a >= 240
+  })
+}
+
+test "the keyboard can show the loop of every ship, as the mouse can" {
+  set_time_limit(120s)
+  (player, sky) = (start_round(), City(1).sky())
+  player.pause_at(0)
+  ships = List.filled_by(36, index => 8 + index)
+  expect ships.count(ship => shows_loop(player, sky, ship)) < 18
+  for ship in ships {
+    player.tab.press("shift+down")
+    wait(100ms)
+    expect shows_loop(player, sky, ship)
+  }
 }
