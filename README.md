@@ -18,7 +18,7 @@ Stand on each of the three towers with a gold pin, in any order, in as few ticks
 
 - **Step** to whatever is outlined in white, with Space, the big button, or a press inside the outline.
 - **Mark** a ship, on the map, in the list or with ↑ and ↓, to see its loop. It gets the outline
-  when it comes in reach.
+  when it comes in reach. With Shift, those keys go through all the ships, listed or not.
 - **Skip** with → to the marked connection, or else to the next one. A skip stops early for a tower
   that's due a parcel.
 - **Pause** with P. Only ticks count, and skips and steps work during a pause, so the game can be

@@ -206,12 +206,12 @@ fn is_mark_coming(courier: Courier) -> Bool {
   next_for(courier, marked) is some(next) and next.opens > courier.journey.tick()
 }
 
-// The deck that's one row up or down from the marked one. Past either end, nothing is marked.
-pub fn neighbor_of_mark(mark: Deck?, listed: [Connection], is_down: Bool) -> Deck? {
-  row = match listed.find_where(connection => mark == connection.deck) {
+// The deck that's one up or down from the marked one. Past either end, nothing is marked.
+pub fn neighbor_of_mark(mark: Deck?, listed: [Deck], is_down: Bool) -> Deck? {
+  row = match listed.find_where(deck => mark == deck) {
     some(marked) => if is_down { marked + 1 } else { marked - 1 }
     none => if is_down { 0 } else { listed.size - 1 }
   }
 
-  listed.get(row)?.deck
+  listed.get(row)
 }

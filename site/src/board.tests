@@ -97,7 +97,7 @@ test "a skip beside an address goes one tick, and from its last to when it comes
 }
 
 test "the mark moves through the rows, and off either end" {
-  listed = connections(on_express())
+  listed = connections(on_express()).map(connection => connection.deck)
   expect neighbor_of_mark(none, listed, is_down: true) == far_tower
   expect neighbor_of_mark(far_tower, listed, is_down: true) == last_tower
   expect neighbor_of_mark(ferry, listed, is_down: true) is none

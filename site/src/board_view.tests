@@ -61,6 +61,14 @@ test "the keyboard can mark a ship that's too far off to be listed, and skip to 
   expect player.offer() == "Step to Camellia"
 }
 
+test "the keyboard goes past the ship that the courier is on" {
+  // Robin comes after Poppy and Garnet, and before Marigold.
+  player = start_round()
+  player.ride(["Robin"])
+  for _ in 0..3 { player.tab.press("shift+down") }
+  expect player.tab.texts(css(".connection[aria-pressed=true] b")) == ["Marigold"]
+}
+
 test "a press during a skip stops it, and doesn't step to a ship that's flashing by" {
   player = start_round()
   player.tab.press("p")

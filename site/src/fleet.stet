@@ -32,6 +32,7 @@ pub table Line | color: Literal | ships: Str {
 pub const ships_a_line = 3
 pub const tower_count = Tower.all.size
 pub const deck_count = tower_count + Line.all.size * ships_a_line
+pub const ships: List<Deck> = List.filled_by(deck_count - tower_count, index => tower_count + index)
 
 const tower_color: Literal = "#f3e3c3"
 

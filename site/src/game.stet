@@ -3,6 +3,7 @@ import router
 import ./board
 import ./choice
 import ./city { City }
+import ./fleet
 import ./pacer { FrameTime }
 import ./records
 import ./round { Round }
@@ -82,7 +83,14 @@ pub fn toggle_mark(deck: Deck) {
 }
 
 pub fn move_mark(is_down: Bool) {
-  set_mark(board.neighbor_of_mark(@courier.mark, @connections, is_down))
+  listed = @connections.map(connection => connection.deck)
+  set_mark(board.neighbor_of_mark(@courier.mark, listed, is_down))
+}
+
+// This gives the keyboard the ships that aren't listed, which a mouse can mark on the map.
+pub fn move_mark_through_fleet(is_down: Bool) {
+  others = fleet.ships.filter(ship => ship != @courier.journey.deck())
+  set_mark(board.neighbor_of_mark(@courier.mark, others, is_down))
 }
 
 pub fn skip() { @current.skip() }
