@@ -1,5 +1,5 @@
 import test_tabs { css, wait }
-import ./player { peony, pixel_of, robin, start_round }
+import ./player { peony, pixel_of, robin, start_round, start_round_on_phone }
 import ./point { Point }
 
 with test_tabs
@@ -129,4 +129,11 @@ test "one skip too many doesn't lose the marked ship" {
   expect player.offer() == "Step to Peony" and player.tick() == 16
   player.skip()
   expect player.offer() == "Step to Peony" and player.tick() == 17
+}
+
+test "on a phone, a long name doesn't run into its count of ticks" {
+  player = start_round_on_phone()
+  player.ride(["Peony", "Jay"])
+  expect player.board()[0] == "Glasshouse 9 left"
+  expect not player.tab.overflows_horizontally(css("#connection-6 b"))
 }
