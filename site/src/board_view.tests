@@ -137,3 +137,18 @@ test "on a phone, a long name doesn't run into its count of ticks" {
   expect player.board()[0] == "Glasshouse 9 left"
   expect not player.tab.overflows_horizontally(css("#connection-6 b"))
 }
+
+test "on a small phone every name fits on one line, on the way to the towers with the longest" {
+  set_time_limit(240s)
+  (ship, next_ship, tower) =
+    each(("Robin", "Marigold", "Clock Tower"), ("Peony", "Canary", "Observatory"))
+  player = start_round_on_phone()
+  player.tab.resize(320, 568)
+  player.ride([ship, next_ship])
+  names = css(".connection b")
+  while player.tab.count(css(".connection.open b", text: tower)) == 0 {
+    player.skip()
+    expect not player.tab.overflows_horizontally(names)
+    expect player.tab.bounding_boxes(names).all(name => name.height < 20.0)
+  }
+}
