@@ -84,7 +84,7 @@
 @media (max-aspect-ratio: 1) {
   .board ol {
     grid-auto-flow: column;
-    grid-auto-columns: 9.6rem;
+    grid-auto-columns: 11.2rem;
     height: 3.3rem;
     overflow-y: hidden;
     scrollbar-width: none;
