@@ -16,7 +16,7 @@ pub fn next_connection(sky: Sky, from: Deck, to: Deck, now: Tick) -> Connection?
     some(next) => next.deck == to
       and now <= next.opens < next.closes <= now + horizon
       and every tick in now..next.closes { sky.can_step(from, to, tick) == (tick >= next.opens) }
-    none => every tick in now..now + horizon { not sky.can_step(from, to, tick) }
+    none => every tick in now..now + 480 { not sky.can_step(from, to, tick) }
   }
 
   for opens in now..now + horizon {

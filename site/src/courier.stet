@@ -41,7 +41,17 @@ spec fn is_settled(journey: Journey, mark: Deck?, before: Deck?, after: Deck?) -
   }
 }
 
+// The claims share this with the code, so it has its own.
 fn just_left(journey: Journey) -> Deck? {
+  spec decks = journey.decks
+  spec here = journey.deck()
+  claim match result {
+    some(left) => left != here and any at in 0..decks.size {
+      decks[at] == left and every later in at + 1..decks.size { decks[later] == here }
+    }
+    none => every deck in decks { deck == here }
+  }
+
   journey.decks.last_where(earlier => earlier != journey.deck())
 }
 
@@ -81,6 +91,7 @@ pub fn Courier.step(edit self) -> Bool {
   }
 
   claim @journey.sky == old @journey.sky
+  claim @mark == if old @mark == old @aim { none } else { old @mark }
 
   to = @aim else return false
   _ = @journey.go(to)

@@ -17,7 +17,7 @@ pub type Journey {
   claim is_legal(@sky, @decks)
 
 pub fn Journey.new(sky: Frozen<Sky>) -> Journey {
-  claim result.sky == sky and result.decks == [sky.depot]
+  claim result.sky == sky and result.decks == [sky.depot] and result.step_count == 0
 
   Journey { sky, decks: [sky.depot] }
 }
@@ -31,6 +31,7 @@ pub fn Journey.go(edit self, to: Deck) -> Bool {
   claim result == old (to == @deck() or @sky.can_step(@deck(), to, @tick()))
   claim if result { @decks == old @decks + [to] } else { identical(self, old self) }
   claim identical(@sky, old @sky)
+  claim @step_count == old @step_count + (if @deck() == old @deck() { 0 } else { 1 })
 
   if not @sky.allows(@deck(), to, @tick()) { return false }
   if to != @deck() { @step_count += 1 }

@@ -147,6 +147,7 @@ pub fn Round.press(edit self) -> Bool {
 
   claim @pacer.steadying == if result or old @is_skipping() { 0.3 } else { old @pacer.steadying }
   claim not @is_skipping()
+  claim @courier.mark == old @courier.mark or old @courier.mark == @courier.journey.deck()
 
   if @is_skipping() {
     @stop_skipping()
@@ -170,6 +171,8 @@ pub fn Round.set_mark(edit self, mark: Deck?) {
 pub fn Round.skip(edit self) {
   claim if old @is_under_way() and board.skip_stop(old @courier) is some(stop) {
     @skip_until == stop.opens
+  } else {
+    @skip_until == old @skip_until
   }
 
   claim identical(self, Round { ..old self, skip_until: @skip_until })
@@ -197,5 +200,7 @@ pub fn Round.set_menu_open(edit self, is_open: Bool) {
 }
 
 pub fn Round.show_results(edit self) {
+  claim @phase == if @is_delivered() { :finished } else { old @phase }
+
   if @is_delivered() { @phase = :finished }
 }
