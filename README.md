@@ -12,6 +12,14 @@ It's written in Stet, whose pages are experimental. It has been tried only in Ch
     stet test           # runs the tests, of which the page's need Chromium
     stet release        # writes the site to site/dist
 
+## Open questions
+
+- Should a journey be saved? Now the page only asks before Back or a reload, which a phone may not
+  do. The menu's Start over and New city don't ask, and a reload of the results keeps only the time.
+- Should P always pause during a skip? Now, in a skip that began in a pause, it's still Resume.
+- Should a press on the map be ignored just after a ship gets the outline from nowhere? Now one that
+  was meant to mark that ship steps to it. Ignoring it would drop some well-timed presses too.
+
 ## How to play
 
 Stand on each of the three towers with a gold pin, in any order, in as few ticks as you can.
@@ -75,11 +83,11 @@ These hold for every timetable.
   press, and then goes to the deck that was highlighted. A press does step if one is highlighted,
   unless presses are being ignored, the menu is open or the round hasn't begun. A round keeps to
   one city, so a change of city is a new round (round.stet).
-- Whenever a press stops meaning "start", "stop skipping" or a step to one deck, and comes to mean a
-  step to another, presses are ignored for a moment, unless a mark or a pause made the change. That's
-  0.3 seconds of frames after a press, and 0.15 otherwise. No tick ends in that time, or while the
-  menu is open, or in a pause except by a step or a skip. A frame ends at most one tick (pacer.stet,
-  round.stet).
+- Presses are ignored for 0.3 seconds of frames after one that steps, stops a skip or starts the
+  round, and for 0.15 after the end of a skip or a jump of the highlight. The player's own marks and
+  pauses don't count. No tick ends in that time, or while the menu is open, or in a pause except by
+  a step or a skip. A frame ends at most one tick (pacer.stet, round.stet).
+- A mark stays until the player changes it or steps to that deck (courier.stet, round.stet).
 
 **Skips and the list**
 
@@ -112,11 +120,13 @@ button names at once and the map outlines in the next frame.
   checks that each step goes to the deck that the button offered.
 - All that's drawn or listed, including that a ship is drawn at its timetable's spot and that the
   outline is on the deck that the rules chose. Page tests read back pixels, figures and lists.
+  While the clock runs, ships are drawn between ticks, so one in reach can be just off the circle.
 - Which deck a press on the map is on. That's tried in crowds, with a mouse and on a phone.
 - That the earliest journey can be played to its end. The page plays it in turns in city 1, and with
   the clock running in three others. The rules alone play it in generated cities, at even and uneven
   frame rates. The tests' player reacts within a frame, which a person won't.
-- How fast the clock runs, which rows fill the rest of the list, the keys, links and best times.
+- How fast the clock runs, which rows fill the rest of the list, the keys, links and best times,
+  which day it is, and the question before leaving.
 - That a number yields a city at all, that its ships keep moving and fly smoothly, that its earliest
   journey has three steps from ship to ship, and that no lap is as long as 480 ticks. The tests try
   those on some hundreds of cities at most.
