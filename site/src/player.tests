@@ -57,6 +57,8 @@ pub fn Player.deck(self) -> Text {
   @tab.texts(css(".board h2")).join("").replace("Aboard ", "").replace("At the ", "")
 }
 
+pub fn Player.marked(self) -> List<Text> { @tab.texts(css(".connection[aria-pressed=true] b")) }
+
 pub fn Player.wait_until(self, tick: Int) { expect becomes_true(60s, () => @tick() == tick) }
 
 pub fn Player.pause_at(self, tick: Int) {

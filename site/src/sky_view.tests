@@ -116,3 +116,36 @@ test "the keyboard can show the loop of every ship, as the mouse can" {
     expect shows_loop(player, sky, ship)
   }
 }
+
+test "a press on a ship that has just got the outline marks it, and the next one steps" {
+  player = start_round()
+  player.wait_until(13)
+  wait(100ms)
+  player.press_map(pixel_of(robin, 13))
+  expect player.deck() == "Post Office" and player.marked() == ["Robin"]
+  player.press_map(pixel_of(robin, 13))
+  expect player.deck() == "Robin"
+}
+
+test "a ship that has just got the outline is boarded at once if it was marked, or by Space" {
+  is_marked = each(true, false)
+  player = start_round()
+  player.wait_until(12)
+  if is_marked { player.press_map(pixel_of(robin, 12)) }
+  player.wait_until(13)
+  wait(100ms)
+  if is_marked { player.press_map(pixel_of(robin, 13)) } else { player.tab.press("space") }
+  expect player.deck() == "Robin" and player.tick() == 14
+}
+
+test "at the end of a skip a press on the ship is ignored, a little later marks it, and then steps" {
+  (delay, deck, marks) =
+    each((100ms, "Post Office", 0), (200ms, "Post Office", 1), (400ms, "Robin", 0))
+  player = start_round()
+  player.tab.press("p")
+  player.tab.press("right")
+  player.wait_until(13)
+  wait(delay)
+  player.press_map(pixel_of(robin, 13))
+  expect player.deck() == deck and player.marked().size == marks
+}
