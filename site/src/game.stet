@@ -76,7 +76,14 @@ pub fn step() {
   }
 }
 
-pub fn set_mark(mark: Deck?) { @current.set_mark(mark) }
+pub fn press_map(pressed: Deck?) {
+  match @current.map_press(pressed) {
+    :step => step()
+    :set_mark(mark) => set_mark(mark)
+  }
+}
+
+fn set_mark(mark: Deck?) { @current.set_mark(mark) }
 
 pub fn toggle_mark(deck: Deck) {
   set_mark(if @courier.mark == deck { none } else { deck })

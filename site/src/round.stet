@@ -7,6 +7,11 @@ import ./sky { Deck, Tick }
 
 pub type Phase = briefing | playing | finished
 
+// What a press on the map does.
+pub type MapPress = step | set_mark(Deck?)
+
+// `newcomer` is the last unmarked deck that the clock gave the outline to when no deck had it, and
+// `newcomer_age` is how many seconds ago that was.
 pub type Round {
   pub readonly city: City,
   pub readonly courier: Courier,
@@ -15,6 +20,8 @@ pub type Round {
   pub readonly is_paused: Bool = false,
   pub readonly is_menu_open: Bool = false,
   pub readonly skip_until: Tick? = none,
+  newcomer: Deck? = none,
+  newcomer_age: F64 = 0.0,
 }
   // The player is under the same sky as the journey that they're judged against.
   claim @courier.journey.sky == @city.best.sky
@@ -33,6 +40,9 @@ pub type Round {
     @tick() == old @tick() and @pacer.steadying == old @pacer.steadying
   }
   claim every method except [press, set_mark] { @courier.mark == old @courier.mark }
+  claim every method except [run_frame] {
+    @newcomer == old @newcomer and identical(@newcomer_age, old @newcomer_age)
+  }
   // A press that was meant for something else doesn't step. So presses are ignored whenever their
   // meaning turns into a step, unless the player has brought that about with another control.
   claim every method except [set_mark, toggle_pause, stop_skipping] {
@@ -117,10 +127,22 @@ pub fn Round.run_frame(edit self, seconds: FrameTime) {
     @pacer.steadying == max(old @pacer.steadying - seconds, 0.0)
   }
 
+  // A press on the map that would have marked a deck before this frame doesn't step to it after.
+  claim if @aim() is some(to) and old @aim() != to and @courier.mark != to {
+    @map_press(to) != :step or not @pacer.is_steady()
+  }
+
+  claim if old @aim() is none and @aim() is some(to) and @courier.mark != to {
+    @newcomer == to and @newcomer_age == 0.0
+  } else {
+    @newcomer == old @newcomer and identical(@newcomer_age, old @newcomer_age + seconds)
+  }
+
   // A skip ends at its stop, and no sooner.
   claim @skip_until == if old @skip_until == @tick() { none } else { old @skip_until }
   claim @phase == old @phase and @is_menu_open == old @is_menu_open and @is_paused == old @is_paused
 
+  @newcomer_age += seconds
   pace = @pace()
   if @phase != :playing or @is_menu_open or not @pacer.run(seconds, pace) { return }
   earlier_aim = @aim()
@@ -134,6 +156,27 @@ pub fn Round.run_frame(edit self, seconds: FrameTime) {
   if earlier_aim is not none and @courier.aim is not none and @courier.aim != earlier_aim {
     @pacer.note_surprise()
   }
+
+  if earlier_aim is none and @aim() is not none and @aim() != @courier.mark {
+    @newcomer = @aim()
+    @newcomer_age = 0.0
+  }
+}
+
+// Only a press on the highlighted deck is a step, so that missing a moving ship costs nothing.
+// `pressed` is the deck that the pointer is on, if any.
+pub fn Round.map_press(self, pressed: Deck?) -> MapPress {
+  spec is_on_aim = pressed is not none and pressed == @aim()
+  spec is_too_new = pressed == @newcomer and @newcomer_age < 0.3 and pressed != @courier.mark
+  claim if is_on_aim { result == :step or result == :set_mark(pressed) } else { result != :step }
+  claim if is_on_aim and @pacer.is_steady() { (result == :step) == not is_too_new }
+
+  // While presses are ignored it's passed on as a step, and so marks nothing either.
+  claim if is_on_aim and not @pacer.is_steady() { result == :step }
+
+  deck = pressed else return :set_mark(none)
+  if @aim() == deck { return :step }
+  :set_mark(if deck == @courier.journey.deck() or @courier.mark == deck { none } else { deck })
 }
 
 // The press of Space, the big button or the highlighted deck. Returns whether it took a step.

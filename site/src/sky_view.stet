@@ -27,15 +27,10 @@ pub view SkyView() {
   </MapView>
 }
 
-// Only a press on the highlighted deck is a step, so that missing a moving ship costs nothing.
 fn press(event: PointerEvent) {
   if game.phase != :playing or event.button != 0 { return }
   scene = scene_in(Lens { width: event.width, height: event.height })
-  match scene.deck_under(Point { x: event.x, y: event.y }, game.aim) {
-    some(deck) if game.aim == deck => game.step()
-    some(deck) if deck != game.courier.journey.deck() => game.toggle_mark(deck)
-    else => game.set_mark(none)
-  }
+  game.press_map(scene.deck_under(Point { x: event.x, y: event.y }, game.aim))
 }
 
 fn scene_in(lens: Lens, seconds: F64 = 0.0) -> Scene {
