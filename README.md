@@ -17,8 +17,6 @@ It's written in Stet, whose pages are experimental. It has been tried only in Ch
 - Should a journey be saved? Now the page only asks before Back or a reload, which a phone may not
   do. The menu's Start over and New city don't ask, and a reload of the results keeps only the time.
 - Should P always pause during a skip? Now, in a skip that began in a pause, it's still Resume.
-- Should a press on the map be ignored just after a ship gets the outline from nowhere? Now one that
-  was meant to mark that ship steps to it. Ignoring it would drop some well-timed presses too.
 
 ## How to play
 
@@ -53,6 +51,9 @@ The brief left these open.
 - On the map, all that's on or inside the white outline belongs to that deck, even where another is
   on top of it. Elsewhere a press goes to the nearest deck. The list has every deck that's in reach,
   so one that's covered can be marked there.
+- For 0.3 seconds after the clock gives an unmarked deck the outline when no deck had it, a press on
+  that deck on the map marks it and doesn't step. Once it's marked, a press on it steps. That goes
+  for the end of a skip too, after the 0.15 seconds in which a press is ignored.
 - The clock slows while something is in reach. During a skip nothing is highlighted, and Space or
   the big button only stops the skip. Marking and pausing stop it too.
 - While the marked deck or a tower that's due a parcel is alongside, a skip goes just one tick. So
@@ -87,6 +88,9 @@ These hold for every timetable.
   round, and for 0.15 after the end of a skip or a jump of the highlight. The player's own marks and
   pauses don't count. No tick ends in that time, or while the menu is open, or in a pause except by
   a step or a skip. A frame ends at most one tick (pacer.stet, round.stet).
+- A press on the map steps only if it's on the highlighted deck. It marks that deck instead just when
+  it's unmarked, and the clock outlined it from nowhere under 0.3 seconds of frames ago. No frame
+  turns a press that would have marked a deck into a step to it (round.stet).
 - A mark stays until the player changes it or steps to that deck (courier.stet, round.stet).
 
 **Skips and the list**

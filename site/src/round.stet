@@ -10,6 +10,9 @@ pub type Phase = briefing | playing | finished
 // What a press on the map does.
 pub type MapPress = step | set_mark(Deck?)
 
+// A press on the map this soon after a deck has got the outline was meant to mark that deck.
+const newcomer_seconds = 0.3
+
 // `newcomer` is the last unmarked deck that the clock gave the outline to when no deck had it, and
 // `newcomer_age` is how many seconds ago that was.
 pub type Round {
@@ -175,8 +178,10 @@ pub fn Round.map_press(self, pressed: Deck?) -> MapPress {
   claim if is_on_aim and not @pacer.is_steady() { result == :step }
 
   deck = pressed else return :set_mark(none)
-  if @aim() == deck { return :step }
-  :set_mark(if deck == @courier.journey.deck() or @courier.mark == deck { none } else { deck })
+  is_marked = @courier.mark == deck
+  is_new = @newcomer == deck and @newcomer_age < newcomer_seconds
+  if @aim() == deck and (is_marked or not is_new or not @pacer.is_steady()) { return :step }
+  :set_mark(if is_marked or deck == @courier.journey.deck() { none } else { deck })
 }
 
 // The press of Space, the big button or the highlighted deck. Returns whether it took a step.

@@ -46,3 +46,12 @@ test "the results aren't shown while there's a parcel to deliver" {
   round.show_results()
   expect round.phase == :playing
 }
+
+test "a new outline's 0.3 seconds run on in a pause and behind the menu" {
+  var round = round_at(13)
+  if each(true, false) { round.toggle_pause() } else { round.set_menu_open(true) }
+  for _ in 0..29 { round.run_frame(0.01) }
+  expect round.map_press(robin) == :set_mark(robin)
+  round.run_frame(0.02)
+  expect round.map_press(robin) == :step
+}
