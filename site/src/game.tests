@@ -122,3 +122,21 @@ test "a double press of Space starts the round and takes no step, though a ship 
   player.tab.press("space")
   expect player.deck() == "Thistle"
 }
+
+test "P or its button stops a skip that began in a pause, and the game stays paused" {
+  is_key = each(true, false)
+  player = start_round()
+  player.ride(["Peony"])
+  tab = player.tab
+  tab.click(css(".connection b", text: "Opera"))
+  tab.press("right")
+  player.wait_until(22)
+  label = tab.texts(css(".pause .words"))
+  if is_key { tab.press("p") } else { tab.click(css(".pause")) }
+  wait(30s)
+  expect player.tick() == 22 and tab.is_visible("Paused") and player.marked() == ["Opera"]
+  expect label == ["Pause"] and tab.texts(css(".pause .words")) == ["Resume"]
+  tab.press("p")
+  player.wait_until(23)
+  expect not tab.is_visible("Paused")
+}
