@@ -43,6 +43,11 @@ pub type Round {
     @tick() == old @tick() and @pacer.steadying == old @pacer.steadying
   }
   claim every method except [press, set_mark] { @courier.mark == old @courier.mark }
+  // No way of stopping a skip costs the player their pause, and only P ever ends one.
+  claim every method {
+    if old @is_skipping() and old @is_paused { @is_paused }
+  }
+  claim every method except [toggle_pause] { @is_paused == old @is_paused }
   claim every method except [run_frame] {
     @newcomer == old @newcomer and identical(@newcomer_age, old @newcomer_age)
   }
@@ -235,7 +240,9 @@ fn Round.stop_skipping(edit self) {
 }
 
 pub fn Round.toggle_pause(edit self) {
-  claim @is_paused != old @is_paused and not @is_skipping() and identical(@courier, old @courier)
+  // It stops the ticks if any were passing, and otherwise sets them going.
+  claim @is_paused == old (@is_skipping() or not @is_paused)
+  claim not @is_skipping() and identical(@courier, old @courier)
 
   @stop_skipping()
   @is_paused = not @is_paused
