@@ -16,7 +16,6 @@ It's written in Stet, whose pages are experimental. It has been tried only in Ch
 
 - Should a journey be saved? Now the page only asks before Back or a reload, which a phone may not
   do. The menu's Start over and New city don't ask, and a reload of the results keeps only the time.
-- Should P always pause during a skip? Now, in a skip that began in a pause, it's still Resume.
 
 ## How to play
 
@@ -55,7 +54,8 @@ The brief left these open.
   that deck on the map marks it and doesn't step. Once it's marked, a press on it steps. That goes
   for the end of a skip too, after the 0.15 seconds in which a press is ignored.
 - The clock slows while something is in reach. During a skip nothing is highlighted, and Space or
-  the big button only stops the skip. Marking and pausing stop it too.
+  the big button only stops the skip. Marking stops it too. During any skip the pause button says
+  Pause, and it and P stop the skip and leave the game paused.
 - While the marked deck or a tower that's due a parcel is alongside, a skip goes just one tick. So
   one → too many loses it only if that was its last tick in reach.
 - A city is kept only if its earliest journey takes 150 to 320 ticks, with at least three steps from
@@ -91,6 +91,8 @@ These hold for every timetable.
 - A press on the map steps only if it's on the highlighted deck. It marks that deck instead just when
   it's unmarked, and the clock outlined it from nowhere under 0.3 seconds of frames ago. No frame
   turns a press that would have marked a deck into a step to it (round.stet).
+- P during a skip stops it and leaves the game paused. Nothing but P, with no skip running, ends a
+  pause (round.stet).
 - A mark stays until the player changes it or steps to that deck (courier.stet, round.stet).
 
 **Skips and the list**

@@ -18,7 +18,7 @@ pub live city = @current.city
 pub live courier = @current.courier
 pub live phase = @current.phase
 pub live pacer = @current.pacer
-pub live is_paused = @current.is_paused
+pub live is_at_rest = @current.is_at_rest()
 pub live is_menu_open = @current.is_menu_open
 pub live is_skipping = @current.is_skipping()
 pub live aim = @current.aim()

@@ -104,6 +104,9 @@ pub fn Round.is_delivered(self) -> Bool { @courier.journey.is_complete() }
 
 pub fn Round.is_skipping(self) -> Bool { @skip_until is not none }
 
+// A skip can run during a pause, and then the game isn't shown as paused.
+pub fn Round.is_at_rest(self) -> Bool { @is_paused and not @is_skipping() }
+
 // The highlighted deck. Ships flash by too fast to choose from during a skip, so there's none then.
 pub fn Round.aim(self) -> Deck? {
   claim result == if @skip_until is none { @courier.aim } else { none }
@@ -244,8 +247,8 @@ pub fn Round.toggle_pause(edit self) {
   claim @is_paused == old (@is_skipping() or not @is_paused)
   claim not @is_skipping() and identical(@courier, old @courier)
 
+  @is_paused = not @is_at_rest()
   @stop_skipping()
-  @is_paused = not @is_paused
 }
 
 pub fn Round.set_menu_open(edit self, is_open: Bool) {

@@ -23,7 +23,7 @@ pub view SkyView() {
       on.pointermove={if not event.touch { @pointer = Point { x: event.x, y: event.y } }}
       on.pointerleave={@pointer = none}
     ></canvas>
-    if game.is_paused and not game.is_skipping { <p class="paused">"Paused"</p> }
+    if game.is_at_rest { <p class="paused">"Paused"</p> }
   </MapView>
 }
 
