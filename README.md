@@ -12,11 +12,6 @@ It's written in Stet, whose pages are experimental. It has been tried only in Ch
     stet test           # runs the tests, of which the page's need Chromium
     stet release        # writes the site to site/dist
 
-## Open questions
-
-- Should a journey be saved? Now the page only asks before Back or a reload, which a phone may not
-  do. The menu's Start over and New city don't ask, and a reload of the results keeps only the time.
-
 ## How to play
 
 Stand on each of the three towers with a gold pin, in any order, in as few ticks as you can.
@@ -30,8 +25,7 @@ Stand on each of the three towers with a gold pin, in any order, in as few ticks
   played in turns.
 
 There's a city for each day, by UTC, and `?city=123` opens any of 1 to 999999. Your best time in each
-is kept in the browser. A journey isn't, so from the first step to the last delivery, Back and a
-reload ask before they throw it away. A phone may not ask at a reload.
+is kept in the browser, and so is your round.
 
 ## The rules
 
@@ -60,6 +54,26 @@ The brief left these open.
   one → too many loses it only if that was its last tick in reach.
 - A city is kept only if its earliest journey takes 150 to 320 ticks, with at least three steps from
   ship to ship.
+
+### Saved rounds
+
+- From its first step, a round is saved in the browser, one for each of the 20 cities played most
+  lately. Just opening a city doesn't count as playing it. Best times are never dropped.
+- Opening the city again gives the round as it was left: its tick, journey, deliveries, mark,
+  highlight and race. It's paused, with no skip and no menu, and presses are ignored for 0.3
+  seconds. A finished round comes back as its results.
+- Coming back never takes a step or costs a tick, and nothing saved can give a journey that the rules
+  forbid. A saved round that's damaged, or that the timetable doesn't allow, is dropped, and only
+  that city opens at its briefing.
+- Once a round has a step, its city is in the address, so a reload finds it after midnight. A fresh
+  visit to the bare address opens today's city.
+- Start over asks first if the unfinished round has a step. It drops the city's saved round, and so
+  do Try again and Race the earliest.
+- Back, a reload and New city ask only if the round has a step and isn't the one that's saved. A
+  phone may not ask at a reload. If the browser won't save a round, play goes on, and its earlier
+  save is dropped, since that's not the round as it was left.
+- With one city in two tabs, neither changes what the other shows, and the round that changed last
+  is the one saved. The other tab then asks before it's left.
 
 ## What's proved
 
