@@ -9,11 +9,19 @@ pub type Courier {
   pub readonly mark: Deck? = none,
 }
   claim is_fair_aim(@journey, @mark, @aim)
+  claim not runs_past_its_end(@journey.sky, @journey.decks)
+
+// The clock stops at the last delivery, so until the latest tick there was a parcel in the bag.
+pub spec fn runs_past_its_end(sky: Sky, decks: [Deck]) -> Bool {
+  every address in sky.addresses {
+    any tick in 0..decks.size - 1 { decks[tick] == address }
+  }
+}
 
 // Until the round is over, a deck is highlighted exactly when one is in reach, and it's one of
 // those. Marking a deck that's in reach highlights it, so the player has every step that the
 // search has.
-spec fn is_fair_aim(journey: Journey, mark: Deck?, aim: Deck?) -> Bool {
+pub spec fn is_fair_aim(journey: Journey, mark: Deck?, aim: Deck?) -> Bool {
   if journey.is_complete() { return aim is none }
   match aim {
     some(to) => is_in_reach(journey, to)
@@ -66,6 +74,23 @@ pub fn Courier.new(sky: Frozen<Sky>) -> Courier {
   Courier { aim: choose_aim(journey, none, none), journey }
 }
 
+// Takes up a journey where it was left, unless it went on after its last delivery. The highlight
+// stays on `aim` if the rules allow that.
+pub fn Courier.resume(take journey: Journey, mark: Deck?, aim: Deck?) -> Courier? {
+  claim (result is none) == runs_past_its_end(journey.sky, journey.decks)
+  claim if result is some(courier) {
+    identical(courier.journey, journey)
+      and courier.mark == mark
+      and (if is_fair_aim(journey, mark, aim) { courier.aim == aim })
+  }
+
+  if journey.sky.addresses.all(address => journey.decks[..journey.tick()].has(address)) {
+    return none
+  }
+
+  Courier { aim: choose_aim(journey, mark, aim), journey, mark }
+}
+
 // Lets a tick go by. The clock stops once the last parcel is delivered.
 pub fn Courier.wait(edit self) {
   claim if old @journey.is_complete() {
@@ -114,6 +139,7 @@ pub fn Courier.set_mark(edit self, mark: Deck?) {
 fn choose_aim(journey: Journey, mark: Deck?, current: Deck?) -> Deck? {
   claim is_fair_aim(journey, mark, result)
   claim is_settled(journey, mark, current, result)
+  claim if is_fair_aim(journey, mark, current) { result == current }
 
   if journey.is_complete() { return none }
   if mark is some(marked) and is_in_reach(journey, marked) { return marked }

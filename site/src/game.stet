@@ -11,13 +11,13 @@ import ./sky { Deck }
 import ./sound
 
 var current = Round(City(choice.number), is_started: false)
-pub var is_racing = false
 
 // The pacer changes in every frame, so views read these parts, and not the whole round.
 pub live city = @current.city
 pub live courier = @current.courier
 pub live phase = @current.phase
 pub live pacer = @current.pacer
+pub live is_racing = @current.is_race
 pub live is_at_rest = @current.is_at_rest()
 pub live is_menu_open = @current.is_menu_open
 pub live is_skipping = @current.is_skipping()
@@ -44,10 +44,8 @@ task guard_journey {
   await router.ask_before_leaving("Leave this round? Your journey so far will be lost.")
 }
 
-// In a race, a ghost takes the earliest journey while the player takes theirs.
 pub fn start(as_race: Bool = false) {
-  @current = Round(@city, is_started: true)
-  @is_racing = as_race
+  @current = Round(@city, is_started: true, is_race: as_race)
   sound.wake()
 }
 

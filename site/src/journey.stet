@@ -15,11 +15,32 @@ pub type Journey {
   pub readonly step_count: Int = 0,
 }
   claim is_legal(@sky, @decks)
+  claim @step_count == steps_in(@decks)
+
+spec fn steps_in(decks: [Deck]) -> Int {
+  if decks.size < 2 { return 0 }
+  last = decks.size - 1
+  steps_in(decks[..last]) + (if decks[last] == decks[last - 1] { 0 } else { 1 })
+}
 
 pub fn Journey.new(sky: Frozen<Sky>) -> Journey {
   claim result.sky == sky and result.decks == [sky.depot] and result.step_count == 0
 
   Journey { sky, decks: [sky.depot] }
+}
+
+// Makes a journey over again from its decks, if the timetable allows it.
+pub fn Journey.retrace(sky: Frozen<Sky>, decks: [Deck]) -> Journey? {
+  claim (result is not none) == is_legal(sky, decks)
+  claim if result is some(journey) { journey.sky == sky and journey.decks == decks }
+
+  if decks.first() != sky.depot { return none }
+  var journey = Journey(sky)
+  for tick in 1..decks.size {
+    if not journey.go(decks[tick]) { return none }
+  }
+
+  journey
 }
 
 pub fn Journey.tick(self) -> Tick { @decks.size - 1 }

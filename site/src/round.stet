@@ -13,6 +13,7 @@ pub type MapPress = step | set_mark(Deck?)
 // A press on the map this soon after a deck has got the outline was meant to mark that deck.
 const newcomer_seconds = 0.3
 
+// In a race, a ghost takes the earliest journey while the player takes theirs.
 // `newcomer` is the last unmarked deck that the clock gave the outline to when no deck had it, and
 // `newcomer_age` is how many seconds ago that was.
 pub type Round {
@@ -20,6 +21,7 @@ pub type Round {
   pub readonly courier: Courier,
   pub readonly phase: Phase,
   pub readonly pacer: Pacer,
+  pub readonly is_race: Bool,
   pub readonly is_paused: Bool = false,
   pub readonly is_menu_open: Bool = false,
   pub readonly skip_until: Tick? = none,
@@ -36,7 +38,7 @@ pub type Round {
   }
   // These cover any method that's added later too.
   claim every method {
-    identical(@city, old @city) and moves_as_shown(old self, self)
+    identical(@city, old @city) and @is_race == old @is_race and moves_as_shown(old self, self)
   }
   claim every method except [press] { @courier.journey.deck() == old @courier.journey.deck() }
   claim every method except [press, run_frame] {
@@ -84,18 +86,38 @@ pub spec fn heeds_presses(round: Round) -> Bool {
     and round.pacer.is_steady()
 }
 
-pub fn Round.new(take city: City, is_started: Bool) -> Round {
+pub fn Round.new(take city: City, is_started: Bool, is_race: Bool = false) -> Round {
   claim identical(result.city, city) and result.courier.journey.decks == [city.best.sky.depot]
   claim result.phase == if is_started { :playing } else { :briefing }
   claim if meaning_of_press(result) is :step(_) { not result.pacer.is_steady() }
   claim result.pacer.steadying == if is_started { 0.3 } else { 0.0 }
-  claim result.courier.mark is none
+  claim result.courier.mark is none and result.is_race == is_race
   claim not (result.is_paused or result.is_menu_open or result.is_skipping())
 
   var pacer = Pacer()
   if is_started { pacer.note_press() }
   phase = if is_started { Phase.playing } else { Phase.briefing }
-  Round { courier: Courier(city.sky()), city, phase, pacer }
+  Round { courier: Courier(city.sky()), city, phase, pacer, is_race }
+}
+
+// A round that the player has come back to. A press at that moment was meant for the screen before.
+pub fn Round.resume(take city: City, take courier: Courier, is_race: Bool) -> Round {
+  proved require courier.journey.sky == city.best.sky
+  claim identical(result.city, city) and identical(result.courier, courier)
+  claim result.is_race == is_race and is_waiting(result)
+
+  var pacer = Pacer()
+  pacer.note_press()
+  phase = if courier.journey.is_complete() { Phase.finished } else { Phase.playing }
+  Round { city, courier, phase, pacer, is_race, is_paused: true }
+}
+
+// No tick can pass until the player asks for one, and no press can step for 0.3 seconds.
+pub spec fn is_waiting(round: Round) -> Bool {
+  round.phase == (if round.is_delivered() { Phase.finished } else { Phase.playing })
+    and round.is_paused
+    and not (round.is_menu_open or round.is_skipping())
+    and round.pacer.steadying == 0.3
 }
 
 pub fn Round.tick(self) -> Tick { @courier.journey.tick() }

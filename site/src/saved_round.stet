@@ -1,0 +1,58 @@
+// What's kept of a round, and how it comes back. Nothing that's been kept is trusted: its journey
+// is made again a tick at a time, under the rules that bound the player.
+import json { Json }
+import ./city { City }
+import ./courier { Courier, is_fair_aim, runs_past_its_end }
+import ./journey { Journey, is_legal }
+import ./round { Round, is_waiting }
+import ./sky { Deck }
+
+// `decks` has one for every tick, so that no damaged number can stand for an endless wait. `aim` is
+// kept because the highlight depends on where it has been.
+pub data SavedRound { decks: List<Deck>, mark: Deck?, aim: Deck?, is_race: Bool }
+pub SavedRound is Json { is_saved = true }
+
+// There's nothing to keep until the first step.
+pub fn SavedRound.of(courier: Courier, is_race: Bool) -> SavedRound? {
+  claim (result is none) == (courier.journey.step_count == 0)
+
+  if courier.journey.step_count == 0 { return none }
+  SavedRound { decks: courier.journey.decks, mark: courier.mark, aim: courier.aim, is_race }
+}
+
+// Gives none for a round that nobody could have played in this city.
+pub fn SavedRound.restore(self, city: City) -> Round? {
+  claim (result is not none)
+    == (is_legal(city.best.sky, @decks)
+      and not runs_past_its_end(city.best.sky, @decks)
+      and (any deck in @decks { deck != city.best.sky.depot })
+      and is_on_the_map(city, @mark))
+  claim if result is some(round) {
+    identical(round.city, city)
+      and round.courier.journey.decks == @decks
+      and round.courier.mark == @mark
+      and (if is_fair_aim(round.courier.journey, @mark, @aim) { round.courier.aim == @aim })
+      and round.is_race == @is_race
+      and is_waiting(round)
+  }
+
+  journey = try Journey.retrace(city.sky(), @decks)
+  if journey.step_count == 0 { return none }
+  if @mark is some(marked) and marked >= journey.sky.tracks.size { return none }
+  Round.resume(city, try Courier.resume(journey, @mark, @aim), @is_race)
+}
+
+spec fn is_on_the_map(city: City, mark: Deck?) -> Bool {
+  if mark is some(marked) { marked < city.best.sky.tracks.size }
+}
+
+// This goes through the very text that's stored.
+pub proof fn a_round_comes_back_as_it_was_left(left: Round, saved: SavedRound) {
+  require SavedRound.of(left.courier, left.is_race) == saved
+  require is_on_the_map(left.city, left.courier.mark)
+  claim json.try_decode<SavedRound>(json.encode(saved)) is some(read)
+    and read.restore(left.city) is some(back)
+    and back.courier == left.courier
+    and back.is_race == left.is_race
+    and is_waiting(back)
+}
