@@ -14,7 +14,7 @@ const config = site.Config { base: "./" }
 view Page() {
   <div on.keydown={keys.press(event)}>
     if game.phase == :finished {
-      <Results city={game.city} journey={game.courier.journey}/>
+      <Results key={game.city.number} city={game.city} journey={game.courier.journey}/>
     } else {
       <Round/>
     }

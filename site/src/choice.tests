@@ -54,9 +54,10 @@ test "going back in the middle of a round leads to the earlier city's briefing" 
   expect tab.texts(css(".parcels b")) == ["Windmill", "Opera", "Cathedral"]
 }
 
-test "Back asks before it throws away a journey" with test_tabs {
+test "Back asks before it throws away a journey that the browser won't save" with test_tabs {
   player = open_city(address: "/?city=2")
   tab = player.tab
+  tab.set_storage_full(true)
   tab.click("New city")
   tab.click("Start the round")
   tab.press("p")
@@ -74,11 +75,12 @@ test "Back asks before it throws away a journey" with test_tabs {
   expect tab.is_visible("Cinderwick, No. 2") and tab.is_visible("Start the round")
 }
 
-test "a reload asks from the first step until the last delivery" with test_tabs {
+test "a reload asks from the first step on, but only if the round isn't saved" with test_tabs {
   set_time_limit(120s)
-  (steps, is_asked) = each((0, false), (1, true), (lazy_way.size, false))
+  (steps, is_full) = (each(0, 1, lazy_way.size), each(true, false))
   player = start_round()
+  player.tab.set_storage_full(is_full)
   player.ride(lazy_way[..steps])
   player.tab.reload()
-  expect player.tab.browser_messages().has("Leave site?") == is_asked
+  expect player.tab.browser_messages().has("Leave site?") == (is_full and steps > 0)
 }

@@ -1,4 +1,4 @@
-// The round that's on the page. Its rules are in round.stet, and this adds the sounds and records.
+// The round that's on the page. Its rules are in round.stet, and this adds sounds and saving.
 import router
 import ./board
 import ./choice
@@ -7,10 +7,12 @@ import ./fleet
 import ./pacer { FrameTime }
 import ./records
 import ./round { Round }
+import ./saved_round { SavedRound }
+import ./saves
 import ./sky { Deck }
 import ./sound
 
-var current = Round(City(choice.number), is_started: false)
+var current = saves.open(City(choice.number))
 
 // The pacer changes in every frame, so views read these parts, and not the whole round.
 pub live city = @current.city
@@ -31,15 +33,35 @@ pub live skip_stop = if @is_delivered { none } else { board.skip_stop(@courier) 
 pub live city_title = "{@city.name()}, "
   + (if @city.number == choice.today { "today's city" } else { "No. {@city.number}" })
 
+live progress = SavedRound.of(@courier, @is_racing)
+
+// Only a change from this is saved, or just opening a round would save it over another tab's.
+var last_progress = @progress
+var is_saved = true
+live is_at_risk = @progress is not none and not @is_saved
+
 task follow_address {
   restart on choice.number
 
-  if @city.number != choice.number { @current = Round(City(choice.number), is_started: false) }
+  if @city.number != choice.number { open_round() }
 }
 
-// A round isn't saved, so once there's a journey to lose, Back and a reload ask first.
+fn open_round() {
+  @current = saves.open(City(choice.number))
+  @last_progress = @progress
+  @is_saved = true
+}
+
+task save_progress {
+  restart on @progress
+
+  if @progress == @last_progress { return }
+  @last_progress = @progress
+  if @progress is some(progress) { @is_saved = saves.save(@city.number, progress) }
+}
+
 task guard_journey {
-  run while @courier.journey.step_count > 0 and not @is_delivered
+  run while @is_at_risk
 
   await router.ask_before_leaving("Leave this round? Your journey so far will be lost.")
 }
@@ -63,7 +85,9 @@ task finish {
   @current.show_results()
 }
 
+// A round that has come back had no press of Start, so each press that moves it on wakes the sound.
 pub fn step() {
+  sound.wake()
   is_delivery = @aim is some(to) and @courier.journey.is_due_at(to)
   if not @current.press() { return }
   if @is_delivered {
@@ -98,9 +122,15 @@ pub fn move_mark_through_fleet(is_down: Bool) {
   set_mark(board.neighbor_of_mark(@courier.mark, others, is_down))
 }
 
-pub fn skip() { @current.skip() }
+pub fn skip() {
+  sound.wake()
+  @current.skip()
+}
 
-pub fn toggle_pause() { @current.toggle_pause() }
+pub fn toggle_pause() {
+  sound.wake()
+  @current.toggle_pause()
+}
 
 pub fn open_menu() { @current.set_menu_open(true) }
 

@@ -59,6 +59,8 @@ pub fn Player.deck(self) -> Text {
 
 pub fn Player.marked(self) -> List<Text> { @tab.texts(css(".connection[aria-pressed=true] b")) }
 
+pub fn Player.place(self) -> (Text, Int) { (@deck(), @tick()) }
+
 pub fn Player.wait_until(self, tick: Int) { expect becomes_true(60s, () => @tick() == tick) }
 
 pub fn Player.pause_at(self, tick: Int) {
@@ -110,7 +112,7 @@ pub fn Player.ride(self, names: [Str]) {
   for name in names {
     row = css(".connection b", text: name)
     while @tab.count(row) == 0 { @skip() }
-    @tab.click(row)
+    if @marked() != [name] { @tab.click(row) }
     while @offer() != "Step to {name}" { @skip() }
     @tab.press("space")
     wait(400ms)
@@ -131,6 +133,12 @@ pub fn Player.follow(self, journey: Journey, press: fn(Deck, Tick)) {
 
     expect @deck() == name
   }
+}
+
+// Has a saved round waiting in a city, as if another tab had played it.
+pub fn Player.plant(self, decks: [Deck], city: Int = 1) {
+  text = `{"decks":[DECKS],"is_race":false}`.replace("DECKS", decks.map(deck => "{deck}").join(","))
+  @tab.store(:local, "sky-gap-round/{city}", text)
 }
 
 // The earliest way round city 1, which takes 214 ticks.

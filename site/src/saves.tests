@@ -1,0 +1,161 @@
+import test_tabs { css, wait }
+import ./player {
+  Player, best_way, finish_round, lazy_way, open_city, peony, pixel_of, post_office, robin,
+  start_round,
+}
+import ./point { Point }
+import ./sky { Deck }
+
+with test_tabs
+
+const your_legs = "[aria-label='Your journey'] .leg"
+const best_of_257 = `{"best_ticks":[[1,257]]}`
+
+fn to_robin_from(tick: Int) -> List<Deck> { List.filled(tick + 1, post_office) + [robin] }
+
+test "a reload gives the round as it was left, and it can be played on to its end" {
+  set_time_limit(120s)
+  player = start_round()
+  tab = player.tab
+  player.ride(best_way[..3])
+  tab.click(css(".connection b", text: "Jay"))
+  tab.reload()
+  wait(5s)
+  expect tab.browser_messages().is_empty() and tab.is_visible("Paused")
+  expect player.place() == ("Opera", 89) and tab.texts(css(".delivered b")) == ["Opera"]
+  expect player.marked() == ["Jay"] and player.offer() == "Step to Jay"
+
+  player.ride(best_way[3..])
+  wait(2s)
+  expect tab.texts(css(".journey header p"))[0] == "214 ticks, 9 steps"
+  expect tab.texts(css(your_legs)) == [
+    "0 Post Office", "17 Peony", "58 Jay", "89 Opera", "90 Jay", "130 Cathedral", "131 Jay",
+    "174 Otter", "204 Amethyst", "214 Windmill",
+  ]
+}
+
+test "a race that's left with the clock running comes back paused, with its ghost" {
+  set_time_limit(120s)
+  is_race = each(true, false)
+  player = open_city()
+  player.plant(City(1).best.decks)
+  player.tab.reload()
+  player.tab.click(if is_race { "Race the earliest" } else { "Try again" })
+  player.ride(["Peony"])
+  player.tab.press("p")
+  player.wait_until(40)
+  player.tab.reload()
+  wait(5s)
+  expect player.place() == ("Peony", 40) and player.tab.is_visible("Paused")
+
+  // The ghost's name is on a dark plate over Peony.
+  expect (player.color_at(pixel_of(peony, 40) + Point { y: -42.0 }).a > 190) == is_race
+}
+
+test "a round that's left in a skip, with the menu open, comes back with neither" {
+  player = start_round()
+  player.ride(["Peony"])
+  player.tab.click(css(".connection b", text: "Opera"))
+  player.tab.press("right")
+  player.wait_until(22)
+  player.tab.press("?")
+  player.tab.visit("/?city=2")
+  player.tab.visit("/?city=1")
+  wait(5s)
+  expect player.place() == ("Peony", 22) and player.marked() == ["Opera"]
+  expect player.tab.is_visible("Paused") and not player.tab.is_visible("How to play")
+}
+
+test "a press just as a round comes back takes no step" {
+  player = start_round()
+  player.ride(["Robin"])
+  player.tab.press("?")
+  player.tab.click("New city")
+  player.tab.back()
+  player.tab.press("space")
+  expect player.place() == ("Robin", 14) and player.offer() == "Step to Peony"
+  wait(400ms)
+  player.tab.press("space")
+  expect player.place() == ("Peony", 15)
+}
+
+test "a round that's left just after its last delivery comes back as its results" {
+  set_time_limit(120s)
+  player = start_round()
+  player.ride(lazy_way)
+  expect player.offer() == "All delivered!"
+  player.tab.reload()
+  expect player.tab.texts(css(".journey header p")) == ["257 ticks, 6 steps", "214 ticks, 9 steps"]
+}
+
+test "Back and Forward between two cities' results show each one's own" {
+  player = open_city()
+  tab = player.tab
+  tab.click("New city")
+  other = City(try (try tab.address().cut('=').1).to_int())
+  expect other.best.tick() != 214
+  player.plant(City(1).best.decks)
+  player.plant(other.best.decks, city: other.number)
+  tab.back()
+  expect tab.texts(css(".replay-tick")) == ["tick 214"]
+  tab.forward()
+  expect tab.texts(css(".replay-tick")) == ["tick {other.best.tick()}"]
+}
+
+test "a saved step has to be in reach at its tick" {
+  player = open_city()
+  tab = player.tab
+  tab.store(:local, "sky-gap-records", best_of_257)
+  player.plant(to_robin_from(12))
+  tab.reload()
+  expect tab.is_visible("Start the round") and tab.is_visible("Your best here is 257 ticks.")
+  expect tab.stored(:local, "sky-gap-round/1") is none
+  player.plant(to_robin_from(13))
+  tab.reload()
+  expect player.place() == ("Robin", 14)
+}
+
+test "a damaged round is dropped, and nothing else is" {
+  player = open_city()
+  tab = player.tab
+  tab.store(:local, "sky-gap-records", best_of_257)
+  player.plant(City(2).best.decks, city: 2)
+  good = `{"decks":[0,0,0,0,0,0,0,0,0,0,0,0,0,0,10],"mark":34,"aim":36,"is_race":false}`
+  for text in [
+    "", "null", "[]", "\{}", good[..30], good.replace("10]", "-1]"), good.replace("10]", "10.5]"),
+    good.replace("10]", "9007199254740993]"), good.replace("10]", "1e400]"),
+    good.replace(":34,", ":44,"), good.replace("false", "0"),
+  ] {
+    tab.store(:local, "sky-gap-round/1", text)
+    tab.reload()
+    expect tab.is_visible("Your best here is 257 ticks.")
+    expect tab.stored(:local, "sky-gap-round/1") is none
+  }
+
+  tab.store(:local, "sky-gap-round/1", good)
+  tab.reload()
+  expect player.place() == ("Robin", 14) and player.marked() == ["Thistle"]
+  tab.visit("/?city=2")
+  expect tab.texts(css("h1")) == ["Not a tick wasted"]
+}
+
+test "a round that stops being saved doesn't come back at an earlier tick" {
+  player = start_round()
+  player.ride(["Peony"])
+  player.tab.set_storage_full(true)
+  player.ride(["Jay"])
+  expect player.place() == ("Jay", 58)
+  player.tab.reload()
+  expect player.tab.browser_messages() == ["Leave site?"]
+  expect player.tab.is_visible("Start the round")
+}
+
+test "once there's room again, the next change saves the whole round" {
+  player = start_round()
+  player.tab.set_storage_full(true)
+  player.ride(["Peony"])
+  player.tab.set_storage_full(false)
+  player.ride(["Jay"])
+  player.tab.reload()
+  expect player.tab.browser_messages().is_empty() and player.place() == ("Jay", 58)
+}
