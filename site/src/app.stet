@@ -1,5 +1,6 @@
 // Mind the Sky Gap: cross a city by stepping between the airships that pass over it.
 import site
+import widgets/dialog { ConfirmDialog }
 import widgets/toasts { ToastList }
 import ./board_view { Board }
 import ./game
@@ -18,6 +19,7 @@ view Page() {
     } else {
       <Round/>
     }
+    <ConfirmDialog/>
     <ToastList/>
   </div>
 }

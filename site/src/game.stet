@@ -1,5 +1,6 @@
 // The round that's on the page. Its rules are in round.stet, and this adds sounds and saving.
 import router
+import widgets/dialog
 import ./board
 import ./choice
 import ./city { City }
@@ -11,6 +12,8 @@ import ./saved_round { SavedRound }
 import ./saves
 import ./sky { Deck }
 import ./sound
+
+const loss_warning = "Your journey so far will be lost."
 
 var current = saves.open(City(choice.number))
 
@@ -63,7 +66,27 @@ task save_progress {
 task guard_journey {
   run while @is_at_risk
 
-  await router.ask_before_leaving("Leave this round? Your journey so far will be lost.")
+  await router.ask_before_leaving("Leave this round? {loss_warning}")
+}
+
+pub action leave_for_new_city() {
+  skip if running
+
+  if @is_at_risk and not await confirm_loss("Leave this round?", accept: "Leave") { return }
+  choice.go_to_new_city()
+}
+
+pub action start_over(as_race: Bool = false) {
+  skip if running
+
+  is_midway = @progress is not none and not @is_delivered
+  if is_midway and not await confirm_loss("Start this round over?", accept: "Start over") { return }
+  saves.drop(@city.number)
+  start(as_race: as_race)
+}
+
+fn confirm_loss(question: Str, accept: Str) -> Bool {
+  await dialog.confirm(question, detail: loss_warning, accept: accept, is_destructive: true)
 }
 
 pub fn start(as_race: Bool = false) {

@@ -2,7 +2,6 @@
 import icons { Icon }
 import widgets/dialog
 import widgets/shortcuts
-import ./choice
 import ./game
 import ./keys
 import ./sound
@@ -43,9 +42,9 @@ view Menu() {
         "Sound"
       </label>
       if game.phase == :playing {
-        <button on.click={game.start(as_race: game.is_racing)}>"Start over"</button>
+        <button on.click={game.start_over(as_race: game.is_racing)}>"Start over"</button>
       }
-      <button on.click={choice.go_to_new_city()}>"New city"</button>
+      <button on.click={game.leave_for_new_city()}>"New city"</button>
       <button class="primary" on.click={game.close_menu()}>"Close"</button>
     </footer>
   </dialog.Dialog>

@@ -1,5 +1,5 @@
 import test_tabs { css, wait }
-import ./player { start_round }
+import ./player { best_way, start_round }
 
 with test_tabs
 
@@ -22,10 +22,80 @@ test "starting over forgets the journey, the mark, the skip and the pause" {
   player.tab.press("right")
   player.tab.click("Help and options")
   player.tab.click("Start over")
+  player.answer("Start over")
   expect player.tick() == 0 and player.tab.texts(css(".board h2")) == ["At the Post Office"]
   expect player.tab.count(css(".connection[aria-pressed=true]")) == 0
   wait(1s)
   expect 3 <= player.tick() <= 6
+}
+
+test "Start over asks, New city doesn't, and only a yes loses the round" {
+  set_time_limit(120s)
+  player = start_round()
+  tab = player.tab
+  player.ride(best_way[..3])
+  tab.click("Help and options")
+  tab.click("Start over")
+  for key in ["p", "right", "down"] { tab.press(key) }
+  player.answer("Cancel")
+  tab.click("Close")
+  wait(2s)
+  expect player.place() == ("Opera", 89) and player.marked().is_empty()
+
+  tab.click("Help and options")
+  tab.click("New city")
+  expect tab.is_visible("Start the round")
+  tab.back()
+  wait(2s)
+  expect player.place() == ("Opera", 89) and tab.is_visible("Paused")
+
+  tab.click("Help and options")
+  tab.click("Start over")
+  player.answer("Start over")
+  expect player.place() == ("Post Office", 0)
+  tab.reload()
+  expect tab.is_visible("Start the round") and tab.browser_messages().is_empty()
+}
+
+test "Start over doesn't ask before the first step" {
+  player = start_round()
+  player.wait_until(5)
+  player.tab.click("Help and options")
+  player.tab.click("Start over")
+  expect player.tick() == 0 and player.tab.count(css("dialog")) == 0
+}
+
+test "Back takes Start over's question away, and both cities keep their rounds" {
+  player = start_round()
+  tab = player.tab
+  player.ride(["Robin"])
+  tab.click("Help and options")
+  tab.click("New city")
+  tab.click("Start the round")
+  player.take_a_step()
+  place = player.place()
+  tab.click("Help and options")
+  tab.click("Start over")
+  tab.back()
+  expect player.place() == ("Robin", 14) and tab.count(css("dialog")) == 0
+  tab.forward()
+  expect player.place() == place
+}
+
+test "New city asks if the browser won't save the round" {
+  player = start_round()
+  tab = player.tab
+  tab.set_storage_full(true)
+  player.ride(["Robin"])
+  tab.click("Help and options")
+  tab.click("New city")
+  player.answer("Cancel")
+  expect player.place() == ("Robin", 14) and tab.address() == "/?city=1"
+  tab.click("New city")
+  player.answer("Leave")
+  expect tab.is_visible("Start the round")
+  tab.reload()
+  expect tab.browser_messages().is_empty()
 }
 
 test "a new city closes the menu" {

@@ -1,7 +1,6 @@
 // What stands beside the map: the briefing, the parcels and the controls.
 import icons { Icon }
 import widgets/shortcuts { KeyCaps }
-import ./choice
 import ./fleet { Tower }
 import ./game
 import ./records
@@ -27,7 +26,7 @@ pub view Briefing() {
   </section>
   <div class="controls">
     <button class="primary step" autofocus on.click={game.start()}>"Start the round"</button>
-    <button on.click={choice.go_to_new_city()}><Icon name={icons.dices}/>"New city"</button>
+    <button on.click={game.leave_for_new_city()}><Icon name={icons.dices}/>"New city"</button>
   </div>
 }
 

@@ -119,6 +119,15 @@ pub fn Player.ride(self, names: [Str]) {
   }
 }
 
+// Pauses a round that has just begun, and steps to whatever comes first.
+pub fn Player.take_a_step(self) {
+  @tab.press("p")
+  wait(400ms)
+  if not @offer().starts_with("Step to") { @skip() }
+  @tab.press("space")
+  expect @deck() != "Post Office"
+}
+
 // Takes each step of a journey at its very tick, without a pause or a skip. A press may be ignored
 // at first, so it's made again in each frame until the tick is over.
 pub fn Player.follow(self, journey: Journey, press: fn(Deck, Tick)) {
@@ -134,6 +143,9 @@ pub fn Player.follow(self, journey: Journey, press: fn(Deck, Tick)) {
     expect @deck() == name
   }
 }
+
+// Answers the page's own question.
+pub fn Player.answer(self, label: Str) { @tab.click(css(".confirm button", text: label)) }
 
 // Has a saved round waiting in a city, as if another tab had played it.
 pub fn Player.plant(self, decks: [Deck], city: Int = 1) {

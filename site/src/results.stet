@@ -3,7 +3,6 @@ import browser
 import icons { Icon }
 import widgets/toasts
 import ./board_view { Swatch }
-import ./choice
 import ./city { City }
 import ./fleet
 import ./game
@@ -38,9 +37,9 @@ pub view Results(city: City, journey: Journey) {
       </div>
       <div class="actions">
         <button on.click={await copy_challenge(city, journey)}>"Copy a challenge"</button>
-        <button on.click={game.start()}>"Try again"</button>
-        <button on.click={game.start(as_race: true)}>"Race the earliest"</button>
-        <button class="primary" on.click={choice.go_to_new_city()}>"New city"</button>
+        <button on.click={game.start_over()}>"Try again"</button>
+        <button on.click={game.start_over(as_race: true)}>"Race the earliest"</button>
+        <button class="primary" on.click={game.leave_for_new_city()}>"New city"</button>
       </div>
     </header>
     <JourneyCard title="Your journey" city={city} journey={journey} span={journey.tick()}/>

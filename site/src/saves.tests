@@ -81,11 +81,18 @@ test "a press just as a round comes back takes no step" {
 
 test "a round that's left just after its last delivery comes back as its results" {
   set_time_limit(120s)
+  again = each("Try again", "Race the earliest")
   player = start_round()
   player.ride(lazy_way)
   expect player.offer() == "All delivered!"
   player.tab.reload()
   expect player.tab.texts(css(".journey header p")) == ["257 ticks, 6 steps", "214 ticks, 9 steps"]
+
+  player.tab.click(again)
+  expect player.place() == ("Post Office", 0)
+  player.tab.reload()
+  expect player.tab.is_visible("Your best here is 257 ticks.")
+  expect player.tab.is_visible("Start the round") and player.tab.browser_messages().is_empty()
 }
 
 test "Back and Forward between two cities' results show each one's own" {
