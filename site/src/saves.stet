@@ -5,7 +5,12 @@ import ./city { City }
 import ./round { Round }
 import ./saved_round { SavedRound }
 
+const most_cities = 20
 const prefix = "sky-gap-round/"
+
+// This lists the cities from the one played last. A time in each round would do as well, until the
+// device's clock was put back.
+const order_key = "sky-gap-played"
 
 fn key_of(city_number: Int) -> Text { "{prefix}{city_number}" }
 
@@ -23,9 +28,19 @@ pub fn open(city: City) -> Round {
 // Returns false if the browser won't save it. What was saved before then goes too, since it would
 // come back as a round that the player didn't leave.
 pub fn save(city_number: Int, round: SavedRound) -> Bool {
-  if Storage.set(:local, key_of(city_number), json.encode(round)) { return true }
-  drop(city_number)
-  false
+  is_saved = Storage.set(:local, key_of(city_number), json.encode(round))
+  if is_saved { note_played(city_number) } else { drop(city_number) }
+  is_saved
+}
+
+// The list only ranks the rounds that are there, so damage to it costs nothing but their order.
+fn note_played(city_number: Int) {
+  earlier = json.try_decode<List<Int>>(Storage.get(:local, order_key) else "") else []
+  order = [city_number] + earlier
+  var cities = Storage.keys(:local).filter_map(key => (try key.strip_prefix(prefix)).to_int())
+  cities.sort_by(city => order.find(city) else order.size)
+  while cities.size > most_cities and cities.pop() is some(oldest) { drop(oldest) }
+  _ = Storage.set(:local, order_key, json.encode(cities))
 }
 
 pub fn drop(city_number: Int) { _ = Storage.set(:local, key_of(city_number), none) }

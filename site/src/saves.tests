@@ -166,3 +166,62 @@ test "once there's room again, the next change saves the whole round" {
   player.tab.reload()
   expect player.tab.browser_messages().is_empty() and player.place() == ("Jay", 58)
 }
+
+fn step_in(player: Player, city: Int) {
+  player.tab.visit("/?city={city}")
+  player.tab.click("Start the round")
+  player.take_a_step()
+}
+
+fn has_round(player: Player, city: Int) -> Bool {
+  player.tab.visit("/?city={city}")
+  player.tab.is_visible("Paused")
+}
+
+test "a round outlasts 19 other cities' but not 20, and its best time outlasts them all" {
+  set_time_limit(240s)
+  player = open_city()
+  player.tab.store(:local, "sky-gap-records", best_of_257)
+  for city in 1..=20 { step_in(player, city) }
+  expect has_round(player, 1)
+  step_in(player, 21)
+  expect not has_round(player, 1) and player.tab.is_visible("Your best here is 257 ticks.")
+  for city in 2..=21 { expect has_round(player, city) }
+}
+
+// Cities 101 to 119 have rounds, and 101 was played longest ago but for city 1.
+fn with_twenty_rounds() -> Player {
+  player = start_round()
+  player.ride(["Robin"])
+  others = List.filled_by(19, index => 119 - index)
+  for city in others { player.plant([], city: city) }
+  player.tab.store(:local, "sky-gap-played", json.encode(others + [1]))
+  player
+}
+
+fn saved_cities(player: Player) -> List<Int> {
+  keys = player.tab.stored_keys(:local)
+  keys.filter_map(key => (try key.strip_prefix("sky-gap-round/")).to_int()).sorted()
+}
+
+test "playing on in an old city makes it the latest" {
+  player = with_twenty_rounds()
+  player.skip()
+  step_in(player, 2)
+  expect saved_cities(player) == [1, 2] + List.filled_by(18, index => 102 + index)
+}
+
+test "a round that can't be saved pushes out no other" {
+  player = with_twenty_rounds()
+  before = saved_cities(player)
+  player.tab.set_storage_full(true)
+  step_in(player, 2)
+  expect before.size == 20 and saved_cities(player) == before
+}
+
+test "with the order of play damaged, a new round is saved and just one other goes" {
+  player = with_twenty_rounds()
+  player.tab.store(:local, "sky-gap-played", each("[119,11", "[7,7,7,119,119]"))
+  step_in(player, 2)
+  expect saved_cities(player).size == 20 and saved_cities(player).has(2)
+}
