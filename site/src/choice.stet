@@ -9,7 +9,9 @@ pub var today = number_for_now()
 // This doesn't follow the date, or midnight would end a round.
 var day_opened = @today
 
-pub live number = number_in(router.query("city")) else @day_opened
+live number_in_address = number_in(router.query("city"))
+pub live number = @number_in_address else @day_opened
+pub live is_in_address = @number_in_address is not none
 
 // One sleep until midnight would run late if the device slept too.
 task follow_date {
@@ -26,6 +28,8 @@ fn number_of_day(day: time.Date) -> CityNumber {
 }
 
 fn number_in(query: Text?) -> CityNumber? { CityNumber.of(try (try query).to_int()) }
+
+pub fn put_in_address() { router.replace("?city={@number}") }
 
 pub fn go_to_new_city() {
   var next = @number

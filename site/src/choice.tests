@@ -20,6 +20,26 @@ test "past midnight a round goes on in its city, which is no longer today's" wit
   expect player.tab.texts(css(".city")) == ["Harrowstow, No. 270301"] and player.tick() == 3
 }
 
+test "past midnight a reload finds the round, and a fresh visit the new day's city" with test_tabs {
+  is_reopened = each(false, true)
+  player = open_city(address: "/")
+  tab = player.tab
+  tab.click("Start the round")
+  player.take_a_step()
+  expect tab.is_focused(css(".step")) and tab.has_text(css(".city"), "today's city")
+  place = player.place()
+  if is_reopened { tab.visit("/") }
+  tab.hide()
+  wait(16h)
+  tab.show()
+  tab.reload()
+  expect tab.texts(css(".city")) == ["Harrowstow, No. 270301"] and player.place() == place
+  tab.visit("/")
+  expect tab.has_text(css(".city"), "today's city") and tab.is_visible("Start the round")
+  tab.back()
+  expect player.place() == place
+}
+
 test "a city is called today's on its own day, and on no other" with test_tabs {
   day = each(1..=3)
   tab = open_city(address: "/?city={270_300 + day}").tab

@@ -63,6 +63,13 @@ task save_progress {
   if @progress is some(progress) { @is_saved = saves.save(@city.number, progress) }
 }
 
+// After midnight the bare address leads to another city, so a reload of it would miss this round.
+task pin_address {
+  run while @progress is not none and not choice.is_in_address
+
+  choice.put_in_address()
+}
+
 task guard_journey {
   run while @is_at_risk
 
