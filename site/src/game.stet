@@ -1,5 +1,6 @@
 // The round that's on the page. Its rules are in round.stet, and this adds sounds and saving.
 import router
+import storage
 import widgets/dialog
 import ./board
 import ./choice
@@ -42,6 +43,12 @@ live progress = SavedRound.of(@courier, @is_racing)
 var last_progress = @progress
 var is_saved = true
 live is_at_risk = @progress is not none and not @is_saved
+
+// Another tab may save over this round, or drop it. It goes on here, but leaving would now lose it.
+live other_tabs = storage.watch(
+  saves.prefix,
+  on.outside_change: @is_saved = saves.read(@city.number) == @progress,
+)
 
 task follow_address {
   restart on choice.number

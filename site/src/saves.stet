@@ -6,7 +6,7 @@ import ./round { Round }
 import ./saved_round { SavedRound }
 
 const most_cities = 20
-const prefix = "sky-gap-round/"
+pub const prefix = "sky-gap-round/"
 
 // This lists the cities from the one played last. A time in each round would do as well, until the
 // device's clock was put back.
@@ -14,7 +14,7 @@ const order_key = "sky-gap-played"
 
 fn key_of(city_number: Int) -> Text { "{prefix}{city_number}" }
 
-fn read(city_number: Int) -> SavedRound? {
+pub fn read(city_number: Int) -> SavedRound? {
   json.try_decode<SavedRound>(try Storage.get(:local, key_of(city_number)))
 }
 

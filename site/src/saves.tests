@@ -225,3 +225,55 @@ test "with the order of play damaged, a new round is saved and just one other go
   step_in(player, 2)
   expect saved_cities(player).size == 20 and saved_cities(player).has(2)
 }
+
+test "two tabs keep their own rounds, and the one that changed last is saved" {
+  set_time_limit(120s)
+  first = start_round()
+  first.ride(["Peony"])
+  second = open_city()
+  second.ride(["Jay"])
+
+  // None of this changes the first tab's round.
+  first.tab.press("?")
+  first.tab.press("escape")
+  first.tab.hide()
+  wait(2m)
+  first.tab.show()
+  wait(1s)
+  expect first.place() == ("Peony", 17)
+  second.tab.reload()
+  expect second.place() == ("Jay", 58) and second.tab.browser_messages().is_empty()
+
+  first.tab.click(css(".connection b", text: "Opera"))
+  wait(1s)
+  expect second.place() == ("Jay", 58) and second.marked().is_empty()
+  first.tab.close()
+  second.tab.reload()
+  expect second.place() == ("Peony", 17) and second.marked() == ["Opera"]
+  expect second.tab.browser_messages() == ["Leave site?"]
+}
+
+test "starting a round, or playing another city, leaves another tab's round saved" {
+  (first, second) = (open_city(), start_round())
+  second.ride(["Robin"])
+  first.tab.click("Start the round")
+  first.wait_until(5)
+  step_in(first, 2)
+  second.tab.reload()
+  expect second.place() == ("Robin", 14) and second.tab.browser_messages().is_empty()
+}
+
+test "two cities whose clocks run at once are both saved" {
+  (first, second) = (start_round(), open_city())
+  first.ride(["Robin"])
+  step_in(second, 2)
+  for player in [first, second] { player.tab.press("p") }
+  wait(3s)
+  for player in [first, second] {
+    place = player.place()
+    player.tab.reload()
+    expect player.place() == place and player.tab.browser_messages().is_empty()
+  }
+
+  expect first.tick() > 20
+}
