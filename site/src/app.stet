@@ -15,7 +15,9 @@ const config = site.Config { base: "./" }
 view Page() {
   <div on.keydown={keys.press(event)}>
     if game.phase == :finished {
-      <Results key={game.city.number} city={game.city} journey={game.courier.journey}/>
+      // One finished round can give way to another, and its replay and drawings then start afresh.
+      journey = game.courier.journey
+      <Results key={(game.city.number, journey.decks)} city={game.city} journey={journey}/>
     } else {
       <Round/>
     }

@@ -1,4 +1,5 @@
 // The round that's on the page. Its rules are in round.stet, and this adds sounds and saving.
+import browser
 import router
 import storage
 import widgets/dialog
@@ -45,10 +46,8 @@ var is_saved = true
 live is_at_risk = @progress is not none and not @is_saved
 
 // Another tab may save over this round, or drop it. It goes on here, but leaving would now lose it.
-live other_tabs = storage.watch(
-  saves.prefix,
-  on.outside_change: @is_saved = saves.read(@city.number) == @progress,
-)
+live other_tabs =
+  storage.watch(saves.prefix, on.outside_change: @is_saved = saves.read(@city.number) == @progress)
 
 task follow_address {
   restart on choice.number
@@ -56,7 +55,14 @@ task follow_address {
   if @city.number != choice.number { open_round() }
 }
 
+// A browser may keep the page alive while the player is on another site, and wake it at Back.
+task reopen_on_waking {
+  window.on_pageshow(event => if event.persisted { open_round() })
+}
+
 fn open_round() {
+  start_over.stop()
+  leave_for_new_city.stop()
   @current = saves.open(City(choice.number))
   @last_progress = @progress
   @is_saved = true
