@@ -57,6 +57,17 @@ test "Start over asks, New city doesn't, and only a yes loses the round" {
   expect tab.is_visible("Start the round") and tab.browser_messages().is_empty()
 }
 
+test "Escape declines Start over, and the clock still waits behind the menu" {
+  player = start_round()
+  player.wait_until(13)
+  player.tab.press("space")
+  player.tab.press("?")
+  player.tab.click("Start over")
+  player.tab.press("escape")
+  wait(2s)
+  expect player.place() == ("Robin", 14) and player.tab.texts(css("dialog h2")) == ["How to play"]
+}
+
 test "Start over doesn't ask before the first step" {
   player = start_round()
   player.wait_until(5)
