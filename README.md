@@ -7,10 +7,16 @@ race its ghost.
 
 It's written in Stet, whose pages are experimental. It has been tried only in Chromium.
 
-    stet run --watch    # serves it at http://127.0.0.1:8080
-    stet prove          # proves the claims
-    stet test           # runs the tests, of which the page's need Chromium
-    stet release        # writes the site to site/dist
+    stet run --watch     # serves it at http://127.0.0.1:8080
+    stet prove           # proves the claims
+    stet test            # runs the tests, of which the page's need Chromium
+    stet test --scripts  # also drives the built site in Chromium, from test/
+    stet release         # writes the site to site/dist
+
+## Open question
+
+- Should P still mean Pause for a moment after a skip ends by itself? Now, if the skip began in a
+  pause, a P that comes just too late to stop it resumes the clock.
 
 ## How to play
 
@@ -102,11 +108,12 @@ These hold for every timetable.
   round, and for 0.15 after the end of a skip or a jump of the highlight. The player's own marks and
   pauses don't count. No tick ends in that time, or while the menu is open, or in a pause except by
   a step or a skip. A frame ends at most one tick (pacer.stet, round.stet).
-- A press on the map steps only if it's on the highlighted deck. It marks that deck instead just when
-  it's unmarked, and the clock outlined it from nowhere under 0.3 seconds of frames ago. No frame
-  turns a press that would have marked a deck into a step to it (round.stet).
-- P during a skip stops it and leaves the game paused. Nothing but P, with no skip running, ends a
-  pause (round.stet).
+- A press on the map steps only if it's on the highlighted deck. Unless presses are being ignored,
+  it marks that deck instead just when it's unmarked, and was the last that the clock outlined from
+  nowhere while unmarked, under 0.3 seconds of frames ago. In the frame that gives an unmarked deck
+  the outline, a press on it never steps (round.stet).
+- P during a skip stops it and leaves the game paused. Within a round, nothing ends a pause but P
+  with no skip running (round.stet).
 - A mark stays until the player changes it or steps to that deck (courier.stet, round.stet).
 
 **Skips and the list**
@@ -130,9 +137,19 @@ These hold for every timetable.
   is only tested.
 - The legs that a journey is split into cover each of its ticks once, on the right deck (legs.stet).
 
-The proofs stop at `Round`. game.stet holds one, passes each key, button and tap on to it, and
-replaces it for a fresh start or another city. "Highlighted" above means `Round.aim`, which the big
-button names at once and the map outlines in the next frame.
+**Saved rounds**
+
+- A round that has a step, and no mark or one on a deck of its city, can be written as JSON and read
+  back with the same journey, count of steps, mark, highlight and race (saved_round.stet).
+- A saved round is refused exactly when its journey breaks the timetable, goes on after the last
+  delivery or has no step, or its mark is on no deck. One that's accepted has just the saved ticks,
+  and all that's proved above holds of it (saved_round.stet).
+- It comes back paused, with no skip or menu, and with presses ignored for 0.3 seconds. It's at its
+  results exactly when all three parcels are delivered (round.stet).
+
+The proofs stop at `Round` and its saved text. game.stet holds one, passes each key, button and tap
+on to it, saves it, and replaces it for a fresh start or another city. "Highlighted" above means
+`Round.aim`, which the big button names at once and the map outlines in the next frame.
 
 ## What's only tested
 
@@ -145,8 +162,11 @@ button names at once and the map outlines in the next frame.
 - That the earliest journey can be played to its end. The page plays it in turns in city 1, and with
   the clock running in three others. The rules alone play it in generated cities, at even and uneven
   frame rates. The tests' player reacts within a frame, which a person won't.
+- When a round is saved, opened and dropped: the 20 cities, two tabs, full storage, damaged text,
+  midnight, and the questions before one is lost. A script tries Back from another site, to a page
+  that the browser has kept alive.
 - How fast the clock runs, which rows fill the rest of the list, the keys, links and best times,
-  which day it is, and the question before leaving.
+  and which day it is.
 - That a number yields a city at all, that its ships keep moving and fly smoothly, that its earliest
   journey has three steps from ship to ship, and that no lap is as long as 480 ticks. The tests try
   those on some hundreds of cities at most.
@@ -161,10 +181,10 @@ Nobody has listened to the sound. Only its switch is tested.
 
 It's all in site/src.
 
-- **Rules:** sky, journey, search, courier, board, legs, verdict, pacer and round.
+- **Rules:** sky, journey, search, courier, board, legs, verdict, pacer, round and saved_round.
 - **Proofs that the page doesn't run:** perfect_play and way_back.
 - **The generator:** city, routes and fleet.
-- **State:** game, choice, records, replay and sound.
+- **State:** game, choice, saves, records, replay and sound.
 - **Views:** app, panel, board_view, sky_view, map_view, menu, results and keys.
 - **Drawing:** paint/, with point, lens and scene for where things go.
 

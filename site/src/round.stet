@@ -160,7 +160,7 @@ pub fn Round.run_frame(edit self, seconds: FrameTime) {
     @pacer.steadying == max(old @pacer.steadying - seconds, 0.0)
   }
 
-  // A press on the map that would have marked a deck before this frame doesn't step to it after.
+  // The frame that gives an unmarked deck the outline doesn't turn a press on it into a step.
   claim if @aim() is some(to) and old @aim() != to and @courier.mark != to {
     @map_press(to) != :step or not @pacer.is_steady()
   }
