@@ -15,6 +15,9 @@ test "a city's best time is kept, and a slower round doesn't replace it" {
   tab.click("New city")
   expect tab.is_visible("Start the round") and tab.count(css(".record")) == 0
   tab.visit("/?city=1")
+  expect tab.has_text(css(".summary"), "Your best here is 214 ticks.")
+  tab.click("Try again")
+  tab.reload()
   expect tab.texts(css(".record")) == ["Your best here is 214 ticks."]
 }
 
