@@ -10,7 +10,7 @@ import os from "node:os";
 import path from "node:path";
 import { setTimeout as sleep } from "node:timers/promises";
 
-const { SITE, PORT, SKIP_FILE, CHROME_PATH = "chromium" } = process.env;
+const { SITE, SKIP_FILE, CHROME_PATH = "chromium" } = process.env;
 const types = { ".html": "text/html", ".js": "text/javascript", ".css": "text/css" };
 
 const server = http.createServer((request, response) => {
@@ -18,7 +18,7 @@ const server = http.createServer((request, response) => {
   const file = path.join(SITE, name === "/" ? "index.html" : name);
   response.setHeader("content-type", types[path.extname(file)] ?? "text/html");
   response.end(fs.existsSync(file) ? fs.readFileSync(file) : "<h1>Elsewhere</h1>");
-}).listen(PORT, "127.0.0.1");
+}).listen(0, "127.0.0.1");
 
 const profile = fs.mkdtempSync(path.join(os.tmpdir(), "sky-gap-"));
 const flags = ["--headless", "--no-sandbox", "--remote-debugging-port=0"];
@@ -60,7 +60,7 @@ async function check() {
   const click = (selector) => run(`document.querySelector("${selector}").click()`);
   const shows = (title) => until(async () => (await text("h1")) === title);
   const visit = async (address, title) => {
-    await send("Page.navigate", { url: `http://127.0.0.1:${PORT}${address}` });
+    await send("Page.navigate", { url: `http://127.0.0.1:${server.address().port}${address}` });
     await shows(title);
   };
   const comeBack = async () => {
