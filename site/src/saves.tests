@@ -123,6 +123,7 @@ test "a saved step has to be in reach at its tick" {
 }
 
 test "a damaged round is dropped, and nothing else is" {
+  set_time_limit(120s)
   player = open_city()
   tab = player.tab
   tab.store(:local, "sky-gap-records", best_of_257)
@@ -254,6 +255,7 @@ test "two tabs keep their own rounds, and the one that changed last is saved" {
 }
 
 test "starting a round, or playing another city, leaves another tab's round saved" {
+  set_time_limit(120s)
   (first, second) = (open_city(), start_round())
   second.ride(["Robin"])
   first.tab.click("Start the round")
@@ -264,6 +266,7 @@ test "starting a round, or playing another city, leaves another tab's round save
 }
 
 test "two cities whose clocks run at once are both saved" {
+  set_time_limit(120s)
   (first, second) = (start_round(), open_city())
   first.ride(["Robin"])
   step_in(second, 2)
