@@ -13,11 +13,6 @@ It's written in Stet, whose pages are experimental. It has been tried only in Ch
     stet test --scripts  # also drives the built site in Chromium, from test/
     stet release         # writes the site to site/dist
 
-## Open question
-
-- Should P still mean Pause for a moment after a skip ends by itself? Now, if the skip began in a
-  pause, a P that comes just too late to stop it resumes the clock.
-
 ## How to play
 
 Stand on each of the three towers with a gold pin, in any order, in as few ticks as you can.
@@ -29,6 +24,8 @@ Stand on each of the three towers with a gold pin, in any order, in as few ticks
   that's due a parcel.
 - **Pause** with P. Only ticks count, and skips and steps work during a pause, so the game can be
   played in turns.
+- **Plan** with L. Add decks by their rows or on the map, and see the tick that you'd reach each. ↑
+  and ↓ go through the rows, Enter adds or removes one, and L or Escape closes the planner.
 
 There's a city for each day, by UTC, and `?city=123` opens any of 1 to 999999. Your best time in each
 is kept in the browser, and so is your round.
@@ -55,19 +52,46 @@ The brief left these open.
   for the end of a skip too, after the 0.15 seconds in which a press is ignored.
 - The clock slows while something is in reach. During a skip nothing is highlighted, and Space or
   the big button only stops the skip. Marking stops it too. During any skip the pause button says
-  Pause, and it and P stop the skip and leave the game paused.
+  Pause, and it and P stop the skip and leave the game paused. They still mean Pause for 0.3 seconds
+  after a skip ends by itself.
 - While the marked deck or a tower that's due a parcel is alongside, a skip goes just one tick. So
   one → too many loses it only if that was its last tick in reach.
 - A city is kept only if its earliest journey takes 150 to 320 ticks, with at least three steps from
   ship to ship.
 
+### Plans
+
+- A plan is a list of decks. Each is taken at its first chance after the one before, or from now for
+  the first, so its ticks always run from where the courier is. With no chance within 480 ticks an
+  entry says "no connection", the plan is broken, and later entries have no tick.
+- The planner offers every deck that comes in reach of the plan's end within 480 ticks, soonest
+  first. It offers none if the plan is broken or delivers every parcel that's left. It never suggests
+  a route. Its map shows the sky at the last timed entry, and a press there on a deck that isn't
+  offered does nothing.
+- Equal neighbors become one. A first entry that's the courier's own deck goes, and so do entries
+  after the last parcel's, even in a broken plan.
+- Opening the planner stops any skip and pauses. While it's open nothing is outlined, and nothing
+  steps, skips or resumes. Closing leaves the game paused, and presses are ignored for 0.3 seconds.
+- Closing it marks the plan's first deck, and stepping there crosses that off and marks the next.
+  Both replace any other mark. Whenever nothing else is marked the first deck is, so that mark can't
+  be cleared, and it goes when its entry does. Marking something else leaves the plan alone.
+- In play the page shows the next entry, the last tick or that the plan is broken, and how far that
+  tick has moved since the planner was closed. A plan that was broken then has nothing to compare.
+- Planning never takes a step, costs a tick or delivers a parcel. Planned rounds count for best
+  times. Start over, Try again and Race the earliest begin with no plan.
+
 ### Saved rounds
+
+In these rules, having a plan counts as having a step.
 
 - From its first step, a round is saved in the browser, one for each of the 20 cities played most
   lately. Just opening a city doesn't count as playing it. Best times are never dropped.
 - Opening the city again gives the round as it was left: its tick, journey, deliveries, mark,
-  highlight and race. It's paused, with no skip and no menu, and presses are ignored for 0.3
-  seconds. A finished round comes back as its results.
+  highlight, race, plan and how far that has moved. It's paused, with no skip, menu or planner, and
+  presses are ignored for 0.3 seconds. A finished round comes back as its results.
+- A round that's left with the planner open comes back as if that had been closed. A plan that names
+  an unknown deck is dropped, and its round kept. Emptying the plan of a round with no step drops
+  its save, but not one that another tab has made since.
 - Coming back never takes a step or costs a tick, and nothing saved can give a journey that the rules
   forbid. A saved round that's damaged, or that the timetable doesn't allow, is dropped, and only
   that city opens at its briefing.
