@@ -26,6 +26,7 @@ pub live phase = @current.phase
 pub live pacer = @current.pacer
 pub live is_racing = @current.is_race
 pub live is_at_rest = @current.is_at_rest()
+pub live can_resume = @current.can_resume()
 pub live is_menu_open = @current.is_menu_open
 pub live is_skipping = @current.is_skipping()
 pub live aim = @current.aim()

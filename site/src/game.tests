@@ -140,3 +140,21 @@ test "P or its button stops a skip that began in a pause, and the game stays pau
   player.wait_until(23)
   expect not tab.is_visible("Paused")
 }
+
+test "P or its button, just after a skip has ended by itself, leaves the game paused" {
+  set_time_limit(120s)
+  is_key = each(true, false)
+  player = start_round()
+  player.ride(["Peony"])
+  tab = player.tab
+  tab.click(css(".connection b", text: "Opera"))
+  tab.press("right")
+  player.wait_until(94)
+  wait(100ms)
+  expect tab.texts(css(".pause .words")) == ["Pause"]
+  if is_key { tab.press("p") } else { tab.click(css(".pause")) }
+  wait(20s)
+  expect player.tick() == 94 and tab.texts(css(".pause .words")) == ["Resume"]
+  tab.press("p")
+  player.wait_until(95)
+}

@@ -81,9 +81,9 @@ pub view Controls() {
       <Key keys="right"/>
     </button>
     <button class="pause" on.click={game.toggle_pause()}>
-      <Icon name={if game.is_at_rest { icons.play } else { icons.pause }}/>
+      <Icon name={if game.can_resume { icons.play } else { icons.pause }}/>
       <span class="words">
-        if game.is_at_rest { "Resume" } else { "Pause" }
+        if game.can_resume { "Resume" } else { "Pause" }
       </span>
       <Key keys="p"/>
     </button>

@@ -13,9 +13,13 @@ pub type MapPress = step | set_mark(Deck?)
 // A press on the map this soon after a deck has got the outline was meant to mark that deck.
 const newcomer_seconds = 0.3
 
+// A P this soon after a skip has ended by itself was meant to stop it.
+const late_pause_seconds = 0.3
+
 // In a race, a ghost takes the earliest journey while the player takes theirs.
 // `newcomer` is the last unmarked deck that the clock gave the outline to when no deck had it, and
-// `newcomer_age` is how many seconds ago that was.
+// `newcomer_age` is how many seconds ago that was. `since_skip` is how many seconds ago a skip last
+// ended by itself.
 pub type Round {
   pub readonly city: City,
   pub readonly courier: Courier,
@@ -27,6 +31,7 @@ pub type Round {
   pub readonly skip_until: Tick? = none,
   newcomer: Deck? = none,
   newcomer_age: F64 = 0.0,
+  since_skip: F64 = F64.infinity(),
 }
   // The player is under the same sky as the journey that they're judged against.
   claim @courier.journey.sky == @city.best.sky
@@ -53,6 +58,7 @@ pub type Round {
   claim every method except [run_frame] {
     @newcomer == old @newcomer and identical(@newcomer_age, old @newcomer_age)
   }
+  claim every method except [run_frame] { identical(@since_skip, old @since_skip) }
   // A press that was meant for something else doesn't step. So presses are ignored whenever their
   // meaning turns into a step, unless the player has brought that about with another control.
   claim every method except [set_mark, toggle_pause, stop_skipping] {
@@ -129,6 +135,9 @@ pub fn Round.is_skipping(self) -> Bool { @skip_until is not none }
 // A skip can run during a pause, and then the game isn't shown as paused.
 pub fn Round.is_at_rest(self) -> Bool { @is_paused and not @is_skipping() }
 
+// Whether P means Resume, and not Pause.
+pub fn Round.can_resume(self) -> Bool { @is_at_rest() and not (@since_skip < late_pause_seconds) }
+
 // The highlighted deck. Ships flash by too fast to choose from during a skip, so there's none then.
 pub fn Round.aim(self) -> Deck? {
   claim result == if @skip_until is none { @courier.aim } else { none }
@@ -171,17 +180,25 @@ pub fn Round.run_frame(edit self, seconds: FrameTime) {
     @newcomer == old @newcomer and identical(@newcomer_age, old @newcomer_age + seconds)
   }
 
+  claim if old @is_skipping() and not @is_skipping() {
+    @since_skip == 0.0 and not @can_resume()
+  } else {
+    identical(@since_skip, old @since_skip + seconds)
+  }
+
   // A skip ends at its stop, and no sooner.
   claim @skip_until == if old @skip_until == @tick() { none } else { old @skip_until }
   claim @phase == old @phase and @is_menu_open == old @is_menu_open and @is_paused == old @is_paused
 
   @newcomer_age += seconds
+  @since_skip += seconds
   pace = @pace()
   if @phase != :playing or @is_menu_open or not @pacer.run(seconds, pace) { return }
   earlier_aim = @aim()
   @courier.wait()
   if @skip_until == @courier.journey.tick() {
     @skip_until = none
+    @since_skip = 0.0
     @pacer.note_end_of_skip()
     @pacer.note_surprise()
   }
@@ -265,11 +282,12 @@ fn Round.stop_skipping(edit self) {
 }
 
 pub fn Round.toggle_pause(edit self) {
-  // It stops the ticks if any were passing, and otherwise sets them going.
-  claim @is_paused == old (@is_skipping() or not @is_paused)
+  // It stops the ticks if any were passing, or a skip has only just ended. Otherwise it sets them
+  // going.
+  claim @is_paused == old (@is_skipping() or not @is_paused or @since_skip < 0.3)
   claim not @is_skipping() and identical(@courier, old @courier)
 
-  @is_paused = not @is_at_rest()
+  @is_paused = not @can_resume()
   @stop_skipping()
 }
 

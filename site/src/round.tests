@@ -55,3 +55,14 @@ test "a new outline's 0.3 seconds run on in a pause and behind the menu" {
   round.run_frame(0.02)
   expect round.map_press(robin) == :step
 }
+
+test "P means Pause for 0.3 seconds after a skip ends by itself, and then Resume" {
+  (frames, is_paused) = each((0, true), (29, true), (31, false))
+  var round = round_at(0)
+  round.toggle_pause()
+  round.skip()
+  run_to(edit round, 13)
+  for _ in 0..frames { round.run_frame(0.01) }
+  round.toggle_pause()
+  expect round.is_paused == is_paused
+}
