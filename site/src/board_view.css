@@ -30,8 +30,8 @@
   align-items: center;
   gap: 0 0.6rem;
   width: 100%;
-  height: 2.85rem;
-  padding: 0 0.7rem;
+  min-height: 2.85rem;
+  padding: 0.15rem 0.7rem;
   border: 1.5px solid transparent;
   border-radius: var(--radius);
   background: var(--raised);
@@ -57,7 +57,7 @@
   text-transform: uppercase;
 }
 
-.passes { overflow: hidden; color: var(--gold); text-overflow: ellipsis; white-space: nowrap }
+.passes { color: var(--gold); white-space: normal }
 
 /* A ship's swatch is a little envelope, and a tower's is a little tower. */
 .swatch {
@@ -76,24 +76,30 @@
 
 @media (max-aspect-ratio: 1), (max-height: 36rem) {
   .board { margin: 0 }
-  .board > header { display: flex; align-items: center; gap: 0.6rem; padding-block: 0.4rem 0.2rem }
+  .board > header { display: flex; align-items: center; gap: 0.6rem }
   .board h2 { font-size: 1rem; white-space: nowrap }
   .board h3 { display: none }
+
+  /* There's always room for two lines, so that the map keeps its size from deck to deck. */
+  .board > header { min-height: 2.25rem; padding-block: 0.2rem 0 }
+  .board > header .passes { font-size: 0.8rem; line-height: 1.15 }
 }
 
 @media (max-aspect-ratio: 1) {
   .board ol {
     grid-auto-flow: column;
     grid-auto-columns: 11.2rem;
-    height: 3.3rem;
     overflow-y: hidden;
     scrollbar-width: none;
   }
 
   .connection {
-    grid-template-areas: "blimp name when" "blimp passes passes";
+    grid-template-areas: "blimp name when" "passes passes passes";
+    min-height: 3.5rem;
     gap: 0 0.35rem;
     padding: 0 0.45rem;
     font-size: 0.85rem;
   }
+
+  .connection .passes { font-size: 0.8rem; line-height: 1.15 }
 }

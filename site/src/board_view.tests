@@ -152,3 +152,21 @@ test "on a small phone every name fits on one line, on the way to the towers wit
     expect player.tab.bounding_boxes(names).all(name => name.height < 20.0)
   }
 }
+
+test "addresses are shown whole, in a row and beside the courier's own ship" {
+  set_time_limit(120s)
+  (width, height) = each((390, 800), (320, 568), (800, 360))
+  player = start_round_on_phone()
+  tab = player.tab
+  tab.resize(width, height)
+  (row, passes) = (css("#connection-36"), css("#connection-36 .passes"))
+  expect tab.texts(passes) == ["for Opera, Cathedral, Windmill"]
+  (outer, inner) = (tab.bounding_box(row), tab.bounding_box(passes))
+  expect not tab.overflows_horizontally(passes) and inner.y + inner.height <= outer.y + outer.height
+
+  map = tab.bounding_box(css(".map"))
+  player.ride(["Peony"])
+  own = css(".board > header .passes")
+  expect tab.texts(own) == ["for Opera, Cathedral, Windmill"]
+  expect not tab.overflows_horizontally(own) and tab.bounding_box(css(".map")) == map
+}
