@@ -149,3 +149,21 @@ test "at the end of a skip a press on the ship is ignored, a little later marks 
   player.press_map(pixel_of(robin, 13))
   expect player.deck() == deck and player.marked().size == marks
 }
+
+// A name is on a dark plate. This looks for its right end, where the sky is otherwise clear.
+fn has_long_name_under(player: Player, tower: Deck) -> Bool {
+  player.color_at(player.turned_pixel_of(tower, 0) + Point { x: 30.0, y: 36.5 }).a >= 200
+}
+
+test "a phone's map names a tower while it's outlined or marked" {
+  set_time_limit(120s)
+  player = start_round_on_phone()
+  player.ride(["Peony"])
+  expect not has_long_name_under(player, glasshouse)
+  player.tap_map(player.turned_pixel_of(glasshouse, 0))
+  wait(100ms)
+  expect player.marked() == ["Glasshouse"] and has_long_name_under(player, glasshouse)
+  player.ride(["Jay"])
+  expect player.offer() == "Step to Glasshouse" and player.marked().is_empty()
+  expect has_long_name_under(player, glasshouse)
+}

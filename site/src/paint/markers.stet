@@ -11,9 +11,11 @@ import ./pen { Pen, box, cream, disc, glow, gold, line, night, oval, placed, rin
 const mint: Literal = "#8be0b0"
 pub const coat: Literal = "#e8362f"
 
+fn label_size(scene: Scene) -> F64 { (17.0 * scene.lens.sprite_scale()).clamp(10.0, 15.0) }
+
 // A name on a dark plate, which is kept inside the canvas.
 pub fn paint_label(pen: Pen, scene: Scene, text: Str, at: Point, color: Str) {
-  size = (17.0 * scene.lens.sprite_scale()).clamp(10.0, 15.0)
+  size = label_size(scene)
   pen.font = "600 {size}px system-ui, sans-serif"
   pen.text_align = :center
   pen.text_baseline = :middle
@@ -30,8 +32,41 @@ pub fn paint_label(pen: Pen, scene: Scene, text: Str, at: Point, color: Str) {
 
 pub fn paint_tower_names(pen: Pen, scene: Scene, towers: [Tower], color: Str) {
   for tower in towers {
-    under = scene.pixel(Int(tower)) + Point { y: 66.0 * scene.lens.sprite_scale() + 5.0 }
-    paint_label(pen, scene, tower.title, under, color)
+    paint_label(pen, scene, tower.title, under(scene, Int(tower)), color)
+  }
+}
+
+fn under(scene: Scene, tower: Deck) -> Point {
+  scene.pixel(tower) + Point { y: 66.0 * scene.lens.sprite_scale() + 5.0 }
+}
+
+// A tower's name goes under it. A ship's goes on its far side from the courier, or on its near side
+// if another of these names is there.
+pub fn paint_names(
+  pen: Pen,
+  scene: Scene,
+  decks: [Deck],
+  courier: Point,
+  color_of: fn(Deck) -> Literal,
+) {
+  (size, gap) = (label_size(scene), 44.0 * scene.lens.sprite_scale() + 14.0)
+  var taken = List<Point>()
+  for deck in decks.sorted_by(deck => fleet.is_ship(deck)) {
+    middle = scene.pixel(deck)
+    away = Point { y: if middle.y > courier.y { gap } else { -gap } }
+    far = middle + away
+    is_taken =
+      taken.any(at => (at.x - far.x).abs() < 7.0 * size and (at.y - far.y).abs() < 1.6 * size)
+    place = if not fleet.is_ship(deck) {
+      under(scene, deck)
+    } else if is_taken {
+      middle - away
+    } else {
+      far
+    }
+
+    paint_label(pen, scene, fleet.name_of(deck), place, color_of(deck))
+    taken.push(place)
   }
 }
 

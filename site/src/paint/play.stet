@@ -9,7 +9,9 @@ import ../pacer { hop_seconds }
 import ../point { Point }
 import ../scene { Scene, outline_width }
 import ../sky { Deck, reach }
-import ./markers { paint_addresses, paint_courier, paint_label, paint_sparks, paint_tower_names }
+import ./markers {
+  paint_addresses, paint_courier, paint_label, paint_names, paint_sparks, paint_tower_names,
+}
 import ./pen { Pen, cream, disc, faded, line, night, ring }
 import ./ships { paint_ship }
 import ./traffic
@@ -89,13 +91,24 @@ fn paint_transfer(pen: Pen, scene: Scene, own: Deck, cues: Cues) {
   for deck in cues.previewed {
     if cues.aim == deck or deck == own { continue }
     paint_outline(pen, scene, deck, fleet.color_of(deck), width: 1.5)
-    paint_ship_name(pen, scene, deck, away_from: here, color: fleet.color_of(deck))
   }
 
-  aim = cues.aim else return
-  paint_gangway(pen, here, scene.pixel(aim), scene.lens.sprite_scale())
-  paint_aim(pen, scene, aim)
-  paint_ship_name(pen, scene, aim, away_from: here, color: highlight)
+  if cues.aim is some(aim) {
+    paint_gangway(pen, here, scene.pixel(aim), scene.lens.sprite_scale())
+    paint_aim(pen, scene, aim)
+  }
+
+  // The outlined deck is the last to be previewed, and its name has the first choice of place.
+  var named = List<Deck>()
+  for deck in reverse cues.previewed {
+    if deck != own and not named.has(deck) { named.push(deck) }
+  }
+
+  paint_names(pen, scene, named, here, deck => if cues.aim == deck {
+    highlight
+  } else {
+    fleet.color_of(deck)
+  })
 }
 
 // A bead on the courier's loop at each place where something will come alongside.
@@ -149,15 +162,6 @@ fn paint_outline(pen: Pen, scene: Scene, deck: Deck, color: Str, width: F64, mar
   pen.begin_path()
   pen.ellipse(oval.middle.x, oval.middle.y, oval.length, oval.girth, oval.angle, 0, tau)
   pen.stroke()
-}
-
-// Towers already have their names under them.
-fn paint_ship_name(pen: Pen, scene: Scene, deck: Deck, away_from: Point, color: Str) {
-  if not fleet.is_ship(deck) { return }
-  middle = scene.pixel(deck)
-  gap = 44.0 * scene.lens.sprite_scale() + 14.0
-  at = middle + Point { y: if middle.y > away_from.y { gap } else { -gap } }
-  paint_label(pen, scene, fleet.name_of(deck), at, color)
 }
 
 fn paint_gangway(pen: Pen, here: Point, there: Point, size: F64) {
