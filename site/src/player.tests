@@ -27,6 +27,11 @@ pub fn open_city(address: Str = "/?city=1") -> Player {
   Player { tab }
 }
 
+pub fn decks_named(names: [Str]) -> List<Deck> {
+  all = List.filled_by(fleet.deck_count, deck => fleet.name_of(deck))
+  names.map(name => all.find(name) else panic("no deck is called {name}"))
+}
+
 pub fn pixel_of(deck: Deck, tick: Tick) -> Point { Point.at(City(1).sky().spot(deck, tick)) / 2.0 }
 
 pub fn start_round() -> Player {
