@@ -1,15 +1,23 @@
-// The player's side of the rules: which deck is highlighted, and what a press does.
+// The player's side of the rules: which deck is highlighted, what a press does, and the plan.
 import ./journey { Journey }
-import ./sky { Deck, Sky, squared_gap }
+import ./plans
+import ./sky { Deck, Sky, Tick, squared_gap }
 
 // `aim` is the highlighted deck. `mark` is one that the player has picked out, in reach or not.
+// `planned_end` is the last tick that the plan had when the planner was closed.
 pub type Courier {
   pub readonly journey: Journey,
   pub readonly aim: Deck?,
   pub readonly mark: Deck? = none,
+  pub readonly plan: List<Deck> = [],
+  pub readonly planned_end: Tick? = none,
 }
   claim is_fair_aim(@journey, @mark, @aim)
   claim not runs_past_its_end(@journey.sky, @journey.decks)
+  claim plans.is_tidy(@journey, @plan)
+  claim every deck in @plan { deck < @journey.sky.tracks.size }
+  claim if @mark is none { @plan.is_empty() }
+  claim every method except [adopt_plan] { @planned_end == old @planned_end }
 
 // The clock stops at the last delivery, so until the latest tick there was a parcel in the bag.
 pub spec fn runs_past_its_end(sky: Sky, decks: [Deck]) -> Bool {
@@ -69,6 +77,7 @@ fn is_in_reach(journey: Journey, to: Deck) -> Bool {
 
 pub fn Courier.new(sky: Frozen<Sky>) -> Courier {
   claim result.journey.sky == sky and result.journey.decks == [sky.depot] and result.mark is none
+  claim result.plan.is_empty()
 
   journey = Journey(sky)
   Courier { aim: choose_aim(journey, none, none), journey }
@@ -99,7 +108,7 @@ pub fn Courier.wait(edit self) {
     @journey.decks == old @journey.decks + [old @journey.deck()]
   }
 
-  claim @journey.sky == old @journey.sky and @mark == old @mark
+  claim @journey.sky == old @journey.sky and @mark == old @mark and @plan == old @plan
   claim is_settled(@journey, @mark, old @aim, @aim)
 
   if @journey.is_complete() { return }
@@ -116,22 +125,81 @@ pub fn Courier.step(edit self) -> Bool {
   }
 
   claim @journey.sky == old @journey.sky
-  claim @mark == if old @mark == old @aim { none } else { old @mark }
+
+  // A step to the plan's first deck crosses it off. Any other loses only what's no longer needed.
+  spec is_planned = result and old @aim == (old @plan).first()
+  claim if is_planned { @plan == (old @plan)[1..] }
+  claim if not is_planned {
+    @plan.size <= old @plan.size and @plan == (old @plan)[..@plan.size]
+  }
+
+  claim if not is_planned and @plan != old @plan { plans.serves_all(@journey, @plan) }
+  claim @mark
+    == if old @mark == old @aim or (is_planned and not @plan.is_empty()) {
+      @plan.first()
+    } else {
+      old @mark
+    }
 
   to = @aim else return false
   _ = @journey.go(to)
-  if @mark == to { @mark = none }
+  has_next = @plan.first() == to and @plan.size > 1
+  @plan = plans.tidied(@journey, @plan)
+  if @mark == to or has_next { @mark = @plan.first() }
   @aim = choose_aim(@journey, @mark, none)
   true
 }
 
+// Whenever nothing else is marked, the plan's first deck is.
 pub fn Courier.set_mark(edit self, mark: Deck?) {
-  claim @mark == mark and identical(@journey, old @journey)
+  claim @mark == if mark is none { @plan.first() } else { mark }
+  claim identical(@journey, old @journey) and @plan == old @plan
   claim is_settled(@journey, @mark, old @aim, @aim)
 
-  @mark = mark
-  @aim = choose_aim(@journey, mark, @aim)
+  @mark = if mark is none { @plan.first() } else { mark }
+  @aim = choose_aim(@journey, @mark, @aim)
 }
+
+pub type PlanChange = add(Deck) | remove(at: Size) | clear
+
+// Only a deck that's offered can be added. A mark on the first entry stays on whichever is first.
+pub fn Courier.change_plan(edit self, change: PlanChange) {
+  spec before = old @plan
+  claim identical(@journey, old @journey)
+  claim @plan == match change {
+    :add(deck) if plans.arrival_if_added(@journey, before, deck) is not none => before + [deck]
+    :remove(at) if at < before.size => plans.tidied(@journey, before[..at] + before[at + 1..])
+    :clear => []
+    else => before
+  }
+
+  claim @mark
+    == if old @mark is none or old @mark == before.first() { @plan.first() } else { old @mark }
+
+  var plan = @plan
+  match change {
+    :add(deck) => if plans.arrival_if_added(@journey, plan, deck) is not none { plan.push(deck) }
+    :remove(at) => if at < plan.size { plan = plans.tidied(@journey, plan[..at] + plan[at + 1..]) }
+    :clear => plan.clear()
+  }
+
+  if @mark is none or @mark == @plan.first() { @mark = plan.first() }
+  @plan = plan
+  @aim = choose_aim(@journey, @mark, @aim)
+}
+
+// What closing the planner does to the courier.
+pub fn Courier.adopt_plan(edit self) {
+  claim identical(@journey, old @journey) and @plan == old @plan
+  claim @mark == if @plan.is_empty() { old @mark } else { @plan.first() }
+  claim @planned_end == plans.last_tick(@journey, @plan)
+
+  @planned_end = plans.last_tick(@journey, @plan)
+  if not @plan.is_empty() { @set_mark(@plan.first()) }
+}
+
+// How many ticks later the plan ends than it did when the planner was closed.
+pub fn Courier.delay(self) -> Int? { Int(try plans.last_tick(@journey, @plan)) - try @planned_end }
 
 // When several decks are in reach, the highlight goes to the marked one, or else to one that's
 // waiting for a parcel. Failing that it stays where it is, so that it doesn't move under a press.

@@ -86,7 +86,7 @@ pub fn Pacer.note_end_of_skip(edit self) {
   @rate = 0.0
 }
 
-// A press has started the round, brought it back or stopped a skip.
+// A press has started the round, brought it back, stopped a skip or closed the planner.
 pub fn Pacer.note_press(edit self) {
   claim @steadying == 0.3
 

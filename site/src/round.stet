@@ -1,7 +1,7 @@
 // One round in one city, and everything that the player or the clock can do to it.
 import ./board
 import ./city { City }
-import ./courier { Courier }
+import ./courier { Courier, PlanChange }
 import ./pacer { FrameTime, Pace, Pacer }
 import ./sky { Deck, Tick }
 
@@ -28,6 +28,7 @@ pub type Round {
   pub readonly is_race: Bool,
   pub readonly is_paused: Bool = false,
   pub readonly is_menu_open: Bool = false,
+  pub readonly is_planning: Bool = false,
   pub readonly skip_until: Tick? = none,
   newcomer: Deck? = none,
   newcomer_age: F64 = 0.0,
@@ -41,20 +42,31 @@ pub type Round {
   claim if @skip_until is some(stop) {
     @courier.journey.tick() < stop and board.misses_nothing(@courier, stop)
   }
+  claim if @is_planning { @phase == :playing and @is_paused and @skip_until is none }
   // These cover any method that's added later too.
   claim every method {
     identical(@city, old @city) and @is_race == old @is_race and moves_as_shown(old self, self)
   }
   claim every method except [press] { @courier.journey.deck() == old @courier.journey.deck() }
-  claim every method except [press, run_frame] {
-    @tick() == old @tick() and @pacer.steadying == old @pacer.steadying
+  claim every method except [press, run_frame] { @tick() == old @tick() }
+  claim every method except [press, run_frame, close_planner] {
+    @pacer.steadying == old @pacer.steadying
   }
-  claim every method except [press, set_mark] { @courier.mark == old @courier.mark }
+  claim every method except [press, set_mark, change_plan, close_planner] {
+    @courier.mark == old @courier.mark
+  }
+  // Planning never takes a step, costs a tick or delivers a parcel.
+  claim every method {
+    if old @is_planning or @is_planning { identical(@courier.journey, old @courier.journey) }
+  }
+  claim every method except [open_planner, close_planner] { @is_planning == old @is_planning }
+  claim every method except [press, change_plan] { @courier.plan == old @courier.plan }
+  claim every method except [close_planner] { @courier.planned_end == old @courier.planned_end }
   // No way of stopping a skip costs the player their pause, and only P ever ends one.
   claim every method {
     if old @is_skipping() and old @is_paused { @is_paused }
   }
-  claim every method except [toggle_pause] { @is_paused == old @is_paused }
+  claim every method except [toggle_pause, open_planner] { @is_paused == old @is_paused }
   claim every method except [run_frame] {
     @newcomer == old @newcomer and identical(@newcomer_age, old @newcomer_age)
   }
@@ -87,7 +99,7 @@ spec fn moves_as_shown(before: Round, after: Round) -> Bool {
 
 pub spec fn heeds_presses(round: Round) -> Bool {
   round.phase == :playing
-    and not round.is_menu_open
+    and not (round.is_menu_open or round.is_planning)
     and not round.courier.journey.is_complete()
     and round.pacer.is_steady()
 }
@@ -99,6 +111,7 @@ pub fn Round.new(take city: City, is_started: Bool, is_race: Bool = false) -> Ro
   claim result.pacer.steadying == if is_started { 0.3 } else { 0.0 }
   claim result.courier.mark is none and result.is_race == is_race
   claim not (result.is_paused or result.is_menu_open or result.is_skipping())
+  claim result.courier.plan.is_empty() and not result.is_planning
 
   var pacer = Pacer()
   if is_started { pacer.note_press() }
@@ -122,7 +135,7 @@ pub fn Round.resume(take city: City, take courier: Courier, is_race: Bool) -> Ro
 pub spec fn is_waiting(round: Round) -> Bool {
   round.phase == (if round.is_delivered() { Phase.finished } else { Phase.playing })
     and round.is_paused
-    and not (round.is_menu_open or round.is_skipping())
+    and not (round.is_menu_open or round.is_planning or round.is_skipping())
     and round.pacer.steadying == 0.3
 }
 
@@ -136,17 +149,20 @@ pub fn Round.is_skipping(self) -> Bool { @skip_until is not none }
 pub fn Round.is_at_rest(self) -> Bool { @is_paused and not @is_skipping() }
 
 // Whether P means Resume, and not Pause.
-pub fn Round.can_resume(self) -> Bool { @is_at_rest() and not (@since_skip < late_pause_seconds) }
+pub fn Round.can_resume(self) -> Bool {
+  @is_at_rest() and not @is_planning and not (@since_skip < late_pause_seconds)
+}
 
-// The highlighted deck. Ships flash by too fast to choose from during a skip, so there's none then.
+// The highlighted deck. Ships flash by too fast to choose from during a skip, so there's none then,
+// nor in the planner.
 pub fn Round.aim(self) -> Deck? {
-  claim result == if @skip_until is none { @courier.aim } else { none }
+  claim result == if @skip_until is none and not @is_planning { @courier.aim } else { none }
 
-  if @is_skipping() { none } else { @courier.aim }
+  if @is_skipping() or @is_planning { none } else { @courier.aim }
 }
 
 pub fn Round.is_under_way(self) -> Bool {
-  @phase == :playing and not @is_menu_open and not @is_delivered()
+  @phase == :playing and not @is_menu_open and not @is_planning and not @is_delivered()
 }
 
 // Time slows while there's a step to take, and more for one that the player has been waiting for.
@@ -242,7 +258,9 @@ pub fn Round.press(edit self) -> Bool {
 
   claim @pacer.steadying == if result or old @is_skipping() { 0.3 } else { old @pacer.steadying }
   claim not @is_skipping()
-  claim @courier.mark == old @courier.mark or old @courier.mark == @courier.journey.deck()
+  claim @courier.mark == old @courier.mark
+    or old @courier.mark == @courier.journey.deck()
+    or (old @courier.plan).first() == @courier.journey.deck()
 
   if @is_skipping() {
     @stop_skipping()
@@ -256,7 +274,8 @@ pub fn Round.press(edit self) -> Bool {
 }
 
 pub fn Round.set_mark(edit self, mark: Deck?) {
-  claim @courier.mark == mark and not @is_skipping()
+  claim @courier.mark == (if mark is none { @courier.plan.first() } else { mark })
+    and not @is_skipping()
   claim heeds_presses(self) == old heeds_presses(self)
 
   @stop_skipping()
@@ -283,12 +302,43 @@ fn Round.stop_skipping(edit self) {
 
 pub fn Round.toggle_pause(edit self) {
   // It stops the ticks if any were passing, or a skip has only just ended. Otherwise it sets them
-  // going.
-  claim @is_paused == old (@is_skipping() or not @is_paused or @since_skip < 0.3)
+  // going, unless the planner is open.
+  claim @is_paused == old (@is_skipping() or not @is_paused or @since_skip < 0.3 or @is_planning)
   claim not @is_skipping() and identical(@courier, old @courier)
 
   @is_paused = not @can_resume()
   @stop_skipping()
+}
+
+pub fn Round.open_planner(edit self) {
+  claim @is_planning == old (@is_planning or @is_under_way())
+  claim @is_paused == (old @is_paused or @is_planning) and identical(@courier, old @courier)
+
+  if not @is_under_way() { return }
+  @stop_skipping()
+  @is_paused = true
+  @is_planning = true
+}
+
+pub fn Round.change_plan(edit self, change: PlanChange) {
+  if @is_planning { @courier.change_plan(change) }
+}
+
+// A press at this moment was meant for the planner.
+pub fn Round.close_planner(edit self) {
+  claim not @is_planning
+  claim if old @is_planning {
+    @is_paused
+      and @pacer.steadying == 0.3
+      and (if @courier.plan.first() is some(first) { @courier.mark == first })
+  } else {
+    identical(self, old self)
+  }
+
+  if not @is_planning { return }
+  @courier.adopt_plan()
+  @pacer.note_press()
+  @is_planning = false
 }
 
 pub fn Round.set_menu_open(edit self, is_open: Bool) {

@@ -1,4 +1,5 @@
-import ./player { peony, robin }
+import ./plans
+import ./player { best_way, decks_named, lazy_way, peony, robin }
 
 fn run_to(edit round: Round, tick: Tick) {
   while round.tick() < tick { round.run_frame(0.05) }
@@ -65,4 +66,117 @@ test "P means Pause for 0.3 seconds after a skip ends by itself, and then Resume
   for _ in 0..frames { round.run_frame(0.01) }
   round.toggle_pause()
   expect round.is_paused == is_paused
+}
+
+fn planning(names: [Str]) -> Round {
+  var round = round_at(0)
+  round.open_planner()
+  for deck in decks_named(names) { round.change_plan(:add(deck)) }
+  round
+}
+
+fn following(names: [Str]) -> Round {
+  var round = planning(names)
+  round.close_planner()
+  round
+}
+
+fn skip_and_step(edit round: Round) {
+  while round.aim() != round.courier.mark {
+    round.skip()
+    while round.is_skipping() { round.run_frame(0.1) }
+  }
+
+  while not round.press() { round.run_frame(0.1) }
+}
+
+test "opening the planner stops a skip, and then nothing steps, skips or resumes" {
+  var round = round_at(0)
+  round.set_mark(peony)
+  round.skip()
+  run_to(edit round, 14)
+  round.open_planner()
+  for _ in 0..3 {
+    round.skip()
+    round.toggle_pause()
+    for _ in 0..100 { round.run_frame(0.1) }
+    expect not round.press() and round.aim() is none and round.tick() == 14
+  }
+
+  round.close_planner()
+  for _ in 0..29 { round.run_frame(0.01) }
+  expect round.is_at_rest() and round.aim() == robin and not round.press()
+  round.run_frame(0.02)
+  expect round.press()
+}
+
+test "a deck that isn't offered can't be added" {
+  expect planning(["Post Office", "Jay", "Peony", "Peony"]).courier.plan == [peony]
+  expect planning(best_way + ["Amethyst"]).courier.plan == decks_named(best_way)
+}
+
+test "the player's own mark outlasts the planner only if that's closed with no plan" {
+  is_cleared = each(true, false)
+  var round = round_at(0)
+  round.set_mark(robin)
+  round.open_planner()
+  round.change_plan(:add(peony))
+  if is_cleared { round.change_plan(:clear) }
+  round.close_planner()
+  expect round.courier.mark == if is_cleared { robin } else { peony }
+}
+
+test "the first deck's mark can't be cleared, and goes with its entry" {
+  var round = following(["Peony"])
+  round.set_mark(none)
+  expect round.courier.mark == peony
+  round.open_planner()
+  round.change_plan(:remove(0))
+  round.close_planner()
+  expect round.courier.mark is none
+}
+
+test "a step to the first deck marks the next, whatever else was marked" {
+  var round = following(["Robin", "Peony"])
+  round.set_mark(decks_named(["Thistle"])[0])
+  round.toggle_pause()
+  run_to(edit round, 13)
+  expect round.press() and round.courier.plan == [peony] and round.courier.mark == peony
+}
+
+test "a missed connection delays the plan, until the planner has been closed again" {
+  var round = following(lazy_way)
+  round.toggle_pause()
+  run_to(edit round, 26)
+  expect round.courier.delay() == 0
+  run_to(edit round, 27)
+  expect round.courier.delay() == 312
+  round.open_planner()
+  round.close_planner()
+  expect round.courier.delay() == 0
+}
+
+// The plan is made of any offers, from any tick, and some of its entries are then removed.
+test "skips and steps alone arrive at just the ticks shown" (
+  start: u8,
+  picks: [u8; 8],
+  removals: [u8; 2],
+) {
+  var round = round_at(start)
+  round.open_planner()
+  for pick in picks {
+    offers = plans.offers(round.courier.journey, round.courier.plan)
+    if not offers.is_empty() {
+      round.change_plan(:add(offers[Int(pick) % offers.size].deck))
+    }
+  }
+
+  for at in removals { round.change_plan(:remove(at % 16)) }
+  round.close_planner()
+  plan = round.courier.plan
+  for at, tick in plans.arrivals(round.courier.journey, plan) {
+    skip_and_step(edit round)
+    expect round.tick() == tick and round.courier.journey.deck() == plan[at]
+    expect round.courier.plan == plan[at + 1..]
+  }
 }
