@@ -10,6 +10,7 @@
   --dim: #aaa9c8;
   --gold: #ffc94d;
   --mint: #8be0b0;
+  --rose: #ff9d9d;
   --font-heading: "Iowan Old Style", "Palatino Linotype", Palatino, Georgia, serif;
   --radius: 10px;
   color-scheme: dark;
@@ -37,6 +38,20 @@ button.primary { background: var(--gold); color: var(--night) }
   height: 100dvh;
   padding: 0;
   font-variant-numeric: tabular-nums;
+}
+
+/* The rows don't depend on the plan, so that the offers stay where they are as it grows. */
+.game.planning {
+  grid-template:
+    "map header" auto
+    "map parcels" auto
+    "map plan" minmax(0, 4fr)
+    "map middle" minmax(0, 5fr)
+    "map controls" auto / minmax(0, 1fr) 21rem;
+}
+
+@media (min-aspect-ratio: 1.001) and (min-height: 36.01rem) {
+  .game.planning:not(:has(.offer)) { grid-template-rows: auto auto minmax(0, 1fr) auto auto }
 }
 
 .game > .map { grid-area: map }
@@ -94,6 +109,16 @@ h1 { grid-column: 1; font-size: 1.35rem; line-height: 1.2; white-space: nowrap }
   .clock { font-size: 1.3rem }
 }
 
+@media (max-height: 36rem) {
+  .game.planning {
+    grid-template:
+      "map header header" auto
+      "map parcels parcels" auto
+      "map plan middle" minmax(0, 1fr)
+      "map controls controls" auto / minmax(0, 1fr) 8.75rem 12.25rem;
+  }
+}
+
 /* On a tall screen the map goes in the middle, and the controls go under the thumb. */
 @media (max-aspect-ratio: 1) {
   .game {
@@ -103,5 +128,15 @@ h1 { grid-column: 1; font-size: 1.35rem; line-height: 1.2; white-space: nowrap }
       "map" minmax(0, 1fr)
       "middle" auto
       "controls" auto / minmax(0, 1fr);
+  }
+
+  /* With the plan beside it, a phone's map stays tall, and so isn't turned from how it is in play. */
+  .game.planning {
+    grid-template:
+      "header header" auto
+      "parcels parcels" auto
+      "map plan" minmax(0, 5fr)
+      "middle middle" minmax(0, 3fr)
+      "controls controls" auto / minmax(0, 1fr) 8.75rem;
   }
 }

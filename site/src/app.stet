@@ -6,7 +6,8 @@ import ./board_view { Board }
 import ./game
 import ./keys
 import ./menu { MenuButton }
-import ./panel { Briefing, Controls, Parcels }
+import ./panel { Briefing, Controls, Parcels, PlannerControls }
+import ./planner_view { Planner }
 import ./results { Results }
 import ./sky_view { SkyView }
 
@@ -27,7 +28,7 @@ view Page() {
 }
 
 view Round() {
-  <main class="game">
+  <main class="game" class.planning={game.is_planning}>
     <header>
       <h1>"Mind the Sky Gap"</h1>
       <p class="city">{game.city_title}</p>
@@ -40,6 +41,9 @@ view Round() {
     <SkyView/>
     if game.phase == :briefing {
       <Briefing/>
+    } else if game.is_planning {
+      <Planner/>
+      <PlannerControls/>
     } else {
       <Board/>
       <Controls/>

@@ -6,8 +6,10 @@ import widgets/dialog
 import ./board
 import ./choice
 import ./city { City }
+import ./courier { PlanChange }
 import ./fleet
 import ./pacer { FrameTime }
+import ./plans
 import ./records
 import ./round { Round }
 import ./saved_round { SavedRound }
@@ -28,6 +30,7 @@ pub live is_racing = @current.is_race
 pub live is_at_rest = @current.is_at_rest()
 pub live can_resume = @current.can_resume()
 pub live is_menu_open = @current.is_menu_open
+pub live is_planning = @current.is_planning
 pub live is_skipping = @current.is_skipping()
 pub live aim = @current.aim()
 
@@ -35,6 +38,10 @@ pub live tick = @courier.journey.tick()
 pub live is_delivered = @courier.journey.is_complete()
 pub live connections = if @is_delivered { [] } else { board.connections(@courier) }
 pub live skip_stop = if @is_delivered { none } else { board.skip_stop(@courier) }
+
+pub live plan = @courier.plan
+pub live arrivals = plans.arrivals(@courier.journey, @plan)
+pub live deliveries = plans.deliveries(@courier.journey, @plan)
 
 pub live city_title = "{@city.name()}, "
   + (if @city.number == choice.today { "today's city" } else { "No. {@city.number}" })
@@ -175,6 +182,12 @@ pub fn toggle_pause() {
   sound.wake()
   @current.toggle_pause()
 }
+
+pub fn open_planner() { @current.open_planner() }
+
+pub fn change_plan(change: PlanChange) { @current.change_plan(change) }
+
+pub fn close_planner() { @current.close_planner() }
 
 pub fn open_menu() { @current.set_menu_open(true) }
 

@@ -29,8 +29,16 @@ view Menu() {
         "It gets the outline when it arrives, and Skip runs the clock on to it."
       </li>
       <li>"Pausing costs nothing. Skip and step while paused to play in turns."</li>
+      <li>
+        "Planning costs nothing either. List some decks to see when you'd reach each, "
+        "and they're then marked for you in turn."
+      </li>
     </ul>
-    <shortcuts.Sheet commands={keys.commands}/>
+    if game.is_planning {
+      <shortcuts.Sheet commands={keys.planner_commands}/>
+    } else {
+      <shortcuts.Sheet commands={keys.commands}/>
+    }
     <footer>
       <label>
         <input

@@ -2,6 +2,9 @@
 .parcels li { display: flex; align-items: center; gap: 0.5rem; margin: 0; color: var(--gold) }
 .parcels li.delivered { color: var(--mint) }
 .parcels small { margin-inline-start: auto }
+:global(.planning) .parcels { display: flex; justify-content: space-between; font-size: 0.85rem }
+:global(.planning) .parcels li { gap: 0.25rem }
+:global(.planning) .parcels small { display: none }
 
 .briefing {
   grid-area: middle;
@@ -28,7 +31,18 @@
 .controls button { flex: 1; min-width: 0; min-height: 2.75rem; padding-inline: 0.6rem }
 .controls .words { overflow: hidden; text-overflow: ellipsis; white-space: nowrap }
 .controls .pause { flex: 0 0 7.5rem }
-.controls .step { flex-basis: 100%; min-height: 3.75rem; font-size: 1.1rem; font-weight: 700 }
+.controls .open-planner { flex: 0 0 7.5rem; order: -1; margin-inline-start: auto }
+
+.controls .step, .controls .done {
+  flex-basis: 100%;
+  min-height: 3.75rem;
+  font-size: 1.1rem;
+  font-weight: 700;
+}
+
+.in-planner p { display: flex; flex: 0 0 100%; align-items: center; gap: 0.3rem; min-height: 2.75rem }
+.in-planner .outcome { order: -1; font-weight: 700 }
+.in-planner .hint { color: var(--dim); font-size: 0.85rem }
 
 .controls .step.idle {
   background: var(--raised);
@@ -42,6 +56,7 @@
 
 @media (hover: none) {
   .key { display: none }
+  .in-planner .hint { visibility: hidden }
 }
 
 @media (max-aspect-ratio: 1), (max-height: 36rem) {
@@ -60,7 +75,19 @@
   /* The buttons share one row, and Skip and Pause keep their words only for screen readers. */
   .controls { flex-wrap: nowrap }
   .controls button { flex: none }
-  .controls .step { flex: 1; min-height: 3.5rem }
-  .controls .skip, .controls .pause { flex: 0 0 3.5rem; font-size: 1.2rem }
+  .controls .step, .controls .done { flex: 1; min-height: 3.5rem; line-height: 1.15 }
+  .controls .skip, .controls .pause { flex: 0 0 3rem; font-size: 1.2rem }
+
+  .controls .open-planner {
+    flex: 0 0 3rem;
+    flex-direction: column;
+    order: 0;
+    gap: 0.1rem;
+    padding-inline: 0;
+    font-size: 0.85rem;
+  }
+
+  .in-planner .outcome { flex: 0 0 10rem; order: 0; font-size: 0.9rem }
+  .in-planner .hint { display: none }
   .controls .words { position: absolute; width: 1px; clip-path: inset(50%) }
 }

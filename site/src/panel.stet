@@ -3,6 +3,7 @@ import icons { Icon }
 import widgets/shortcuts { KeyCaps }
 import ./fleet { Tower }
 import ./game
+import ./plans
 import ./records
 
 pub view Briefing() {
@@ -16,6 +17,7 @@ pub view Briefing() {
       <li><b>"Step"</b>" to whatever is outlined in white."</li>
       <li><b>"Mark"</b>" a ship to see where it goes."</li>
       <li><b>"Pause"</b>" to think. Only ticks count."</li>
+      <li><b>"Plan"</b>" to look several ships ahead."</li>
     </ol>
     <p class="muted">
       "Afterward you'll see the earliest journey that the timetable allowed. The wrong way is sometimes the quick way."
@@ -87,7 +89,28 @@ pub view Controls() {
       </span>
       <Key keys="p"/>
     </button>
+    <button class="open-planner" aria-disabled={game.is_delivered} on.click={game.open_planner()}>
+      <Icon name={icons.route}/>"Plan"<Key keys="l"/>
+    </button>
   </div>
+}
+
+// Done takes the big button's place, and nothing takes the others'. So the second half of a double
+// press on it is ignored, and one on Plan does nothing.
+pub view PlannerControls() {
+  <div class="controls in-planner">
+    <button class="primary done" on.click={game.close_planner()}>"Done"<Key keys="l"/></button>
+    <p class="outcome" role="status">{outcome()}</p>
+    <p class="hint">
+      <Key keys="up"/><Key keys="down"/>" choose a row "<Key keys="enter"/>" add or remove"
+    </p>
+  </div>
+}
+
+fn outcome() -> Text {
+  if game.plan.get(game.arrivals.size) is some(missed) { return "Broken before {fleet.name_of(missed)}" }
+  tick = game.arrivals.last() else return "No plan yet"
+  if plans.serves_all(game.courier.journey, game.plan) { "Finishes at tick {tick}" } else { "Ends at tick {tick}" }
 }
 
 view Key(keys: shortcuts.Keys) {

@@ -79,6 +79,14 @@ pub fn is_unserved(journey: Journey, plan: [Deck], deck: Deck) -> Bool {
   journey.is_due_at(deck) and not plan.has(deck)
 }
 
+// The positions of the entries that deliver a parcel, if they're reached.
+pub fn deliveries(journey: Journey, plan: [Deck]) -> List<Size> {
+  claim every at in 0..plan.size { result.has(at) == is_unserved(journey, plan[..at], plan[at]) }
+
+  due = journey.sky.addresses.filter(address => journey.is_due_at(address))
+  due.filter_map(address => plan.find(address))
+}
+
 pub fn serves_all(journey: Journey, plan: [Deck]) -> Bool {
   claim result
     == every address in journey.sky.addresses { journey.decks.has(address) or plan.has(address) }

@@ -40,6 +40,12 @@ pub fn start_round() -> Player {
   player
 }
 
+pub fn start_paused() -> Player {
+  player = start_round()
+  player.tab.press("p")
+  player
+}
+
 pub fn start_round_on_phone() -> Player {
   tab = open_blank_tab()
   tab.add_touch_screen()
@@ -79,10 +85,12 @@ pub fn Player.color_at(self, pixel: Point) -> TestColor {
 }
 
 // Each row of the board, as its name and when it's alongside.
-pub fn Player.board(self) -> List<Text> {
-  times = @tab.texts(css(".connection .when"))
-  names = @tab.texts(css(".connection b"))
-  List.filled_by(names.size, row => "{names[row]} {times[row]}")
+pub fn Player.board(self) -> List<Text> { @timed_rows(".connection") }
+
+fn Player.timed_rows(self, selector: Str) -> List<Text> {
+  times = @tab.texts(css("{selector} .when"))
+  names = @tab.texts(css("{selector} b"))
+  List.filled_by(names.size, row => if row < times.size { "{names[row]} {times[row]}" } else { names[row] })
 }
 
 // Skips, and takes a moment to see where that has led.
@@ -148,6 +156,23 @@ pub fn Player.follow(self, journey: Journey, press: fn(Deck, Tick)) {
     expect @deck() == name
   }
 }
+
+// Opens the planner, and adds each of these decks by its row.
+pub fn Player.plan(self, names: [Str]) {
+  @tab.click("Plan")
+  for name in names { @tab.click(css(".offer b", text: name)) }
+}
+
+pub fn Player.close_planner(self) {
+  @tab.click("Done")
+  wait(400ms)
+}
+
+pub fn Player.entries(self) -> List<Text> { @timed_rows(".entry") }
+
+pub fn Player.offers(self) -> List<Text> { @timed_rows(".offer") }
+
+pub fn Player.outcome(self) -> Text { @tab.texts(css(".outcome")).join("") }
 
 // Answers the page's own question.
 pub fn Player.answer(self, label: Str) { @tab.click(css(".confirm button", text: label)) }
