@@ -93,6 +93,25 @@ h1 { grid-column: 1; font-size: 1.35rem; line-height: 1.2; white-space: nowrap }
   pointer-events: none;
 }
 
+/* A frame and a tab say that this isn't the sky as it is now. */
+.look-ahead {
+  position: absolute;
+  inset: 0;
+  display: grid;
+  place-items: start center;
+  border: 3px solid var(--mint);
+  pointer-events: none;
+}
+
+.look-ahead span {
+  padding: 0 0.7rem 0.1rem;
+  border-radius: 0 0 var(--radius) var(--radius);
+  background: var(--mint);
+  color: var(--night);
+  font-weight: 700;
+  white-space: nowrap;
+}
+
 .menu { width: 34rem; border: 1px solid var(--edge) }
 .menu h2 { outline: none }
 .menu label { align-self: center; margin-inline-end: auto }
@@ -107,6 +126,7 @@ h1 { grid-column: 1; font-size: 1.35rem; line-height: 1.2; white-space: nowrap }
   .game { --pad: 0.6rem }
   h1 { font-size: 1.15rem }
   .clock { font-size: 1.3rem }
+  .look-ahead { font-size: 0.85rem }
 }
 
 @media (max-height: 36rem) {

@@ -41,7 +41,12 @@ pub live skip_stop = if @is_delivered { none } else { board.skip_stop(@courier) 
 
 pub live plan = @courier.plan
 pub live arrivals = plans.arrivals(@courier.journey, @plan)
+pub live path = plans.path(@courier.journey, @plan)
 pub live deliveries = plans.deliveries(@courier.journey, @plan)
+
+// The offers and the look ahead are only worked out while the planner is open.
+pub live offers = if @is_planning { plans.offers(@courier.journey, @plan) } else { [] }
+pub live look_ahead = if @is_planning { some(plans.look_ahead(@courier.journey, @plan)) } else { none }
 
 pub live city_title = "{@city.name()}, "
   + (if @city.number == choice.today { "today's city" } else { "No. {@city.number}" })
@@ -150,6 +155,7 @@ pub fn step() {
 }
 
 pub fn press_map(pressed: Deck?) {
+  if @is_planning { return change_plan(:add(pressed else return)) }
   match @current.map_press(pressed) {
     :step => step()
     :set_mark(mark) => set_mark(mark)

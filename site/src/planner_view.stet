@@ -80,7 +80,6 @@ view Entry(at: Size, deck: Deck) {
 }
 
 view Offers() {
-  live offers = plans.offers(game.courier.journey, game.plan)
   live end = plans.deck_after(game.courier.journey, game.plan, game.plan.size)
 
   if game.arrivals.size < game.plan.size {
@@ -93,7 +92,7 @@ view Offers() {
     <h3>"From {fleet.name_of(@end)}, arriving at tick"</h3>
     // Each plan gets a fresh list, which is scrolled to its top and has no row hovered.
     <ol key={game.plan} on.mount={@hovered = none} on.pointerleave={@hovered = none}>
-      for offer in @offers { <li><OfferButton offer={offer}/></li> }
+      for offer in game.offers { <li><OfferButton offer={offer}/></li> }
     </ol>
   }
 }

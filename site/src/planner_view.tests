@@ -20,6 +20,7 @@ test "the planner offers what comes in reach of the plan's end, and costs no tic
 
   expect tab.texts(css("#offer-36 .passes")) == ["Opera 95, Cathedral 218, Windmill 257"]
   tab.click(css(".offer b", text: "Peony"))
+  expect tab.is_visible("Look ahead: tick 17") and player.tick() == 0
   expect player.offers().size == 19 and player.offers().last() == "Vixen 493"
   expect player.offers().has("Jay 58") and player.outcome() == "Ends at tick 17"
   expect tab.texts(css("#offer-27 .passes")) == ["Opera 89, Cathedral 130"]
@@ -62,6 +63,7 @@ test "removing an entry joins its neighbors, or breaks the plan" {
   expect player.entries()
     == ["Jay no connection", "Cathedral", "Jay", "Otter", "Amethyst", "Windmill"]
   expect player.offers().is_empty() and player.outcome() == "Broken before Jay"
+  expect tab.is_visible("Look ahead: tick 0")
   tab.click("Clear")
   expect player.entries().is_empty() and player.offers().size == 9
 }

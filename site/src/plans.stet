@@ -2,6 +2,7 @@
 // is now.
 import ./board { next_connection }
 import ./journey { Journey }
+import ./legs { Leg }
 import ./sky { Deck, Sky, Tick }
 
 // The tick at which a courier who's on one deck now can first be on another.
@@ -72,6 +73,34 @@ pub spec fn are_first_arrivals(journey: Journey, plan: [Deck], ticks: [Tick]) ->
 pub fn last_tick(journey: Journey, plan: [Deck]) -> Tick? {
   ticks = arrivals(journey, plan)
   if ticks.size < plan.size { none } else { ticks.last() }
+}
+
+// The way from here to the last timed entry.
+pub fn path(journey: Journey, plan: [Deck]) -> List<Leg> {
+  ticks = arrivals(journey, plan)
+  List.filled_by(ticks.size + 1, count => {
+    first = tick_after(journey, ticks, count)
+    last = if count < ticks.size { ticks[count] - 1 } else { first }
+    Leg { deck: deck_after(journey, plan, count), first, last }
+  })
+}
+
+// The journey as it would be at the last timed entry. It's made under the player's own rules.
+pub fn look_ahead(journey: Journey, plan: [Deck]) -> Journey {
+  spec timed = arrivals(journey, plan)
+  claim result.sky == journey.sky and result.tick() == tick_after(journey, timed, timed.size)
+  claim result.deck() == deck_after(journey, plan, timed.size)
+  claim every deck: Deck {
+    result.decks.has(deck) == (journey.decks.has(deck) or plan[..timed.size].has(deck))
+  }
+
+  var ahead = journey
+  for at, arrival in arrivals(journey, plan) {
+    while ahead.tick() < arrival - 1 { ahead.wait() }
+    _ = ahead.go(plan[at])
+  }
+
+  ahead
 }
 
 // Whether a parcel would still be in the bag for this deck, after the plan.

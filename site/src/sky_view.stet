@@ -6,7 +6,8 @@ import ./lens { Lens }
 import ./map_view { MapView }
 import ./pacer { frame_time }
 import ./paint/pen { fresh_pen }
-import ./paint/play { Cues, paint_briefing, paint_play }
+import ./paint/play { Cues, paint_briefing, paint_look_ahead, paint_play }
+import ./planner_view
 import ./point { Point }
 import ./scene { Scene }
 
@@ -23,7 +24,11 @@ pub view SkyView() {
       on.pointermove={if not event.touch { @pointer = Point { x: event.x, y: event.y } }}
       on.pointerleave={@pointer = none}
     ></canvas>
-    if game.is_at_rest { <p class="paused">"Paused"</p> }
+    if game.look_ahead is some(ahead) {
+      <p class="look-ahead"><span>"Look ahead: tick {ahead.tick()}"</span></p>
+    } else if game.is_at_rest {
+      <p class="paused">"Paused"</p>
+    }
   </MapView>
 }
 
@@ -34,7 +39,14 @@ fn press(event: PointerEvent) {
 }
 
 fn scene_in(lens: Lens, seconds: F64 = 0.0) -> Scene {
-  time = if game.phase == :briefing { seconds * 4.0 } else { F64(game.tick) + game.pacer.lead }
+  time = if game.phase == :briefing {
+    seconds * 4.0
+  } else if game.look_ahead is some(ahead) {
+    F64(ahead.tick())
+  } else {
+    F64(game.tick) + game.pacer.lead
+  }
+
   Scene { sky: game.city.sky(), lens, time, seconds }
 }
 
@@ -57,14 +69,22 @@ fn paint(canvas: HTMLCanvasElement, seconds: F64) {
   if game.phase == :briefing { return paint_briefing(pen, scene, game.courier.journey) }
   hovered = if @pointer is some(pointer) {
     scene.deck_under(pointer, game.aim)
+  } else if game.is_planning {
+    planner_view.hovered
   } else {
     board_view.hovered
+  }
+
+  if game.look_ahead is some(ahead) {
+    offered = game.offers.map(offer => offer.deck)
+    return paint_look_ahead(pen, scene, ahead, game.path, offered, hovered)
   }
 
   paint_play(pen, scene, game.courier.journey, Cues {
     aim: game.aim,
     previewed: [hovered, game.courier.mark, game.aim].filter_map(deck => deck),
     connections: game.connections,
+    planned_path: game.path,
     ghost: if game.is_racing { game.city.best } else { none },
     since_step: game.pacer.since_step,
   })

@@ -2,7 +2,8 @@ import test_tabs { TestColor, css, wait }
 import ./city { City }
 import ./sky { Deck, Sky }
 import ./player {
-  Player, glasshouse, peony, pixel_of, robin, start_round, start_round_on_phone, white,
+  Player, glasshouse, peony, pixel_of, robin, start_paused, start_round, start_round_on_phone,
+  white,
 }
 
 with test_tabs
@@ -166,4 +167,58 @@ test "a phone's map names a tower while it's outlined or marked" {
   player.ride(["Jay"])
   expect player.offer() == "Step to Glasshouse" and player.marked().is_empty()
   expect has_long_name_under(player, glasshouse)
+}
+
+test "the planner's map shows the courier and the pins at the last timed entry" {
+  player = start_paused()
+  pin = pixel_of(opera, 0) + Point { y: -39.0 }
+  player.plan(["Peony"])
+  wait(100ms)
+  expect player.color_at(pixel_of(peony, 17) + Point { y: -9.0 }) == red_coat
+  expect player.color_at(pin + Point { x: -8.5 }) == gold
+  player.tab.click(css(".offer b", text: "Opera"))
+  wait(100ms)
+  expect player.color_at(pixel_of(opera, 0) + Point { y: -9.0 }) == red_coat
+  expect player.color_at(pin + Point { x: -3.0, y: -3.0 }) == mint
+  player.close_planner()
+  expect player.color_at(pin + Point { x: -8.5 }) == gold
+}
+
+test "the planned path is bold in the planner, and faint in play" {
+  player = start_paused()
+  on_path = pixel_of(jay, 112)
+  wait(100ms)
+  bare = player.color_at(on_path).a
+  player.plan(["Peony", "Jay", "Cathedral"])
+  wait(100ms)
+  expect player.color_at(on_path) == TestColor { r: 124, g: 200, b: 255, a: 255 }
+  player.close_planner()
+  expect bare + 40 < player.color_at(on_path).a < 200
+}
+
+test "a press on the planner's map adds an offered deck from where it's shown, and no other" {
+  is_phone = each(false, true)
+  player = if is_phone { start_round_on_phone() } else { start_round() }
+  player.plan([])
+  for (deck, tick) in [(jay, 0), (peony, 0), (jay, 17), (opera, 58)] {
+    if is_phone {
+      player.tap_map(player.turned_pixel_of(deck, tick))
+    } else {
+      player.press_map(pixel_of(deck, tick))
+    }
+  }
+
+  expect player.entries() == ["Peony 17", "Jay 58", "Opera 89"] and player.tick() == 0
+}
+
+test "nothing is outlined in the planner, and a press on a deck in reach only adds it" {
+  player = start_round()
+  player.pause_at(17)
+  on_line = pixel_of(robin, 17) + Point { x: -20.0, y: 14.0 }
+  expect player.color_at(on_line) == white
+  player.plan([])
+  wait(100ms)
+  expect player.color_at(on_line) != white
+  player.press_map(pixel_of(robin, 17))
+  expect player.entries() == ["Robin 18"] and player.tick() == 17
 }

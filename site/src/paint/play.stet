@@ -1,10 +1,10 @@
-// The picture of a round that's being played.
+// The picture of a round that's being played or planned.
 import browser
 import math { tau }
 import ../board { Connection }
 import ../fleet { Tower }
 import ../journey { Journey }
-import ../legs { legs_of }
+import ../legs { Leg, legs_of }
 import ../pacer { hop_seconds }
 import ../point { Point }
 import ../scene { Scene, outline_width }
@@ -14,7 +14,9 @@ import ./markers {
 }
 import ./pen { Pen, cream, disc, faded, line, night, ring }
 import ./ships { paint_ship }
+import ./towers { paint_tower }
 import ./traffic
+import ./trail { paint_legs }
 
 const highlight: Literal = "#ffffff"
 const ghost_blue: Literal = "#bfe6ff"
@@ -41,6 +43,7 @@ pub data Cues {
   aim: Deck?,
   previewed: List<Deck>,
   connections: List<Connection>,
+  planned_path: List<Leg>,
   ghost: Journey?,
   since_step: F64,
 }
@@ -48,20 +51,41 @@ pub data Cues {
 pub fn paint_play(pen: Pen, scene: Scene, journey: Journey, cues: Cues) {
   traffic.paint_clouds(pen, scene)
   traffic.paint_loops(pen, scene, 0.24)
+  faded(pen, 0.3, () => paint_legs(pen, scene, cues.planned_path))
   for deck in cues.previewed { paint_way_ahead(pen, scene, deck, is_dashed: true) }
   paint_way_ahead(pen, scene, journey.deck(), is_dashed: false)
   traffic.paint_towers(pen, scene)
-  if scene.lens.scale() > 0.4 {
-    others = Tower.all.filter(tower => not journey.sky.addresses.has(Int(tower)))
-    paint_tower_names(pen, scene, others, "#b9b6d3")
-  }
-
+  paint_other_tower_names(pen, scene)
   paint_meeting_places(pen, scene, journey, cues)
   traffic.paint_ships(pen, scene)
   paint_addresses(pen, scene, journey)
   if cues.ghost is some(ghost) { paint_ghost(pen, scene, ghost) }
   paint_transfer(pen, scene, journey.deck(), cues)
   paint_player(pen, scene, journey, cues.since_step)
+}
+
+// `ahead` is the journey as the plan would leave it. Decks that aren't offered are dimmed.
+pub fn paint_look_ahead(pen: Pen, scene: Scene, ahead: Journey, path: [Leg], offered: [Deck], hovered: Deck?) {
+  (own, here) = (ahead.deck(), scene.pixel(ahead.deck()))
+  previewed = offered.filter(deck => hovered == deck)
+  opacities = List.filled_by(fleet.deck_count, deck => if deck == own or offered.has(deck) { 1.0 } else { 0.35 })
+  traffic.paint_loops(pen, scene, 0.16)
+  for deck in previewed { paint_way_ahead(pen, scene, deck, is_dashed: true) }
+  if not offered.is_empty() { faded(pen, 0.6, () => paint_way_ahead(pen, scene, own, is_dashed: true)) }
+  paint_legs(pen, scene, path)
+  for tower in Tower.all { faded(pen, opacities[Int(tower)], () => paint_tower(pen, scene, tower)) }
+  paint_other_tower_names(pen, scene)
+  for ship in fleet.ships { faded(pen, opacities[ship], () => paint_ship(pen, scene, ship)) }
+  paint_addresses(pen, scene, ahead)
+  paint_names(pen, scene, previewed + [own], here, deck => fleet.color_of(deck))
+  paint_courier(pen, scene, here, here, 1.0)
+}
+
+// A small map has room only for the addresses' names.
+fn paint_other_tower_names(pen: Pen, scene: Scene) {
+  if scene.lens.scale() <= 0.4 { return }
+  others = Tower.all.filter(tower => not scene.sky.addresses.has(Int(tower)))
+  paint_tower_names(pen, scene, others, "#b9b6d3")
 }
 
 fn paint_player(pen: Pen, scene: Scene, journey: Journey, since_step: F64) {

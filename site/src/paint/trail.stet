@@ -20,14 +20,14 @@ pub fn paint_trail(pen: Pen, scene: Scene, journey: Journey) {
     for leg in legs { paint_ride(pen, scene, leg, until: F64(leg.last)) }
   })
 
-  traveled = legs.filter(leg => F64(leg.first) <= scene.time)
-  for leg in traveled {
-    paint_ride(pen, scene, leg, until: min(F64(leg.last), scene.time))
-  }
-
-  for index in 1..traveled.size { paint_step(pen, scene, traveled[index - 1], traveled[index]) }
+  paint_legs(pen, scene, legs.filter(leg => F64(leg.first) <= scene.time), until: scene.time)
   paint_addresses(pen, scene, journey)
   paint_traveler(pen, scene, journey)
+}
+
+pub fn paint_legs(pen: Pen, scene: Scene, legs: [Leg], until: F64 = F64.infinity()) {
+  for leg in legs { paint_ride(pen, scene, leg, until: min(F64(leg.last), until)) }
+  for index in 1..legs.size { paint_step(pen, scene, legs[index - 1], legs[index]) }
 }
 
 fn paint_ride(pen: Pen, scene: Scene, leg: Leg, until: F64) {
