@@ -42,6 +42,7 @@ pub live skip_stop = if @is_delivered { none } else { board.skip_stop(@courier) 
 pub live plan = @courier.plan
 pub live arrivals = plans.arrivals(@courier.journey, @plan)
 pub live path = plans.path(@courier.journey, @plan)
+pub live delay = @courier.delay()
 pub live deliveries = plans.deliveries(@courier.journey, @plan)
 
 // The offers and the look ahead are only worked out while the planner is open.

@@ -40,6 +40,12 @@
   font-weight: 700;
 }
 
+.plan-summary { display: grid; flex: 1; order: -2; align-content: center; min-height: 2.75rem; line-height: 1.2 }
+.plan-summary .outcome { color: var(--dim); font-size: 0.85rem }
+.plan-summary .outcome b { white-space: nowrap }
+.plan-summary .broken, .plan-summary .later { color: var(--rose) }
+.plan-summary .sooner { color: var(--mint) }
+
 .in-planner p { display: flex; flex: 0 0 100%; align-items: center; gap: 0.3rem; min-height: 2.75rem }
 .in-planner .outcome { order: -1; font-weight: 700 }
 .in-planner .hint { color: var(--dim); font-size: 0.85rem }
@@ -74,6 +80,8 @@
 
   /* The buttons share one row, and Skip and Pause keep their words only for screen readers. */
   .controls { flex-wrap: nowrap }
+  .controls.in-play { flex-wrap: wrap }
+  .plan-summary { flex-basis: 100%; min-height: 0; font-size: 0.85rem }
   .controls button { flex: none }
   .controls .step, .controls .done { flex: 1; min-height: 3.5rem; line-height: 1.15 }
   .controls .skip, .controls .pause { flex: 0 0 3rem; font-size: 1.2rem }

@@ -5,6 +5,7 @@ import ./fleet { Tower }
 import ./game
 import ./plans
 import ./records
+import ./sky { Deck }
 
 pub view Briefing() {
   <section class="briefing">
@@ -49,7 +50,8 @@ pub view Parcels() {
 }
 
 pub view Controls() {
-  <div class="controls">
+  <div class="controls in-play">
+    if game.plan.first() is some(next) { <PlanSummary next={next}/> }
     // The button isn't really disabled between ships, since that would take the focus from it.
     <button
       class="primary step"
@@ -93,6 +95,25 @@ pub view Controls() {
       <Icon name={icons.route}/>"Plan"<Key keys="l"/>
     </button>
   </div>
+}
+
+view PlanSummary(next: Deck) {
+  <p class="plan-summary">
+    <b class="next">
+      "Next: {fleet.name_of(next)}"
+      if game.arrivals.first() is some(tick) { " {tick}" } else { ", no connection" }
+    </b>
+    <span class="outcome" class.broken={game.arrivals.size < game.plan.size}>
+      {outcome()}
+      if game.delay is some(ticks) and ticks != 0 {
+        ", "
+        <b class={if ticks > 0 { "later" } else { "sooner" }}>
+          {ticks.abs().with_noun("tick", "ticks")}
+          if ticks > 0 { " later" } else { " sooner" }
+        </b>
+      }
+    </span>
+  </p>
 }
 
 // Done takes the big button's place, and nothing takes the others'. So the second half of a double

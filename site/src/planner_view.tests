@@ -1,5 +1,5 @@
 import test_tabs { css, wait }
-import ./player { best_way, start_paused, start_round, start_round_on_phone }
+import ./player { best_way, lazy_way, start_paused, start_round, start_round_on_phone }
 
 with test_tabs
 
@@ -77,6 +77,7 @@ test "a step off the plan leaves it whole, and no key steps, skips or resumes in
   player.close_planner()
   player.ride(["Robin"])
   expect player.marked() == ["Peony"] and player.offer() == "Step to Peony"
+  expect player.next_entry() == "Next: Peony 15" and player.outcome() == "Finishes at tick 214"
   if is_key { tab.press("l") } else { tab.click("Plan") }
   for key in ["space", "right", "p"] { tab.press(key) }
   wait(3s)
@@ -138,4 +139,39 @@ test "on a phone a plan is made by touch, with the map, nine entries and the add
     and not tab.overflows_horizontally(css(".entry .facts"))
   tab.tap("Clear")
   expect player.entries().is_empty()
+}
+
+test "in play, a missed connection shows how much later the plan finishes" {
+  set_time_limit(120s)
+  player = start_paused()
+  player.plan(lazy_way)
+  expect player.outcome() == "Finishes at tick 257"
+  player.close_planner()
+  player.tab.press("p")
+  player.wait_until(26)
+  expect player.next_entry() == "Next: Peony 27" and player.outcome() == "Finishes at tick 257"
+  player.wait_until(27)
+  expect player.next_entry() == "Next: Peony 329"
+  expect player.outcome() == "Finishes at tick 569, 312 ticks later"
+}
+
+test "a delivery off the plan breaks it, and stepping back mends it and makes it shorter" {
+  set_time_limit(120s)
+  player = start_paused()
+  player.plan(["Peony", "Cathedral", "Peony", "Windmill", "Peony", "Opera"])
+  expect player.entries()
+    == ["Peony 17", "Cathedral 218", "Peony 219", "Windmill 257", "Peony 258", "Opera 407"]
+  player.close_planner()
+  player.ride(["Peony"])
+  player.skip()
+  expect player.tick() == 94 and player.offer() == "Step to Opera"
+  player.tab.press("space")
+  wait(400ms)
+  expect player.next_entry() == "Next: Cathedral, no connection"
+  expect player.outcome() == "Broken before Cathedral"
+  player.tab.press("space")
+  expect player.place() == ("Peony", 96)
+  expect player.outcome() == "Finishes at tick 257, 150 ticks sooner"
+  player.plan([])
+  expect player.entries() == ["Cathedral 218", "Peony 219", "Windmill 257"]
 }

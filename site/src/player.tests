@@ -172,6 +172,8 @@ pub fn Player.entries(self) -> List<Text> { @timed_rows(".entry") }
 
 pub fn Player.offers(self) -> List<Text> { @timed_rows(".offer") }
 
+pub fn Player.next_entry(self) -> Text { @tab.texts(css(".next")).join("") }
+
 pub fn Player.outcome(self) -> Text { @tab.texts(css(".outcome")).join("") }
 
 // Answers the page's own question.
