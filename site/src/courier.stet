@@ -85,19 +85,30 @@ pub fn Courier.new(sky: Frozen<Sky>) -> Courier {
 
 // Takes up a journey where it was left, unless it went on after its last delivery. The highlight
 // stays on `aim` if the rules allow that.
-pub fn Courier.resume(take journey: Journey, mark: Deck?, aim: Deck?) -> Courier? {
+pub fn Courier.resume(
+  take journey: Journey,
+  mark: Deck?,
+  aim: Deck?,
+  plan: [Deck],
+  planned_end: Tick?,
+) -> Courier? {
+  proved require every deck in plan { deck < journey.sky.tracks.size }
   claim (result is none) == runs_past_its_end(journey.sky, journey.decks)
   claim if result is some(courier) {
     identical(courier.journey, journey)
-      and courier.mark == mark
-      and (if is_fair_aim(journey, mark, aim) { courier.aim == aim })
+      and courier.plan == plans.tidied(journey, plan)
+      and courier.planned_end == planned_end
+      and courier.mark == (if mark is none { courier.plan.first() } else { mark })
+      and (if is_fair_aim(journey, courier.mark, aim) { courier.aim == aim })
   }
 
   if journey.sky.addresses.all(address => journey.decks[..journey.tick()].has(address)) {
     return none
   }
 
-  Courier { aim: choose_aim(journey, mark, aim), journey, mark }
+  kept = plans.tidied(journey, plan)
+  marked = if mark is none { kept.first() } else { mark }
+  Courier { aim: choose_aim(journey, marked, aim), journey, mark: marked, plan: kept, planned_end }
 }
 
 // Lets a tick go by. The clock stops once the last parcel is delivered.

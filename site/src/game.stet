@@ -6,7 +6,7 @@ import widgets/dialog
 import ./board
 import ./choice
 import ./city { City }
-import ./courier { PlanChange }
+import ./courier { Courier, PlanChange }
 import ./fleet
 import ./pacer { FrameTime }
 import ./plans
@@ -16,8 +16,6 @@ import ./saved_round { SavedRound }
 import ./saves
 import ./sky { Deck }
 import ./sound
-
-const loss_warning = "Your journey so far will be lost."
 
 var current = saves.open(City(choice.number))
 
@@ -47,17 +45,35 @@ pub live deliveries = plans.deliveries(@courier.journey, @plan)
 
 // The offers and the look ahead are only worked out while the planner is open.
 pub live offers = if @is_planning { plans.offers(@courier.journey, @plan) } else { [] }
-pub live look_ahead = if @is_planning { some(plans.look_ahead(@courier.journey, @plan)) } else { none }
+
+pub live look_ahead = if @is_planning {
+  some(plans.look_ahead(@courier.journey, @plan))
+} else {
+  none
+}
 
 pub live city_title = "{@city.name()}, "
   + (if @city.number == choice.today { "today's city" } else { "No. {@city.number}" })
 
-live progress = SavedRound.of(@courier, @is_racing)
+// A round comes back with the planner closed, so it's saved as closing that would leave it.
+live progress =
+  SavedRound.of(if @is_planning { with_plan_adopted(@courier) } else { @courier }, @is_racing)
+
+fn with_plan_adopted(take courier: Courier) -> Courier {
+  courier.adopt_plan()
+  courier
+}
 
 // Only a change from this is saved, or just opening a round would save it over another tab's.
 var last_progress = @progress
 var is_saved = true
 live is_at_risk = @progress is not none and not @is_saved
+
+live loss_warning = if @plan.is_empty() {
+  "Your journey so far will be lost."
+} else {
+  "Your plan and your journey so far will be lost."
+}
 
 // Another tab may save over this round, or drop it. It goes on here, but leaving would now lose it.
 live other_tabs =
@@ -87,7 +103,12 @@ task save_progress {
 
   if @progress == @last_progress { return }
   @last_progress = @progress
-  if @progress is some(progress) { @is_saved = saves.save(@city.number, progress) }
+  if @progress is some(progress) {
+    @is_saved = saves.save(@city.number, progress)
+  } else if @is_saved {
+    // A plan was all that the round had, and it mustn't come back once it's been emptied.
+    saves.drop(@city.number)
+  }
 }
 
 // After midnight the bare address leads to another city, so a reload of it would miss this round.
@@ -99,8 +120,9 @@ task pin_address {
 
 task guard_journey {
   run while @is_at_risk
+  restart on @loss_warning
 
-  await router.ask_before_leaving("Leave this round? {loss_warning}")
+  await router.ask_before_leaving("Leave this round? {@loss_warning}")
 }
 
 pub action leave_for_new_city() {
@@ -120,7 +142,7 @@ pub action start_over(as_race: Bool = false) {
 }
 
 fn confirm_loss(question: Str, accept: Str) -> Bool {
-  await dialog.confirm(question, detail: loss_warning, accept: accept, is_destructive: true)
+  await dialog.confirm(question, detail: @loss_warning, accept: accept, is_destructive: true)
 }
 
 pub fn start(as_race: Bool = false) {

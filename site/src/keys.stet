@@ -3,7 +3,16 @@ import widgets/shortcuts { Command }
 import ./game
 import ./planner_view
 
-pub type Order = step | mark_next | mark_previous | next_ship | previous_ship | skip | pause | plan | help
+pub type Order =
+  | step
+  | mark_next
+  | mark_previous
+  | next_ship
+  | previous_ship
+  | skip
+  | pause
+  | plan
+  | help
 
 pub const commands: List<Command<Order>> = [
   Command { id: :step, label: "Step across", keys: "space" },

@@ -129,9 +129,16 @@ pub view PlannerControls() {
 }
 
 fn outcome() -> Text {
-  if game.plan.get(game.arrivals.size) is some(missed) { return "Broken before {fleet.name_of(missed)}" }
+  if game.plan.get(game.arrivals.size) is some(missed) {
+    return "Broken before {fleet.name_of(missed)}"
+  }
+
   tick = game.arrivals.last() else return "No plan yet"
-  if plans.serves_all(game.courier.journey, game.plan) { "Finishes at tick {tick}" } else { "Ends at tick {tick}" }
+  if plans.serves_all(game.courier.journey, game.plan) {
+    "Finishes at tick {tick}"
+  } else {
+    "Ends at tick {tick}"
+  }
 }
 
 view Key(keys: shortcuts.Keys) {

@@ -141,7 +141,7 @@ test "on a phone a plan is made by touch, with the map, nine entries and the add
   expect player.entries().is_empty()
 }
 
-test "in play, a missed connection shows how much later the plan finishes" {
+test "in play, a missed connection shows how much later the plan finishes, also after a reload" {
   set_time_limit(120s)
   player = start_paused()
   player.plan(lazy_way)
@@ -152,6 +152,9 @@ test "in play, a missed connection shows how much later the plan finishes" {
   expect player.next_entry() == "Next: Peony 27" and player.outcome() == "Finishes at tick 257"
   player.wait_until(27)
   expect player.next_entry() == "Next: Peony 329"
+  expect player.outcome() == "Finishes at tick 569, 312 ticks later"
+  player.tab.reload()
+  expect player.tick() == 27 and player.next_entry() == "Next: Peony 329"
   expect player.outcome() == "Finishes at tick 569, 312 ticks later"
 }
 

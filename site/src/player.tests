@@ -90,7 +90,11 @@ pub fn Player.board(self) -> List<Text> { @timed_rows(".connection") }
 fn Player.timed_rows(self, selector: Str) -> List<Text> {
   times = @tab.texts(css("{selector} .when"))
   names = @tab.texts(css("{selector} b"))
-  List.filled_by(names.size, row => if row < times.size { "{names[row]} {times[row]}" } else { names[row] })
+  List.filled_by(names.size, row => if row < times.size {
+    "{names[row]} {times[row]}"
+  } else {
+    names[row]
+  })
 }
 
 // Skips, and takes a moment to see where that has led.

@@ -1,4 +1,5 @@
 import ./city { CityNumber }
+import ./courier { PlanChange }
 import ./legs { legs_of }
 import ./player { peony, post_office, robin }
 
@@ -33,7 +34,17 @@ test "the highlight comes back where it was, unless the rules wouldn't have put 
   expect (try SavedRound { ..stepping_to_robin(13), aim }.restore(City(1))).aim() == shown
 }
 
-type Move = press | skip | pause | menu | mark(u8) | unmark | frames(u8)
+test "a saved plan is tidied, and one that names an unknown deck is dropped" {
+  var saved = stepping_to_robin(13)
+  saved.plan = [robin, peony, peony, 43]
+  round = try saved.restore(City(1))
+  expect round.courier.plan == [peony, 43] and round.courier.mark == peony
+  saved.plan.push(each(44, -1, Int.max_value()))
+  bare = try saved.restore(City(1))
+  expect bare.tick() == 14 and bare.courier.plan.is_empty() and bare.courier.mark is none
+}
+
+type Move = press | skip | pause | menu | mark(u8) | unmark | frames(u8) | plan(u8) | unplan(u8)
 
 fn make(edit round: Round, move: Move) {
   match move {
@@ -44,7 +55,20 @@ fn make(edit round: Round, move: Move) {
     :mark(deck) => round.set_mark(Int(deck) % 44)
     :unmark => round.set_mark(none)
     :frames(count) => for _ in 0..count { round.run_frame(0.1) }
+    :plan(pick) => {
+      offers = plans.offers(round.courier.journey, round.courier.plan)
+      if not offers.is_empty() {
+        replan(edit round, :add(offers[Int(pick) % offers.size].deck))
+      }
+    }
+    :unplan(at) => replan(edit round, :remove(at % 4))
   }
+}
+
+fn replan(edit round: Round, change: PlanChange) {
+  round.open_planner()
+  round.change_plan(change)
+  round.close_planner()
 }
 
 // Each round follows the earliest journey for some legs, and then does anything.

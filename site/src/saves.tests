@@ -1,7 +1,7 @@
 import test_tabs { css, wait }
 import ./player {
   Player, best_way, finish_round, lazy_way, open_city, peony, pixel_of, post_office, robin,
-  start_round,
+  start_paused, start_round,
 }
 import ./point { Point }
 import ./sky { Deck }
@@ -279,4 +279,71 @@ test "two cities whose clocks run at once are both saved" {
   }
 
   expect first.tick() > 20
+}
+
+test "a plan with no step is kept, comes back with the planner closed, and goes at Start over" {
+  set_time_limit(120s)
+  player = start_paused()
+  tab = player.tab
+  tab.click(css(".connection b", text: "Robin"))
+  player.plan(best_way)
+  tab.reload()
+  wait(1s)
+  expect tab.browser_messages().is_empty() and tab.is_visible("Paused") and player.tick() == 0
+  expect player.entries().is_empty() and player.marked() == ["Peony"]
+  expect player.outcome() == "Finishes at tick 214"
+  player.plan([])
+  expect player.entries().size == 9
+
+  tab.click("Help and options")
+  tab.click("Start over")
+  player.answer("Start over")
+  expect player.next_entry() == "" and player.marked().is_empty()
+  player.plan([])
+  expect player.entries().is_empty()
+  tab.reload()
+  expect tab.is_visible("Start the round")
+}
+
+test "a round from before plans, or whose plan names no deck, opens with no plan" {
+  player = open_city()
+  decks = json.encode(City(1).best.decks[..90])
+  for plan in ["", `,"plan":[27,44],"planned_end":130`, `,"plan":[-1]`] {
+    player.tab.store(
+      :local,
+      "sky-gap-round/1",
+      `{"decks":DECKS,"aim":27,"is_race":falsePLAN}`.replace("DECKS", decks).replace("PLAN", plan),
+    )
+    player.tab.reload()
+    expect player.place() == ("Opera", 89) and player.next_entry() == ""
+  }
+}
+
+test "an emptied plan doesn't come back, and emptying it leaves another tab's round saved" {
+  set_time_limit(120s)
+  has_other_tab = each(false, true)
+  player = start_paused()
+  player.plan(["Peony"])
+  if has_other_tab { open_city().ride(["Robin"]) }
+  player.tab.click("Clear")
+  player.tab.reload()
+  expect player.tab.browser_messages().is_empty()
+  expect player.tab.is_visible(if has_other_tab { "Aboard Robin" } else { "Start the round" })
+}
+
+test "a plan puts its city in the address, and is asked about if it can't be saved" {
+  player = open_city(address: "/")
+  tab = player.tab
+  tab.set_storage_full(true)
+  tab.click("Start the round")
+  player.plan([])
+  expect tab.address() == "/"
+  for key in ["down", "enter"] { tab.press(key) }
+  expect tab.address().starts_with("/?city=") and player.entries().size == 1
+  tab.click("Help and options")
+  tab.click("New city")
+  expect tab.is_visible("Your plan and your journey so far will be lost.")
+  player.answer("Cancel")
+  tab.reload()
+  expect tab.browser_messages() == ["Leave site?"]
 }

@@ -65,17 +65,38 @@ pub fn paint_play(pen: Pen, scene: Scene, journey: Journey, cues: Cues) {
 }
 
 // `ahead` is the journey as the plan would leave it. Decks that aren't offered are dimmed.
-pub fn paint_look_ahead(pen: Pen, scene: Scene, ahead: Journey, path: [Leg], offered: [Deck], hovered: Deck?) {
+pub fn paint_look_ahead(
+  pen: Pen,
+  scene: Scene,
+  ahead: Journey,
+  path: [Leg],
+  offered: [Deck],
+  hovered: Deck?,
+) {
   (own, here) = (ahead.deck(), scene.pixel(ahead.deck()))
   previewed = offered.filter(deck => hovered == deck)
-  opacities = List.filled_by(fleet.deck_count, deck => if deck == own or offered.has(deck) { 1.0 } else { 0.35 })
+  opacities = List.filled_by(fleet.deck_count, deck => if deck == own or offered.has(deck) {
+    1.0
+  } else {
+    0.35
+  })
+
   traffic.paint_loops(pen, scene, 0.16)
   for deck in previewed { paint_way_ahead(pen, scene, deck, is_dashed: true) }
-  if not offered.is_empty() { faded(pen, 0.6, () => paint_way_ahead(pen, scene, own, is_dashed: true)) }
+  if not offered.is_empty() {
+    faded(pen, 0.6, () => paint_way_ahead(pen, scene, own, is_dashed: true))
+  }
+
   paint_legs(pen, scene, path)
-  for tower in Tower.all { faded(pen, opacities[Int(tower)], () => paint_tower(pen, scene, tower)) }
+  for tower in Tower.all {
+    faded(pen, opacities[Int(tower)], () => paint_tower(pen, scene, tower))
+  }
+
   paint_other_tower_names(pen, scene)
-  for ship in fleet.ships { faded(pen, opacities[ship], () => paint_ship(pen, scene, ship)) }
+  for ship in fleet.ships {
+    faded(pen, opacities[ship], () => paint_ship(pen, scene, ship))
+  }
+
   paint_addresses(pen, scene, ahead)
   paint_names(pen, scene, previewed + [own], here, deck => fleet.color_of(deck))
   paint_courier(pen, scene, here, here, 1.0)

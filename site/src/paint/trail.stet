@@ -26,7 +26,10 @@ pub fn paint_trail(pen: Pen, scene: Scene, journey: Journey) {
 }
 
 pub fn paint_legs(pen: Pen, scene: Scene, legs: [Leg], until: F64 = F64.infinity()) {
-  for leg in legs { paint_ride(pen, scene, leg, until: min(F64(leg.last), until)) }
+  for leg in legs {
+    paint_ride(pen, scene, leg, until: min(F64(leg.last), until))
+  }
+
   for index in 1..legs.size { paint_step(pen, scene, legs[index - 1], legs[index]) }
 }
 
