@@ -23,7 +23,9 @@ pub spec fn is_first_arrival(sky: Sky, from: Deck, to: Deck, now: Tick, arrival:
 }
 
 pub spec fn has_no_chance(sky: Sky, from: Deck, to: Deck, now: Tick) -> Bool {
-  every tick in now..now + 480 { not sky.can_step(from, to, tick) }
+  every tick: Tick {
+    if now <= tick < now + 480 { not sky.can_step(from, to, tick) }
+  }
 }
 
 // Where and when the courier would be after this many entries.
@@ -50,6 +52,8 @@ pub fn arrivals(journey: Journey, plan: [Deck]) -> List<Tick> {
 
   var ticks = List<Tick>()
   for at, deck in plan {
+    invariant ticks.size == at and are_first_arrivals(journey, plan, ticks)
+
     (from, now) = (deck_after(journey, plan, at), tick_after(journey, ticks, at))
     ticks.push(first_arrival(journey.sky, from, deck, now) else break)
   }
@@ -96,7 +100,22 @@ pub fn look_ahead(journey: Journey, plan: [Deck]) -> Journey {
 
   var ahead = journey
   for at, arrival in arrivals(journey, plan) {
-    while ahead.tick() < arrival - 1 { ahead.wait() }
+    invariant ahead.sky == journey.sky and ahead.tick() == tick_after(journey, timed, at)
+    invariant ahead.deck() == deck_after(journey, plan, at)
+    invariant every deck: Deck {
+      ahead.decks.has(deck) == (journey.decks.has(deck) or plan[..at].has(deck))
+    }
+
+    spec before = ahead
+    while ahead.tick() < arrival - 1 {
+      invariant ahead.sky == journey.sky
+        and ahead.tick() < arrival
+        and ahead.deck() == before.deck()
+      invariant every deck: Deck { ahead.decks.has(deck) == before.decks.has(deck) }
+
+      ahead.wait()
+    }
+
     _ = ahead.go(plan[at])
   }
 
@@ -123,11 +142,13 @@ pub fn serves_all(journey: Journey, plan: [Deck]) -> Bool {
   not journey.sky.addresses.any(address => is_unserved(journey, plan, address))
 }
 
-// Each entry is a step to another deck, and is taken with a parcel in the bag.
+// Each entry is a step to another deck, and the last is taken with a parcel in the bag.
 pub spec fn is_tidy(journey: Journey, plan: [Deck]) -> Bool {
-  every at in 0..plan.size {
-    plan[at] != deck_after(journey, plan, at) and not serves_all(journey, plan[..at])
-  }
+  are_steps(journey, plan) and (plan.is_empty() or not serves_all(journey, plan[..plan.size - 1]))
+}
+
+spec fn are_steps(journey: Journey, plan: [Deck]) -> Bool {
+  plan.first() != journey.deck() and every at in 1..plan.size { plan[at] != plan[at - 1] }
 }
 
 // Equal neighbors become one. A first entry that's the courier's own deck goes, and so do entries
@@ -135,12 +156,24 @@ pub spec fn is_tidy(journey: Journey, plan: [Deck]) -> Bool {
 pub fn tidied(journey: Journey, decks: [Deck]) -> List<Deck> {
   claim is_tidy(journey, result)
   claim every deck in result { decks.has(deck) }
-  claim if is_tidy(journey, decks) { result == decks }
-  claim if decks.first() == journey.deck() and is_tidy(journey, decks[1..]) { result == decks[1..] }
+  spec ahead = if decks.first() == journey.deck() { decks[1..] } else { decks[..] }
+  claim if is_tidy(journey, ahead) { result == ahead }
+  claim if are_steps(journey, ahead) {
+    result.size <= ahead.size
+      and result == ahead[..result.size]
+      and (result == ahead or serves_all(journey, result))
+  }
 
   var kept = List<Deck>()
   var due = journey.sky.addresses.filter(address => journey.is_due_at(address))
-  for deck in decks {
+  for at, deck in decks {
+    invariant is_tidy(journey, kept)
+    invariant every known in kept { decks.has(known) }
+    invariant every address: Deck { due.has(address) == is_unserved(journey, kept, address) }
+    invariant if are_steps(journey, ahead) {
+      kept == ahead[..max(at - (decks.size - ahead.size), 0)]
+    }
+
     if due.is_empty() { break }
     if deck != deck_after(journey, kept, kept.size) { kept.push(deck) }
     due.retain(address => address != deck)

@@ -42,7 +42,9 @@ pub type Round {
   claim if @skip_until is some(stop) {
     @courier.journey.tick() < stop and board.misses_nothing(@courier, stop)
   }
-  claim if @is_planning { @phase == :playing and @is_paused and @skip_until is none }
+  claim if @is_planning {
+    @is_paused and @skip_until is none and @phase == :playing and not @courier.journey.is_complete()
+  }
   // These cover any method that's added later too.
   claim every method {
     identical(@city, old @city) and @is_race == old @is_race and moves_as_shown(old self, self)
