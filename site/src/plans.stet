@@ -190,6 +190,15 @@ pub data Offer { key deck: Deck, arrival: Tick, passes: List<Delivery> }
 
 // The tick that this deck would have as the plan's next entry, if it can be that.
 pub fn arrival_if_added(journey: Journey, plan: [Deck], deck: Deck) -> Tick? {
+  spec ticks = arrivals(journey, plan)
+  spec is_open = ticks.size == plan.size and not serves_all(journey, plan)
+  spec end = deck_after(journey, plan, plan.size)
+  spec then = tick_after(journey, ticks, ticks.size)
+  claim match result {
+    some(arrival) => is_open and is_first_arrival(journey.sky, end, deck, then, arrival)
+    none => not is_open or has_no_chance(journey.sky, end, deck, then)
+  }
+
   (from, now) = try open_end(journey, plan)
   first_arrival(journey.sky, from, deck, now)
 }

@@ -3,6 +3,7 @@ import ./board
 import ./city { City }
 import ./courier { Courier, PlanChange }
 import ./pacer { FrameTime, Pace, Pacer }
+import ./plans
 import ./sky { Deck, Tick }
 
 pub type Phase = briefing | playing | finished
@@ -329,6 +330,10 @@ pub fn Round.change_plan(edit self, change: PlanChange) {
 // A press at this moment was meant for the planner.
 pub fn Round.close_planner(edit self) {
   claim not @is_planning
+  claim if old @is_planning {
+    @courier.planned_end == plans.last_tick(@courier.journey, @courier.plan)
+  }
+
   claim if old @is_planning {
     @is_paused
       and @pacer.steadying == 0.3

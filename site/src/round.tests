@@ -1,4 +1,3 @@
-import ./plans
 import ./player { best_way, decks_named, lazy_way, peony, robin }
 
 fn run_to(edit round: Round, tick: Tick) {
