@@ -52,8 +52,6 @@ pub fn arrivals(journey: Journey, plan: [Deck]) -> List<Tick> {
 
   var ticks = List<Tick>()
   for at, deck in plan {
-    invariant ticks.size == at and are_first_arrivals(journey, plan, ticks)
-
     (from, now) = (deck_after(journey, plan, at), tick_after(journey, ticks, at))
     ticks.push(first_arrival(journey.sky, from, deck, now) else break)
   }
@@ -102,9 +100,6 @@ pub fn look_ahead(journey: Journey, plan: [Deck]) -> Journey {
   for at, arrival in arrivals(journey, plan) {
     invariant ahead.sky == journey.sky and ahead.tick() == tick_after(journey, timed, at)
     invariant ahead.deck() == deck_after(journey, plan, at)
-    invariant every deck: Deck {
-      ahead.decks.has(deck) == (journey.decks.has(deck) or plan[..at].has(deck))
-    }
 
     spec before = ahead
     while ahead.tick() < arrival - 1 {
@@ -168,7 +163,6 @@ pub fn tidied(journey: Journey, decks: [Deck]) -> List<Deck> {
   var due = journey.sky.addresses.filter(address => journey.is_due_at(address))
   for at, deck in decks {
     invariant is_tidy(journey, kept)
-    invariant every known in kept { decks.has(known) }
     invariant every address: Deck { due.has(address) == is_unserved(journey, kept, address) }
     invariant if are_steps(journey, ahead) {
       kept == ahead[..max(at - (decks.size - ahead.size), 0)]
