@@ -30,7 +30,7 @@ view Menu() {
       </li>
       <li>"Pausing costs nothing. Skip and step while paused to play in turns."</li>
       <li>
-        "Planning costs nothing either. List some decks to see when you'd reach each, "
+        "Planning costs nothing either. List ships and towers to see when you'd reach each, "
         "and they're then marked for you in turn."
       </li>
     </ul>

@@ -56,7 +56,7 @@ li { margin: 0 }
 
 .entry .facts { display: flex; flex-direction: row-reverse; align-items: baseline; gap: 0.4rem }
 .entry button { width: 2rem; height: 1.8rem; min-height: 0; padding: 0; outline-offset: -2px }
-.entry.broken .when { color: var(--rose) }
+.entry.broken .when { color: var(--rose); white-space: normal }
 .entry.broken ~ .entry b { color: var(--dim) }
 
 .offers ol { gap: 0.25rem }

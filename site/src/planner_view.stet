@@ -46,7 +46,7 @@ pub view Planner() {
       }
     </header>
     if game.plan.is_empty() {
-      <p class="muted">"Add a deck from the list or the map, to see where it leads."</p>
+      <p class="muted">"Add a ship or a tower from the list or the map, to see where it leads."</p>
     }
     <ol>
       for at, deck in game.plan key (at, deck) { <Entry at={at} deck={deck}/> }
