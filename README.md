@@ -13,6 +13,13 @@ It's written in Stet, whose pages are experimental. It has been tried only in Ch
     stet test --scripts  # also drives the built site in Chromium, from test/
     stet release         # writes the site to site/dist
 
+## Open questions
+
+- Should a step to the plan's first deck mark the next even when the player has marked something
+  else? It does now, as the ticket's words say, and so the player's own mark is lost.
+- A plan can only be added to at its end, so one that's broken in the middle is mended by removing
+  entries, or by stepping off it. Should the planner offer decks at the break?
+
 ## How to play
 
 Stand on each of the three towers with a gold pin, in any order, in as few ticks as you can.
@@ -136,9 +143,11 @@ These hold for every timetable.
   it marks that deck instead just when it's unmarked, and was the last that the clock outlined from
   nowhere while unmarked, under 0.3 seconds of frames ago. In the frame that gives an unmarked deck
   the outline, a press on it never steps (round.stet).
-- P during a skip stops it and leaves the game paused. Within a round, nothing ends a pause but P
-  with no skip running (round.stet).
-- A mark stays until the player changes it or steps to that deck (courier.stet, round.stet).
+- P during a skip stops it and leaves the game paused, and P pauses for 0.3 seconds of frames after
+  a skip ends by itself. Within a round, nothing ends a pause but P at any other time, with the
+  planner closed (round.stet).
+- A mark stays until the player changes it, steps to that deck or the plan's first, changes the plan
+  or closes the planner (courier.stet, round.stet).
 
 **Skips and the list**
 
@@ -161,15 +170,39 @@ These hold for every timetable.
   is only tested.
 - The legs that a journey is split into cover each of its ticks once, on the right deck (legs.stet).
 
+**Plans**
+
+- Each entry's tick is that of its first chance after the one before, and the ticks stop just at an
+  entry with no chance in 480 (plans.stet).
+- A plan tells the truth. A player who closes the planner, and presses whenever the next entry is
+  outlined, arrives at exactly the ticks that it had, whatever the frames, pauses and skips between.
+  No entry's tick comes without that arrival (planned_play.stet). That the clock does run on to the
+  last is only tested.
+- Planning never takes a step, costs a tick or delivers a parcel. While the planner is open the game
+  is paused, with no skip and nothing highlighted. Closing it marks the first entry, and presses are
+  then ignored for 0.3 seconds (round.stet).
+- In every city, adding the earliest journey's decks at tick 0 gives a plan that finishes at its
+  tick. No plan finishes sooner, whenever it's made (planned_play.stet).
+- The offers are just the decks that come in reach of the plan's end within 480 ticks, soonest first,
+  and there are none after a broken or finished plan. Only those can be added. Each names just the
+  unserved addresses that it passes, with their first ticks (plans.stet, courier.stet).
+- A plan never has equal neighbors, begins with the courier's own deck, or goes on after its last
+  parcel. A step to its first deck crosses off just that entry and marks the next. Any other step
+  drops only entries after the last parcel's, and marks and ticks drop none. While there's a plan,
+  something is marked, and clearing the mark puts it on the first entry (courier.stet). That a
+  removal loses no more entries than it should is only tested, against a slow model.
+
 **Saved rounds**
 
-- A round that has a step, and no mark or one on a deck of its city, can be written as JSON and read
-  back with the same journey, count of steps, mark, highlight and race (saved_round.stet).
-- A saved round is refused exactly when its journey breaks the timetable, goes on after the last
-  delivery or has no step, or its mark is on no deck. One that's accepted has just the saved ticks,
-  and all that's proved above holds of it (saved_round.stet).
-- It comes back paused, with no skip or menu, and with presses ignored for 0.3 seconds. It's at its
-  results exactly when all three parcels are delivered (round.stet).
+- A round that has a step or a plan, and no mark or one on a deck of its city, can be written as JSON
+  and read back with the same journey, count of steps, mark, highlight, race and plan, and the same
+  tick to measure the plan's delay from (saved_round.stet).
+- A saved round is refused exactly when its journey breaks the timetable or goes on after the last
+  delivery, it has neither a step nor a plan, or its mark is on no deck. One that's accepted has just
+  the saved ticks, and no plan if that named an unknown deck. All that's proved above holds of it
+  (saved_round.stet).
+- It comes back paused, with no skip, menu or planner, and with presses ignored for 0.3 seconds. It's
+  at its results exactly when all three parcels are delivered (round.stet).
 
 The proofs stop at `Round` and its saved text. game.stet holds one, passes each key, button and tap
 on to it, saves it, and replaces it for a fresh start or another city. "Highlighted" above means
@@ -182,13 +215,15 @@ on to it, saves it, and replaces it for a fresh start or another city. "Highligh
 - All that's drawn or listed, including that a ship is drawn at its timetable's spot and that the
   outline is on the deck that the rules chose. Page tests read back pixels, figures and lists.
   While the clock runs, ships are drawn between ticks, so one in reach can be just off the circle.
+- The planner's lists, map and keys, the figures shown for a plan in play, and how it fits a phone.
+  Page tests read those back in city 1.
 - Which deck a press on the map is on. That's tried in crowds, with a mouse and on a phone.
 - That the earliest journey can be played to its end. The page plays it in turns in city 1, and with
   the clock running in three others. The rules alone play it in generated cities, at even and uneven
   frame rates. The tests' player reacts within a frame, which a person won't.
 - When a round is saved, opened and dropped: the 20 cities, two tabs, full storage, damaged text,
-  midnight, and the questions before one is lost. A script tries Back from another site, to a page
-  that the browser has kept alive.
+  midnight, an open planner, an emptied plan, and the questions before one is lost. A script tries
+  Back from another site, to a page that the browser has kept alive.
 - How fast the clock runs, which rows fill the rest of the list, the keys, links and best times,
   and which day it is.
 - That a number yields a city at all, that its ships keep moving and fly smoothly, that its earliest
@@ -205,14 +240,16 @@ Nobody has listened to the sound. Only its switch is tested.
 
 It's all in site/src.
 
-- **Rules:** sky, journey, search, courier, board, legs, verdict, pacer, round and saved_round.
-- **Proofs that the page doesn't run:** perfect_play and way_back.
+- **Rules:** sky, journey, search, courier, board, plans, legs, verdict, pacer, round and saved_round.
+- **Proofs that the page doesn't run:** perfect_play, planned_play and way_back.
 - **The generator:** city, routes and fleet.
 - **State:** game, choice, saves, records, replay and sound.
-- **Views:** app, panel, board_view, sky_view, map_view, menu, results and keys.
+- **Views:** app, panel, board_view, planner_view, sky_view, map_view, menu, results and keys.
 - **Drawing:** paint/, with point, lens and scene for where things go.
 
-The page uses Stet's look, icons, dialog, shortcuts and toasts. It leaves out extra/zoomable and
-extra/gestures, since planning needs the whole sky in view, so a tall screen turns the map on its
-side instead. It leaves out extra/data_table, since the connections and the legs are short lists of
-buttons whose order is their meaning.
+The page uses Stet's look, icons, dialog, list_keys, shortcuts and toasts. It leaves out
+extra/zoomable and extra/gestures, since planning needs the whole sky in view, so a tall screen turns
+the map on its side instead. It leaves out extra/data_table, since the connections, the offers and
+the legs are short lists of buttons whose order is their meaning, and extra/sortable, since each
+entry of a plan depends on the one before. The planner isn't a dialog, since the map has to take
+presses beside it.
