@@ -15,16 +15,18 @@ It's written in Stet, whose pages are experimental. It has been tried only in Ch
 
 ## Open questions
 
-- Should a step to the plan's first deck mark the next even when the player has marked something
-  else? It does now, as the ticket's words say, and so the player's own mark is lost.
-- A plan can only be added to at its end, so one that's broken in the middle is mended by removing
-  entries, or by stepping off it. Should the planner offer decks at the break?
+- Should one press on the row of a deck that's alongside, but isn't the outlined one, step there? The
+  ticket "Step from the list" says that any row that's alongside steps. But the brief and rule 3 say
+  that a step's destination is highlighted beforehand, and that rule is kept. So such a press marks
+  the deck, which outlines it, and its row then says "Step" and steps at the next press.
 
 ## How to play
 
 Stand on each of the three towers with a gold pin, in any order, in as few ticks as you can.
 
-- **Step** to whatever is outlined in white, with Space, the big button, or a press inside the outline.
+- **Step** to whatever is outlined in white, with Space, the big button, a press inside the outline,
+  or a click, a tap or Enter on its row in the list, which says "Step". If several are alongside, a
+  press on another's row marks that one, and a second steps there.
 - **Mark** a ship, on the map, in the list or with ↑ and ↓, to see its loop. It gets the outline
   when it comes in reach. With Shift, those keys go through all the ships, listed or not.
 - **Skip** with → to the marked connection, or else to the next one. A skip stops early for a tower
@@ -57,6 +59,12 @@ The brief left these open.
 - For 0.3 seconds after the clock gives an unmarked deck the outline when no deck had it, a press on
   that deck on the map marks it and doesn't step. Once it's marked, a press on it steps. That goes
   for the end of a skip too, after the 0.15 seconds in which a press is ignored.
+- A press on a row of the list does what one on its deck on the map would, with the same guards. So
+  the outlined deck's row steps, and any other marks or unmarks its deck. A row says "Step" only
+  while a press would step, and so not in a skip or while a guard holds. ↑ and ↓ only mark.
+- A click or a tap on a row steps only if the row said "Step" both when it went down and when it came
+  up. One that began before the deck arrived marks or unmarks it, however long it's held. For half a
+  second, the rest of a double click or tap is dropped if another row has come under the pointer.
 - The clock slows while something is in reach. During a skip nothing is highlighted, and Space or
   the big button only stops the skip. Marking stops it too. During any skip the pause button says
   Pause, and it and P stop the skip and leave the game paused. They still mean Pause for 0.3 seconds
