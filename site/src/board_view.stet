@@ -45,7 +45,7 @@ view Row(connection: Connection) {
       class.open={@is_open}
       class.aimed={game.aim == connection.deck}
       aria-pressed={@is_marked}
-      on.click={game.toggle_mark(connection.deck)}
+      on.click={game.press_row(connection.deck)}
       on.pointerenter={if not event.touch { @hovered = connection.deck }}
     >
       <Swatch deck={connection.deck}/>

@@ -1,5 +1,7 @@
 import test_tabs { css, wait }
-import ./player { peony, pixel_of, robin, start_round, start_round_on_phone }
+import ./player {
+  lazy_way, peony, pixel_of, robin, row_of, start_paused, start_round, start_round_on_phone,
+}
 import ./point { Point }
 
 with test_tabs
@@ -169,4 +171,153 @@ test "addresses are shown whole, in a row and beside the courier's own ship" {
   own = css(".board > header .passes")
   expect tab.texts(own) == ["for Opera, Cathedral, Windmill"]
   expect not tab.overflows_horizontally(own) and tab.bounding_box(css(".map")) == map
+}
+
+test "a click, a tap or Enter on the outlined deck's row steps there, and the game stays paused" {
+  set_time_limit(120s)
+  (way, tick) = each(("click", 13), ("tap", 13), ("enter", 13), ("click", 27))
+  player = if way == "tap" { start_round_on_phone() } else { start_round() }
+  tab = player.tab
+  player.pause_at(tick)
+  expect player.board()[0] == "Robin {28 - tick} left"
+  match way {
+    "click" => tab.click(row_of("Robin"))
+    "tap" => tab.tap(row_of("Robin"))
+    else => tab.press_in(css("#connection-10 button"), "enter")
+  }
+
+  wait(1s)
+  expect player.place() == ("Robin", tick + 1) and tab.is_visible("Paused")
+  expect player.marked().is_empty()
+}
+
+test "a row steps with the clock running, and the clock runs on" {
+  player = start_round()
+  player.wait_until(15)
+  player.tab.click(row_of("Robin"))
+  expect player.place() == ("Robin", 16)
+  player.wait_until(18)
+}
+
+test "the row of a deck that's still to come marks and unmarks it" {
+  player = start_round()
+  player.pause_at(12)
+  expect player.board()[0] == "Robin in 1"
+  player.tab.click(row_of("Robin"))
+  expect player.marked() == ["Robin"]
+  wait(1s)
+  player.tab.click(row_of("Robin"))
+  expect player.marked().is_empty() and player.place() == ("Post Office", 12)
+}
+
+test "the row that marked a ship steps to it once it has come" {
+  player = start_paused()
+  player.tab.click(row_of("Robin"))
+  player.skip()
+  wait(1s)
+  player.tab.click(row_of("Robin"))
+  expect player.place() == ("Robin", 14)
+}
+
+test "the row of a ship that has just arrived marks it, and later steps" {
+  player = start_round()
+  player.wait_until(13)
+  wait(100ms)
+  player.tab.click(row_of("Robin"))
+  expect player.marked() == ["Robin"] and player.deck() == "Post Office"
+  player.pause_at(13)
+  player.tab.click(row_of("Robin"))
+  expect player.place() == ("Robin", 14)
+}
+
+test "the row of a ship that's alongside but not outlined gives it the outline, and then steps" {
+  player = start_round()
+  player.pause_at(17)
+  player.tab.click(row_of("Peony"))
+  expect player.place() == ("Post Office", 17) and player.offer() == "Step to Peony"
+  player.tab.click(row_of("Peony"))
+  expect player.place() == ("Peony", 18)
+}
+
+test "two quick clicks on a tower's row deliver its parcel and do no more, and that's saved" {
+  set_time_limit(120s)
+  player = start_paused()
+  tab = player.tab
+  player.ride(["Peony"])
+  tab.click(row_of("Opera"))
+  player.skip()
+  wait(1s)
+  expect player.place() == ("Peony", 94)
+  tab.hover(row_of("Opera"))
+  for _ in 0..2 {
+    tab.pointer_down()
+    tab.pointer_up()
+    wait(150ms)
+  }
+
+  for _ in 0..2 {
+    wait(1s)
+    expect player.place() == ("Opera", 95) and player.marked().is_empty()
+    expect tab.texts(css(".delivered b")) == ["Opera"]
+    tab.reload()
+  }
+}
+
+test "a double click on a row that steps doesn't mark the row that takes its place" {
+  player = start_round()
+  player.pause_at(17)
+  player.tab.click(row_of("Peony"))
+  wait(1s)
+  player.tab.double_click(row_of("Peony"))
+  wait(1s)
+  expect player.place() == ("Peony", 18) and player.marked().is_empty()
+}
+
+test "just after a step, the outlined deck's row neither steps nor marks" {
+  player = start_round()
+  player.pause_at(13)
+  player.tab.press("space")
+  wait(200ms)
+  player.tab.click(row_of("Peony"))
+  expect player.place() == ("Robin", 14) and player.marked().is_empty()
+  wait(200ms)
+  player.tab.click(row_of("Peony"))
+  expect player.place() == ("Peony", 15)
+}
+
+test "a held Enter marks a row once, and doesn't step when its ship comes" {
+  player = start_round()
+  player.tab.focus(css("#connection-10 button"))
+  player.tab.key_down("enter")
+  player.pause_at(13)
+  player.tab.key_repeat("enter")
+  player.tab.key_up("enter")
+  expect player.place() == ("Post Office", 13) and player.marked() == ["Robin"]
+}
+
+test "a plan is followed with just the right arrow and its next deck's row" {
+  set_time_limit(120s)
+  player = start_paused()
+  tab = player.tab
+  player.plan(lazy_way)
+  player.close_planner()
+  for at, name in lazy_way {
+    expect player.marked() == [name]
+    while player.offer() != "Step to {name}" { player.skip() }
+    wait(1s)
+    tab.click(row_of(name))
+    expect player.place() == (name, [17, 95, 96, 218, 219, 257][at])
+    wait(1s)
+  }
+
+  wait(1s)
+  expect tab.texts(css(".journey header p"))[0] == "257 ticks, 6 steps"
+  expect tab.stored(:local, "sky-gap-records") == `{"best_ticks":[[1,257]]}`
+}
+
+test "the down arrow only marks a ship that's alongside" {
+  player = start_round()
+  player.pause_at(13)
+  player.tab.press("down")
+  expect player.marked() == ["Robin"] and player.place() == ("Post Office", 13)
 }

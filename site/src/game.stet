@@ -11,7 +11,7 @@ import ./fleet
 import ./pacer { FrameTime }
 import ./plans
 import ./records
-import ./round { Round }
+import ./round { DeckPress, Round }
 import ./saved_round { SavedRound }
 import ./saves
 import ./sky { Deck }
@@ -179,17 +179,20 @@ pub fn step() {
 
 pub fn press_map(pressed: Deck?) {
   if @is_planning { return change_plan(:add(pressed else return)) }
-  match @current.map_press(pressed) {
+  carry_out(@current.map_press(pressed))
+}
+
+pub fn press_row(deck: Deck) { carry_out(@current.row_press(deck)) }
+
+fn carry_out(press: DeckPress) {
+  match press {
     :step => step()
     :set_mark(mark) => set_mark(mark)
+    :ignore => {}
   }
 }
 
 fn set_mark(mark: Deck?) { @current.set_mark(mark) }
-
-pub fn toggle_mark(deck: Deck) {
-  set_mark(if @courier.mark == deck { none } else { deck })
-}
 
 pub fn move_mark(is_down: Bool) {
   listed = @connections.map(connection => connection.deck)

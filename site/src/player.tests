@@ -104,6 +104,8 @@ pub fn Player.skip(self) {
   wait(200ms)
 }
 
+pub fn row_of(name: Str) -> Text { css(".connection b", text: name) }
+
 pub fn Player.press_map(self, pixel: Point) {
   @tab.point_at(css(".game canvas[role=img]"), pixel.x, pixel.y)
   @tab.pointer_down()
@@ -127,9 +129,9 @@ pub fn Player.tap_map(self, pixel: Point) {
 pub fn Player.ride(self, names: [Str]) {
   if @tab.is_visible("Pause") { @tab.click("Pause") }
   for name in names {
-    row = css(".connection b", text: name)
+    row = row_of(name)
     while @tab.count(row) == 0 { @skip() }
-    if @marked() != [name] { @tab.click(row) }
+    if @marked() != [name] and @offer() != "Step to {name}" { @tab.click(row) }
     while @offer() != "Step to {name}" { @skip() }
     @tab.press("space")
     wait(400ms)

@@ -8,10 +8,10 @@ import ./sky { Deck, Tick }
 
 pub type Phase = briefing | playing | finished
 
-// What a press on the map does.
-pub type MapPress = step | set_mark(Deck?)
+// What a press on the map, or on a row of the list, does.
+pub type DeckPress = step | set_mark(Deck?) | ignore
 
-// A press on the map this soon after a deck has got the outline was meant to mark that deck.
+// A press on a deck this soon after it has got the outline was meant to mark it.
 const newcomer_seconds = 0.3
 
 // A P this soon after a skip has ended by itself was meant to stop it.
@@ -190,7 +190,7 @@ pub fn Round.run_frame(edit self, seconds: FrameTime) {
 
   // The frame that gives an unmarked deck the outline doesn't turn a press on it into a step.
   claim if @aim() is some(to) and old @aim() != to and @courier.mark != to {
-    @map_press(to) != :step or not @pacer.is_steady()
+    @map_press(to) != :step
   }
 
   claim if old @aim() is none and @aim() is some(to) and @courier.mark != to {
@@ -234,23 +234,40 @@ pub fn Round.run_frame(edit self, seconds: FrameTime) {
 
 // Only a press on the highlighted deck is a step, so that missing a moving ship costs nothing.
 // `pressed` is the deck that the pointer is on, if any.
-pub fn Round.map_press(self, pressed: Deck?) -> MapPress {
+pub fn Round.map_press(self, pressed: Deck?) -> DeckPress {
   spec is_on_aim = pressed is not none and pressed == @aim()
   spec is_too_new = pressed == @newcomer and @newcomer_age < 0.3 and pressed != @courier.mark
-  claim if is_on_aim { result == :step or result == :set_mark(pressed) } else { result != :step }
-  claim if is_on_aim and @pacer.is_steady() { (result == :step) == not is_too_new }
+  claim if not is_on_aim { result is :set_mark(_) }
+  claim if is_on_aim and @pacer.is_steady() {
+    result == if is_too_new { DeckPress.set_mark(pressed) } else { DeckPress.step }
+  }
 
-  // While presses are ignored it's passed on as a step, and so marks nothing either.
-  claim if is_on_aim and not @pacer.is_steady() { result == :step }
+  // While presses are ignored, it marks nothing either.
+  claim if is_on_aim and not @pacer.is_steady() { result == :ignore }
 
   deck = pressed else return :set_mark(none)
   is_marked = @courier.mark == deck
   is_new = @newcomer == deck and @newcomer_age < newcomer_seconds
-  if @aim() == deck and (is_marked or not is_new or not @pacer.is_steady()) { return :step }
+  if @aim() == deck and not @pacer.is_steady() { return :ignore }
+  if @aim() == deck and (is_marked or not is_new) { return :step }
   :set_mark(if is_marked or deck == @courier.journey.deck() { none } else { deck })
 }
 
-// The press of Space, the big button or the highlighted deck. Returns whether it took a step.
+// A row stands for its deck on the map. So if that's alongside while another has the highlight, a
+// press only marks it, since a step's destination is always highlighted beforehand.
+pub fn Round.row_press(self, deck: Deck) -> DeckPress {
+  spec is_alongside = @courier.journey.sky.can_step(@courier.journey.deck(), deck, @tick())
+  claim result == @map_press(deck)
+  claim if result == :step { is_alongside and @aim() == deck }
+  claim if not is_alongside and deck != @courier.journey.deck() {
+    result == :set_mark(if @courier.mark == deck { none } else { some(deck) })
+  }
+
+  @map_press(deck)
+}
+
+// The press of Space, the big button, or the highlighted deck or its row. Returns whether it took a
+// step.
 pub fn Round.press(edit self) -> Bool {
   claim result == old (heeds_presses(self) and @aim() is not none)
   claim if result {
