@@ -41,7 +41,24 @@
 
 .connection:hover { border-color: var(--edge) }
 .connection[aria-pressed="true"] { border: 1.5px dashed var(--cream) }
-.connection.aimed { border: 1.5px solid white; background: #343a6b }
+
+/* Step comes and goes in a place of its own, so that no row moves under the pointer. */
+.connection.aimed {
+  grid-template: "blimp name step when" auto "blimp passes passes ." auto / auto minmax(0, 1fr) auto auto;
+  border: 1.5px solid white;
+  background: #343a6b;
+}
+
+.step-label {
+  grid-area: step;
+  padding-inline: 0.35em;
+  border-radius: 0.35em;
+  background: var(--gold);
+  color: var(--night);
+  font-size: 0.85em;
+  font-weight: 700;
+}
+
 .connection .swatch { grid-area: blimp }
 .connection b { grid-area: name }
 .connection .when { grid-area: when; color: var(--dim); white-space: nowrap }
@@ -90,6 +107,7 @@
     grid-auto-flow: column;
     grid-auto-columns: 11.2rem;
     overflow-y: hidden;
+    scroll-padding-inline: var(--pad);
     scrollbar-width: none;
   }
 
@@ -101,5 +119,12 @@
     font-size: 0.85rem;
   }
 
+  /* The longest names leave room for Step only in place of the swatch. */
+  .connection.aimed {
+    grid-template: "name step when" auto "passes passes passes" auto / minmax(0, 1fr) auto auto;
+    gap: 0 0.2rem;
+  }
+
+  .connection.aimed .swatch { display: none }
   .connection .passes { font-size: 0.8rem; line-height: 1.15 }
 }

@@ -31,6 +31,7 @@ pub view Board() {
 
 view Row(connection: Connection) {
   live is_open = connection.opens == game.tick
+  live is_aimed = game.aim == connection.deck
   live is_marked = game.courier.mark == connection.deck
 
   task keep_mark_in_view {
@@ -39,11 +40,18 @@ view Row(connection: Connection) {
     Window.scroll_into_view("connection-{connection.deck}")
   }
 
+  // The row has moved to the front by the time that it's wanted for a step.
+  task bring_step_into_view {
+    run while @is_aimed and board.is_awaited(game.courier, connection.deck)
+
+    Window.scroll_into_view("connection-{connection.deck}")
+  }
+
   <li id="connection-{connection.deck}">
     <button
       class="plain connection"
       class.open={@is_open}
-      class.aimed={game.aim == connection.deck}
+      class.aimed={@is_aimed}
       aria-pressed={@is_marked}
       on.click={game.press_row(connection.deck)}
       on.pointerenter={if not event.touch { @hovered = connection.deck }}
@@ -51,6 +59,7 @@ view Row(connection: Connection) {
       <Swatch deck={connection.deck}/>
       <b>{fleet.name_of(connection.deck)}</b>
       <small class="passes">{good_for(connection)}</small>
+      if @is_aimed and game.can_step_by_row { <span class="step-label">"Step"</span> }
       <span class="when">
         if @is_open {
           "{connection.closes - game.tick} left"

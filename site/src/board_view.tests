@@ -179,7 +179,8 @@ test "a click, a tap or Enter on the outlined deck's row steps there, and the ga
   player = if way == "tap" { start_round_on_phone() } else { start_round() }
   tab = player.tab
   player.pause_at(tick)
-  expect player.board()[0] == "Robin {28 - tick} left"
+  expect player.board()[0] == "Robin {28 - tick} left" and player.step_rows() == ["Robin"]
+  expect tab.texts(css(".step-label")) == ["Step"]
   match way {
     "click" => tab.click(row_of("Robin"))
     "tap" => tab.tap(row_of("Robin"))
@@ -202,7 +203,7 @@ test "a row steps with the clock running, and the clock runs on" {
 test "the row of a deck that's still to come marks and unmarks it" {
   player = start_round()
   player.pause_at(12)
-  expect player.board()[0] == "Robin in 1"
+  expect player.board()[0] == "Robin in 1" and player.step_rows().is_empty()
   player.tab.click(row_of("Robin"))
   expect player.marked() == ["Robin"]
   wait(1s)
@@ -223,6 +224,7 @@ test "the row of a ship that has just arrived marks it, and later steps" {
   player = start_round()
   player.wait_until(13)
   wait(100ms)
+  expect player.step_rows().is_empty()
   player.tab.click(row_of("Robin"))
   expect player.marked() == ["Robin"] and player.deck() == "Post Office"
   player.pause_at(13)
@@ -233,8 +235,10 @@ test "the row of a ship that has just arrived marks it, and later steps" {
 test "the row of a ship that's alongside but not outlined gives it the outline, and then steps" {
   player = start_round()
   player.pause_at(17)
+  expect player.step_rows() == ["Robin"]
   player.tab.click(row_of("Peony"))
-  expect player.place() == ("Post Office", 17) and player.offer() == "Step to Peony"
+  expect player.place() == ("Post Office", 17) and player.step_rows() == ["Peony"]
+  expect player.offer() == "Step to Peony"
   player.tab.click(row_of("Peony"))
   expect player.place() == ("Peony", 18)
 }
@@ -278,9 +282,11 @@ test "just after a step, the outlined deck's row neither steps nor marks" {
   player.pause_at(13)
   player.tab.press("space")
   wait(200ms)
+  expect player.step_rows().is_empty()
   player.tab.click(row_of("Peony"))
   expect player.place() == ("Robin", 14) and player.marked().is_empty()
   wait(200ms)
+  expect player.step_rows() == ["Peony"]
   player.tab.click(row_of("Peony"))
   expect player.place() == ("Peony", 15)
 }
@@ -320,4 +326,28 @@ test "the down arrow only marks a ship that's alongside" {
   player.pause_at(13)
   player.tab.press("down")
   expect player.marked() == ["Robin"] and player.place() == ("Post Office", 13)
+}
+
+test "on a phone, a marked row that says Step is in view and whole, with the longest words" {
+  set_time_limit(240s)
+  (way, name) = each((0, "Peony"), (1, "Observatory"), (2, "Clock Tower"))
+  player = start_round_on_phone()
+  tab = player.tab
+  ways: List<List<Str>> = [[], ["Peony", "Canary"], ["Robin", "Marigold"]]
+  player.ride(ways[way])
+  while tab.count(row_of(name)) == 0 { player.skip() }
+  tab.tap(row_of(name))
+  while player.offer() != "Step to {name}" { player.skip() }
+  wait(1s)
+  expect player.step_rows() == [name]
+
+  row = tab.bounding_box(css(".aimed"))
+  expect row.x >= 0.0 and row.x + row.width <= 390.0 and row.height == 56.0
+  expect not tab.overflows_horizontally(css(".aimed, .aimed > *"))
+  [title, step, ticks] = tab.bounding_boxes(css(".aimed :is(b, .step-label, .when)")) else {
+    panic("the row lacks a part")
+  }
+
+  expect title.height < 20.0 and title.x + title.width <= step.x
+  expect step.x + step.width <= ticks.x and (step.y - ticks.y).abs() < 3.0
 }

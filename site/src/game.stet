@@ -31,6 +31,7 @@ pub live is_menu_open = @current.is_menu_open
 pub live is_planning = @current.is_planning
 pub live is_skipping = @current.is_skipping()
 pub live aim = @current.aim()
+pub live can_step_by_row = @aim is some(deck) and @current.row_press(deck) == :step
 
 pub live tick = @courier.journey.tick()
 pub live is_delivered = @courier.journey.is_complete()

@@ -1,7 +1,7 @@
 // The claims stop at round.stet. These try the page's wiring to it.
 import random
 import test_tabs { css, wait }
-import ./player { Player, glasshouse, open_city, pixel_of, start_round, white }
+import ./player { Player, decks_named, glasshouse, open_city, pixel_of, start_round, white }
 import ./point { Point }
 
 with test_tabs
@@ -46,6 +46,30 @@ test "whatever came before, the courier moves only by a press, and to the deck t
   }
 
   expect steps >= 5 and stopped_skips >= 3
+}
+
+test "whatever came before, a press on a row steps just if it says Step, and else costs no tick" {
+  set_time_limit(180s)
+  var rng = random.new(7), steps = 0, refusals = 0
+  player = start_round()
+  player.wait_until(12)
+  for _ in 0..60 {
+    make(player, moves[rng.below(moves.size)])
+    wait(100ms * rng.below(4))
+    name = player.tab.texts(css(".connection b"))[rng.below(2)]
+    (before, offer, says_step) = (player.place(), player.offer(), player.step_rows().has(name))
+    is_alongside = player.tab.texts(css(".connection.open b")).has(name)
+    player.tab.press_in(css("#connection-{decks_named([name])[0]} button"), "enter")
+    if says_step {
+      expect offer == "Step to {name}" and player.place() == (name, before.1 + 1)
+      steps += 1
+    } else {
+      expect player.place() == before
+      if is_alongside { refusals += 1 }
+    }
+  }
+
+  expect steps >= 3 and refusals >= 3
 }
 
 test "a press that comes just after a change of city takes no step in either" {

@@ -22,11 +22,12 @@ view Menu() {
       </li>
       <li>
         "A ship or a tower is in reach while its middle is inside the circle around you. "
-        "A step goes to the one that's outlined in white, and takes a tick."
+        "A step goes to the one that's outlined in white, and takes a tick. "
+        "Its row in the list says “Step”, and a press on that steps there too."
       </li>
       <li>
         "Mark a ship, on the map or in the list, to see its loop. "
-        "It gets the outline when it arrives, and Skip runs the clock on to it."
+        "It gets the outline once it's in reach, and Skip runs the clock on to it."
       </li>
       <li>"Pausing costs nothing. Skip and step while paused to play in turns."</li>
       <li>

@@ -15,6 +15,12 @@ test "the clock and the keys rest while the menu is open" {
   expect player.tab.texts(css(".board h2")) == ["At the Post Office"]
 }
 
+test "the help tells of stepping from the list" {
+  tab = start_round().tab
+  tab.press("?")
+  expect tab.has_text(css(".menu"), "Its row in the list says “Step”, and a press on that steps")
+}
+
 test "starting over forgets the journey, the mark, the skip and the pause" {
   player = start_round()
   player.ride(["Peony"])

@@ -70,6 +70,9 @@ pub fn Player.deck(self) -> Text {
 
 pub fn Player.marked(self) -> List<Text> { @tab.texts(css(".connection[aria-pressed=true] b")) }
 
+// The decks whose rows say Step.
+pub fn Player.step_rows(self) -> List<Text> { @tab.texts(css(".connection:has(.step-label) b")) }
+
 pub fn Player.place(self) -> (Text, Int) { (@deck(), @tick()) }
 
 pub fn Player.wait_until(self, tick: Int) { expect becomes_true(60s, () => @tick() == tick) }
