@@ -2,6 +2,7 @@
 import ./board { Connection }
 import ./fleet
 import ./game
+import ./round { DeckPress }
 import ./sky { Deck }
 
 // The deck whose row the pointer is on.
@@ -30,6 +31,8 @@ pub view Board() {
 }
 
 view Row(connection: Connection) {
+  // What the pointer's latest press meant as it went down.
+  var begun: DeckPress? = none
   live is_open = connection.opens == game.tick
   live is_aimed = game.aim == connection.deck
   live is_marked = game.courier.mark == connection.deck
@@ -47,13 +50,19 @@ view Row(connection: Connection) {
     Window.scroll_into_view("connection-{connection.deck}")
   }
 
+  fn press(click: PointerEvent) {
+    is_by_key = click.click_count == 0
+    game.press_row(connection.deck, if is_by_key { none } else { @begun.take() })
+  }
+
   <li id="connection-{connection.deck}">
     <button
       class="plain connection"
       class.open={@is_open}
       class.aimed={@is_aimed}
       aria-pressed={@is_marked}
-      on.click={game.press_row(connection.deck)}
+      on.pointerdown={@begun = game.begin_row_press(connection.deck)}
+      on.click={press(event)}
       on.pointerenter={if not event.touch { @hovered = connection.deck }}
     >
       <Swatch deck={connection.deck}/>

@@ -1,4 +1,4 @@
-import test_tabs { css, wait }
+import test_tabs { becomes_true, css, wait }
 import ./player {
   lazy_way, peony, pixel_of, robin, row_of, start_paused, start_round, start_round_on_phone,
 }
@@ -350,4 +350,48 @@ test "on a phone, a marked row that says Step is in view and whole, with the lon
 
   expect title.height < 20.0 and title.x + title.width <= step.x
   expect step.x + step.width <= ticks.x and (step.y - ticks.y).abs() < 3.0
+}
+
+test "a click or a tap that began before its ship arrived only marks or unmarks it" {
+  set_time_limit(120s)
+  (is_phone, was_marked) = each((false, false), (false, true), (true, true))
+  player = if is_phone { start_round_on_phone() } else { start_round() }
+  tab = player.tab
+  if was_marked { tab.press("down") }
+  player.wait_until(12)
+  if is_phone {
+    tab.finger_down(row_of("Robin"), 5.0, 5.0)
+  } else {
+    tab.hover(row_of("Robin"))
+    tab.pointer_down()
+  }
+
+  expect becomes_true(2s, () => player.step_rows() == ["Robin"])
+  if is_phone { tab.finger_up() } else { tab.pointer_up() }
+  expect player.deck() == "Post Office" and player.marked().is_empty() == was_marked
+}
+
+test "a click that began on Step takes none if the outline has moved by its end" {
+  player = start_round()
+  tab = player.tab
+  player.pause_at(17)
+  tab.hover(row_of("Robin"))
+  tab.pointer_down()
+  for _ in 0..2 { tab.press("down") }
+  expect player.step_rows() == ["Peony"]
+  tab.pointer_up()
+  expect player.place() == ("Post Office", 17) and player.step_rows() == ["Robin"]
+}
+
+test "a press that slid off a row has no say in a later Enter" {
+  player = start_paused()
+  tab = player.tab
+  tab.hover(row_of("Robin"))
+  tab.pointer_down()
+  tab.point_at(css("h1"), 5.0, 5.0)
+  tab.pointer_up()
+  player.skip()
+  wait(1s)
+  tab.press_in(css("#connection-10 button"), "enter")
+  expect player.place() == ("Robin", 14)
 }

@@ -183,7 +183,9 @@ pub fn press_map(pressed: Deck?) {
   carry_out(@current.map_press(pressed))
 }
 
-pub fn press_row(deck: Deck) { carry_out(@current.row_press(deck)) }
+pub fn begin_row_press(deck: Deck) -> DeckPress { @current.row_press(deck) }
+
+pub fn press_row(deck: Deck, begun: DeckPress?) { carry_out(@current.row_press(deck, begun)) }
 
 fn carry_out(press: DeckPress) {
   match press {

@@ -255,15 +255,17 @@ pub fn Round.map_press(self, pressed: Deck?) -> DeckPress {
 
 // A row stands for its deck on the map. So if that's alongside while another has the highlight, a
 // press only marks it, since a step's destination is always highlighted beforehand.
-pub fn Round.row_press(self, deck: Deck) -> DeckPress {
+// A row acts when the pointer comes up, and `begun` is what the press meant when it went down.
+pub fn Round.row_press(self, deck: Deck, begun: DeckPress? = none) -> DeckPress {
   spec is_alongside = @courier.journey.sky.can_step(@courier.journey.deck(), deck, @tick())
-  claim result == @map_press(deck)
-  claim if result == :step { is_alongside and @aim() == deck }
-  claim if not is_alongside and deck != @courier.journey.deck() {
+  spec is_fresh = begun is none or begun == :step
+  claim if is_fresh { result == @map_press(deck) } else { result == begun }
+  claim if result == :step { is_alongside and @aim() == deck and @pacer.is_steady() }
+  claim if is_fresh and not is_alongside and deck != @courier.journey.deck() {
     result == :set_mark(if @courier.mark == deck { none } else { some(deck) })
   }
 
-  @map_press(deck)
+  if begun is some(meant) and meant != :step { meant } else { @map_press(deck) }
 }
 
 // The press of Space, the big button, or the highlighted deck or its row. Returns whether it took a
