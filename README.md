@@ -19,6 +19,9 @@ It's written in Stet, whose pages are experimental. It has been tried only in Ch
   ticket "Step from the list" says that any row that's alongside steps. But the brief and rule 3 say
   that a step's destination is highlighted beforehand, and that rule is kept. So such a press marks
   the deck, which outlines it, and its row then says "Step" and steps at the next press.
+- Should the rows that are alongside keep the order in which they came? They're in the fleet's order,
+  so with the clock running a deck that arrives can change places with the row that says "Step", and
+  a press that was aimed at the newcomer can land on that. The map's guards don't cover this.
 
 ## How to play
 
@@ -65,6 +68,7 @@ The brief left these open.
 - A click or a tap on a row steps only if the row said "Step" both when it went down and when it came
   up. One that began before the deck arrived marks or unmarks it, however long it's held. For half a
   second, the rest of a double click or tap is dropped if another row has come under the pointer.
+- When the marked deck or a tower that's due a parcel gets the outline, the list scrolls to its row.
 - The clock slows while something is in reach. During a skip nothing is highlighted, and Space or
   the big button only stops the skip. Marking stops it too. During any skip the pause button says
   Pause, and it and P stop the skip and leave the game paused. They still mean Pause for 0.3 seconds
@@ -151,6 +155,11 @@ These hold for every timetable.
   it marks that deck instead just when it's unmarked, and was the last that the clock outlined from
   nowhere while unmarked, under 0.3 seconds of frames ago. In the frame that gives an unmarked deck
   the outline, a press on it never steps (round.stet).
+- A press on a row does just what one on its deck on the map would, unless it meant something other
+  than a step when the pointer went down, and then it does that. It's a step only if that deck is in
+  reach and highlighted, and presses aren't being ignored. If the deck is still to come, it marks or
+  unmarks it, and marking never takes a step or costs a tick (round.stet). That a row's step is
+  passed on as the same press as Space's is only tested.
 - P during a skip stops it and leaves the game paused, and P pauses for 0.3 seconds of frames after
   a skip ends by itself. Within a round, nothing ends a pause but P at any other time, with the
   planner closed (round.stet).
@@ -219,7 +228,10 @@ on to it, saves it, and replaces it for a fresh start or another city. "Highligh
 ## What's only tested
 
 - That game.stet and the views pass things on rightly. One page test makes 120 random moves, and
-  checks that each step goes to the deck that the button offered.
+  checks that each step goes to the deck that the button offered. Another presses rows between 60
+  random moves, and checks that just those that say "Step" do.
+- That a click, a tap or Enter on a row steps, that such a step delivers, crosses off and is saved,
+  that a held press remembers how it began, and how "Step" fits a phone. Those are tried in city 1.
 - All that's drawn or listed, including that a ship is drawn at its timetable's spot and that the
   outline is on the deck that the rules chose. Page tests read back pixels, figures and lists.
   While the clock runs, ships are drawn between ticks, so one in reach can be just off the circle.
