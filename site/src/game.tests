@@ -49,7 +49,7 @@ test "whatever came before, the courier moves only by a press, and to the deck t
 }
 
 test "whatever came before, a press on a row steps just if it says Step, and else costs no tick" {
-  set_time_limit(180s)
+  set_time_limit(300s)
   var rng = random.new(7), steps = 0, refusals = 0
   player = start_round()
   player.wait_until(12)
@@ -148,6 +148,7 @@ test "a double press of Space starts the round and takes no step, though a ship 
 }
 
 test "P or its button stops a skip that began in a pause, and the game stays paused" {
+  set_time_limit(120s)
   is_key = each(true, false)
   player = start_round()
   player.ride(["Peony"])

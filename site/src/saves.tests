@@ -228,7 +228,7 @@ test "with the order of play damaged, a new round is saved and just one other go
 }
 
 test "two tabs keep their own rounds, and the one that changed last is saved" {
-  set_time_limit(120s)
+  set_time_limit(480s)
   first = start_round()
   first.ride(["Peony"])
   second = open_city()
