@@ -126,7 +126,13 @@ In these rules, having a plan counts as having a step.
 
 ## What's proved
 
-These hold for every timetable.
+These hold for every timetable, with three limits.
+
+- They're about the rules, and not the page around them. Which deck or row a pointer is on, what a
+  held press meant when it went down, passing each press on, drawing, and when a round is saved are
+  only tested. REVIEWS.md has a tap that lands on the wrong row.
+- They say what happens as ticks pass. That the clock, or a skip, keeps running is only tested.
+- Seconds are counted in frames, so they don't pass in a hidden tab.
 
 **The sky**
 
@@ -139,30 +145,31 @@ These hold for every timetable.
 
 **The highlight and the press**
 
-- Until the round is over, the rules choose a deck to highlight exactly when one is in reach. It's
-  the marked one if that's in reach, and otherwise a tower that's due a parcel if one is. The deck
-  that you've just left comes last, and the highlight leaves a deck that's in reach only for one of
+- During play, outside a skip or the planner, a deck is highlighted exactly when one is in reach.
+  It's the marked one if that's in reach, and otherwise a tower that's due a parcel if one is. The
+  deck that you've just left comes last. The highlight leaves a deck that's in reach only for one of
   those three reasons (courier.stet).
 - Whatever the order of frames, marks, skips, pauses and menus, the courier changes decks only by a
-  press, and then goes to the deck that was highlighted. A press does step if one is highlighted,
-  unless presses are being ignored, the menu is open or the round hasn't begun. A round keeps to
-  one city, so a change of city is a new round (round.stet).
-- Presses are ignored for 0.3 seconds of frames after one that steps, stops a skip or starts the
-  round, and for 0.15 after the end of a skip or a jump of the highlight. The player's own marks and
-  pauses don't count. No tick ends in that time, or while the menu is open, or in a pause except by
-  a step or a skip. A frame ends at most one tick (pacer.stet, round.stet).
-- A press on the map steps only if it's on the highlighted deck. Unless presses are being ignored,
-  it marks that deck instead just when it's unmarked, and was the last that the clock outlined from
-  nowhere while unmarked, under 0.3 seconds of frames ago. In the frame that gives an unmarked deck
-  the outline, a press on it never steps (round.stet).
-- A press on a row does just what one on its deck on the map would, unless it meant something other
-  than a step when the pointer went down, and then it does that. It's a step only if that deck is in
-  reach and highlighted, and presses aren't being ignored. If the deck is still to come, it marks or
-  unmarks it, and marking never takes a step or costs a tick (round.stet). That a row's step is
-  passed on as the same press as Space's is only tested.
-- P during a skip stops it and leaves the game paused, and P pauses for 0.3 seconds of frames after
-  a skip ends by itself. Within a round, nothing ends a pause but P at any other time, with the
-  planner closed (round.stet).
+  press, and then goes to the deck that's highlighted as the press takes effect. For the big button
+  and a row, that's when the pointer comes up. Space and the big button do step if a deck is
+  highlighted, unless presses are being ignored, the menu is open or the round hasn't begun. A round
+  keeps to one city (round.stet).
+- Presses are ignored for 0.3 seconds after a step, the start of the round, or a skip that Space or
+  the big button stops. They're ignored for 0.15 after a skip ends, or the highlight jumps, by
+  itself. That covers only steps, and presses on the highlighted deck. A press elsewhere can still
+  change or clear the mark. Marking or pausing starts no such wait, even if it stops a skip
+  (pacer.stet, round.stet).
+- No tick ends while presses are ignored or the menu is open, or in a pause except by a step or a
+  skip. A frame ends at most one tick (round.stet).
+- A press on the map steps only if it's on the highlighted deck. For 0.3 seconds after the clock
+  outlines an unmarked deck when none was outlined, a press on that deck marks it instead. Otherwise,
+  or once it's marked, the press steps, unless presses are being ignored (round.stet).
+- A press on a row does what one on its deck on the map would. But if it didn't mean a step when the
+  pointer went down on that row, it does what it meant then. It steps only if that deck is in reach
+  and highlighted, and presses aren't being ignored. The row of a deck that's still to come marks or
+  unmarks it, and marking never takes a step or costs a tick (round.stet).
+- P during a skip, or within 0.3 seconds after one ends by itself, leaves the game paused with no
+  skip. Only P ends a pause, and never while the planner is open (round.stet).
 - A mark stays until the player changes it, steps to that deck or the plan's first, changes the plan
   or closes the planner (courier.stet, round.stet).
 
@@ -173,7 +180,8 @@ These hold for every timetable.
   tick, or if the marked deck isn't on its way, at any earlier arrival (board.stet, round.stet).
 - Each row of the list is its deck's next connection, and the rows are in order. The list has every
   deck that's in reach, and any marked deck or due tower that's coming. The list and the skip look
-  480 ticks ahead (board.stet).
+  480 ticks ahead (board.stet). A deck stays in reach for all the ticks that its row has left. That
+  it's gone just after them is only tested.
 - A row names just the addresses still to be served that its ship passes, in the order that a
   courier who boards it at the first chance gets to them (board.stet).
 
@@ -183,18 +191,16 @@ These hold for every timetable.
   none, there's none by its deadline (search.stet). Every city carries such a journey, of 150 to 320
   ticks (city.stet), and no finished round in it comes out ahead of that one (verdict.stet).
 - With the clock running and frames of any length, a player who marks and presses between frames
-  can keep to that journey at every tick (perfect_play.stet). That the clock does run on to its end
-  is only tested.
+  can keep to that journey at every tick (perfect_play.stet).
 - The legs that a journey is split into cover each of its ticks once, on the right deck (legs.stet).
 
 **Plans**
 
 - Each entry's tick is that of its first chance after the one before, and the ticks stop just at an
   entry with no chance in 480 (plans.stet).
-- A plan tells the truth. A player who closes the planner, and presses whenever the next entry is
-  outlined, arrives at exactly the ticks that it had, whatever the frames, pauses and skips between.
-  No entry's tick comes without that arrival (planned_play.stet). That the clock does run on to the
-  last is only tested.
+- A plan tells the truth. A player who closes the planner, marks nothing else, and steps to each
+  entry in the first tick that it's outlined, arrives at exactly the plan's ticks. That holds
+  whatever the frames, pauses and skips between (planned_play.stet).
 - Planning never takes a step, costs a tick or delivers a parcel. While the planner is open the game
   is paused, with no skip and nothing highlighted. Closing it marks the first entry, and presses are
   then ignored for 0.3 seconds (round.stet).
@@ -211,13 +217,13 @@ These hold for every timetable.
 
 **Saved rounds**
 
-- A round that has a step or a plan, and no mark or one on a deck of its city, can be written as JSON
-  and read back with the same journey, count of steps, mark, highlight, race and plan, and the same
-  tick to measure the plan's delay from (saved_round.stet).
-- A saved round is refused exactly when its journey breaks the timetable or goes on after the last
-  delivery, it has neither a step nor a plan, or its mark is on no deck. One that's accepted has just
-  the saved ticks, and no plan if that named an unknown deck. All that's proved above holds of it
-  (saved_round.stet).
+- A round with a step or a plan is read back from its saved text with the same journey, count of
+  steps, mark, highlight, race and plan, and the same tick to measure the plan's delay from. That
+  assumes that any mark is on a deck of its city (saved_round.stet).
+- A save whose text can be read is refused exactly when its journey breaks the timetable or goes on
+  after the last delivery, it has neither a step nor a plan, or its mark is on no deck. One that's
+  accepted has just the saved ticks, and no plan if that named an unknown deck. All that's proved
+  above holds of it (saved_round.stet).
 - It comes back paused, with no skip, menu or planner, and with presses ignored for 0.3 seconds. It's
   at its results exactly when all three parcels are delivered (round.stet).
 
