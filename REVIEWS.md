@@ -65,3 +65,62 @@ screen. I didn't try a real phone or another browser. All the cases below are in
   Escape with the help over the planner.
 - Damaged saves, odd city numbers, full storage at the last step, and a round of 50,000 ticks.
 - Play and the planner at 390 by 800, and the planner at 667 by 320 and 700 by 600, by eye.
+
+## 2027-01-09, a second review, of 7f74764
+
+The code is as it was for the review above, so its two bugs are still open. I looked where it didn't:
+the help, the results, best times, history and other window sizes. I drove the built site in
+Chromium, with a mouse, keys and an emulated touch screen, and not on a real phone. The cases below
+are in city 1.
+
+### Bug
+
+**A double click on the help's Close button can take a step, and otherwise clears the mark.**
+
+- Input: in a window of 1920 by 1080, start the round and pause. Mark Peony, skip to it and step.
+  Mark Garnet, skip to it and step. The courier is aboard Garnet at tick 44, with Peony outlined.
+  Open the help, and click the middle of Close twice, 0.15 seconds apart.
+- Right answer: the help closes, and the courier is still aboard Garnet at tick 44. The player
+  pressed only Close, and the help covered the outline when the double click began. A double click
+  on the planner's Done takes no step, and nor does a double tap on Close where that covers a button.
+- What it did: the courier is aboard Peony at tick 45, which is saved and can't be undone. Gaps of
+  0.1 and 0.25 seconds did the same. At 2560 by 1300, aboard Peony at tick 43, it boards Garnet.
+- A step needs the outlined deck to be under Close, but losing the mark doesn't. Aboard Peony at tick
+  43 with the Opera marked, a double press on Close left nothing marked at all six desktop sizes that
+  I tried, from 1280 by 800 up, and by touch at 412 by 915 and on three tablets. One click keeps it.
+
+### For the owner to decide
+
+- **Should a forgotten tab save over a later round, with no press at all?** Aboard Peony at tick 18,
+  hide the window with its clock running. Open the city in a second window, board Jay at tick 58, and
+  close that. Show the first for a second, and reload. The round is aboard Peony at tick 21, the
+  later one is gone, and neither window asked. README.md does say that the last to change is saved.
+- **Should closing the help by a key ignore presses for a moment, as closing the planner does?**
+  Aboard Peony at tick 43, open it with ?, tab to Close, and press Enter or Space twice, 0.15 seconds
+  apart. The second press boards Garnet.
+- **Should a pinch on the map count as a press?** The page can be zoomed that way, and a phone's
+  ships are small. Aboard Peony at tick 43, a pinch that begins with one finger on Garnet's outline
+  zooms in and also boards Garnet.
+- **Should the map keep one way up on a short phone?** At 390 by 664 it's on its side in the planner
+  and in play with no plan, but not in play with a plan. So closing the planner flips the whole city.
+- **Should a mouse wheel scroll the list in a tall desktop window?** At 960 by 1050 the list runs
+  sideways, with no scroll bar, and a plain turn of the wheel doesn't move it. Aboard Peony at tick
+  43, four of its nine rows don't fit.
+- **Should one damaged best time cost the others?** With one entry spoiled by hand, the next finish
+  left only its own time. The old text is set aside in storage, but the page says nothing.
+
+### What held
+
+- The results: the replay by its button, slider, keys and legs, Back to it from a replay that was
+  playing, and double clicks on Try again, Race the earliest and New city.
+- Best times set in another tab while the page was kept alive for Back. Two tabs that were made to
+  finish at the same instant did lose one of their times, but a player couldn't do that.
+- Going Back between two unfinished rounds gave the same text and pixels as loading them afresh.
+- The site in a subfolder, with its copied link, and play with storage blocked altogether.
+- Keys in the help and in Start over's question, P with Caps Lock or a Russian layout, and double
+  clicks on Remove and Clear.
+- A plan of 300 entries ran at 48 frames a second. Each of 150 cities opened within a quarter second.
+- About 1,500 random presses, resizes and moves through the history raised no error. The 12 reloads
+  among them each gave back the same round.
+- Each screen at 320 by 568, 390 by 664 and 568 by 280, by eye. At the last, with a plan, the list
+  has room for less than one row.
