@@ -1,6 +1,7 @@
 import test_tabs { becomes_true, css, wait }
 import ./player {
-  lazy_way, peony, pixel_of, robin, row_of, start_paused, start_round, start_round_on_phone,
+  lazy_way, open_city, peony, pixel_of, robin, row_of, start_paused, start_round,
+  start_round_on_phone,
 }
 import ./point { Point }
 
@@ -394,4 +395,20 @@ test "a press that slid off a row has no say in a later Enter" {
   wait(1s)
   tab.press_in(css("#connection-10 button"), "enter")
   expect player.place() == ("Robin", 14)
+}
+
+test "a ship that arrives stays under the pointer, after the one that was there before it" {
+  player = open_city(address: "/?city=10")
+  tab = player.tab
+  tab.click("Start the round")
+  player.wait_until(18)
+  expect player.board()[..2] == ["Amethyst 12 left", "Canary in 1"]
+  expect player.step_rows() == ["Amethyst"]
+  tab.hover(row_of("Canary"))
+  player.wait_until(19)
+  wait(100ms)
+  expect player.board()[..2] == ["Amethyst 11 left", "Canary 16 left"]
+  tab.pointer_down()
+  tab.pointer_up()
+  expect player.marked() == ["Canary"] and player.place() == ("Post Office", 19)
 }
