@@ -66,6 +66,23 @@ pub fn connections(courier: Courier) -> List<Connection> {
   shown
 }
 
+// A row that's alongside is never overtaken. Whatever is ahead of it after a mark, a tick or a step
+// was ahead of it before.
+pub proof fn no_row_overtakes_one_alongside(before: Courier, after: Courier, was: Size, now: Size) {
+  spec (earlier, later) = (connections(before), connections(after))
+
+  require after.journey.sky == before.journey.sky
+  require after.journey.decks == before.journey.decks
+    or after.journey.decks == before.journey.decks + [after.journey.deck()]
+  require was < earlier.size and earlier[was].opens == before.journey.tick()
+  require now < later.size and later[now].opens == after.journey.tick()
+  require later[now].deck == earlier[was].deck
+
+  claim every ahead in 0..now {
+    any row in 0..was { earlier[row].deck == later[ahead].deck }
+  }
+}
+
 fn next_for(courier: Courier, deck: Deck) -> Connection? {
   journey = courier.journey
   next_connection(journey.sky, journey.deck(), deck, journey.tick())
