@@ -13,16 +13,6 @@ It's written in Stet, whose pages are experimental. It has been tried only in Ch
     stet test --scripts  # also drives the built site in Chromium, from test/
     stet release         # writes the site to site/dist
 
-## Open questions
-
-- Should one press on the row of a deck that's alongside, but isn't the outlined one, step there? The
-  ticket "Step from the list" says that any row that's alongside steps. But the brief and rule 3 say
-  that a step's destination is highlighted beforehand, and that rule is kept. So such a press marks
-  the deck, which outlines it, and its row then says "Step" and steps at the next press.
-- Should the rows that are alongside keep the order in which they came? They're in the fleet's order,
-  so with the clock running a deck that arrives can change places with the row that says "Step", and
-  a press that was aimed at the newcomer can land on that. The map's guards don't cover this.
-
 ## How to play
 
 Stand on each of the three towers with a gold pin, in any order, in as few ticks as you can.
@@ -68,6 +58,8 @@ The brief left these open.
 - A click or a tap on a row steps only if the row said "Step" both when it went down and when it came
   up. One that began before the deck arrived marks or unmarks it, however long it's held. For half a
   second, the rest of a double click or tap is dropped if another row has come under the pointer.
+- Rows that are alongside keep the order in which they came, even across a step, and a newcomer goes
+  after them, marked or not. Decks that come in the same tick are in the fleet's order.
 - When the marked deck or a tower that's due a parcel gets the outline, the list scrolls to its row.
 - The clock slows while something is in reach. During a skip nothing is highlighted, and Space or
   the big button only stops the skip. Marking stops it too. During any skip the pause button says

@@ -29,11 +29,13 @@ pub fn next_connection(sky: Sky, from: Deck, to: Deck, now: Tick) -> Connection?
   none
 }
 
-// The first few connections in order, and after those any to the marked deck or to an address.
+// The first few connections in the order that they come, and after those any to the marked deck or
+// to an address.
 // Whatever is in reach now is listed however large the crowd, or the player couldn't choose it.
 pub fn connections(courier: Courier) -> List<Connection> {
   claim every row in result { next_for(courier, row.deck) == row }
   claim every row in 1..result.size { result[row - 1].opens <= result[row].opens }
+  claim are_in_turn(courier.journey, result)
   claim every deck in 0..courier.journey.sky.tracks.size {
     if next_for(courier, deck) is some(next) and must_be_listed(courier, next) { result.has(next) }
   }
@@ -41,7 +43,8 @@ pub fn connections(courier: Courier) -> List<Connection> {
   journey = courier.journey
   var all = List<Connection>()
   for deck in 0..journey.sky.tracks.size {
-    invariant every row in all { next_for(courier, row.deck) == row }
+    invariant every row in all { next_for(courier, row.deck) == row and row.deck < deck }
+    invariant has_no_deck_twice(all)
     invariant every done in 0..deck {
       if next_for(courier, done) is some(next) { all.has(next) }
     }
@@ -49,9 +52,16 @@ pub fn connections(courier: Courier) -> List<Connection> {
     all.push(next_for(courier, deck) else continue)
   }
 
-  all.sort_by(connection => connection.opens)
+  all.sort_by(connection => turn_of(journey, connection))
+  prove has_no_deck_twice(all)
+  prove are_in_turn(journey, all)
   var shown = List<Connection>()
   for at, connection in all {
+    invariant are_in_turn(journey, shown)
+    invariant every row in shown {
+      every next in at..all.size { turn_of(journey, row) < turn_of(journey, all[next]) }
+    }
+
     invariant every row in shown { next_for(courier, row.deck) == row }
     invariant every row in all[..at] {
       if must_be_listed(courier, row) { shown.has(row) }
@@ -64,6 +74,41 @@ pub fn connections(courier: Courier) -> List<Connection> {
   }
 
   shown
+}
+
+// Rows go by the tick at which each deck came alongside, or will, and then by the fleet's order.
+fn turn_of(journey: Journey, connection: Connection) -> (Tick, Deck) {
+  is_open = connection.opens == journey.tick()
+  (if is_open { came_at(journey, connection.deck) } else { connection.opens }, connection.deck)
+}
+
+spec fn are_in_turn(journey: Journey, rows: [Connection]) -> Bool {
+  every later in 0..rows.size {
+    every earlier in 0..later {
+      turn_of(journey, rows[earlier]) < turn_of(journey, rows[later])
+    }
+  }
+}
+
+spec fn has_no_deck_twice(rows: [Connection]) -> Bool {
+  every later in 0..rows.size {
+    every earlier in 0..later { rows[earlier].deck != rows[later].deck }
+  }
+}
+
+// The tick since which a deck that's alongside has been in the courier's reach, across any steps.
+fn came_at(journey: Journey, deck: Deck) -> Tick {
+  claim result <= journey.tick()
+  claim every tick in result..journey.tick() { was_in_reach(journey, deck, tick) }
+  claim result == 0 or not was_in_reach(journey, deck, result - 1)
+
+  var first = journey.tick()
+  while first > 0 and was_in_reach(journey, deck, first - 1) { first -= 1 }
+  first
+}
+
+fn was_in_reach(journey: Journey, deck: Deck, tick: Tick) -> Bool {
+  journey.sky.can_step(journey.decks[tick], deck, tick)
 }
 
 // A row that's alongside is never overtaken. Whatever is ahead of it after a mark, a tick or a step
@@ -80,6 +125,20 @@ pub proof fn no_row_overtakes_one_alongside(before: Courier, after: Courier, was
 
   claim every ahead in 0..now {
     any row in 0..was { earlier[row].deck == later[ahead].deck }
+  }
+
+  prove came_at(after.journey, later[now].deck) == came_at(before.journey, later[now].deck)
+  prove every ahead in 0..now {
+    any row in 0..was { earlier[row].deck == later[ahead].deck }
+  } by {
+    spec deck = later[ahead].deck
+    prove later[ahead].opens == after.journey.tick()
+    prove came_at(after.journey, deck) <= before.journey.tick()
+    prove before.journey.sky.can_step(before.journey.deck(), deck, before.journey.tick())
+    prove came_at(after.journey, deck) == came_at(before.journey, deck)
+    prove next_for(before, deck) is some(next)
+      and next.opens == before.journey.tick()
+      and earlier.has(next)
   }
 }
 

@@ -44,7 +44,8 @@ test "every deck of a crowd is listed, so that any of them can be marked" {
   courier = standing_on(7, city: 360, tick: 120)
   crowd = courier.journey.sky.alongside(7, 120)
   expect crowd.size == 8
-  expect connections(courier)[..8].map(connection => connection.deck) == crowd
+  listed = connections(courier)[..8].map(connection => connection.deck)
+  expect listed.sorted() == crowd and listed == [30, 42, 35, 15, 25, 9, 27, 20]
 }
 
 test "the board looks further ahead than any lap" {
