@@ -1,6 +1,6 @@
 import test_tabs { becomes_true, css, wait }
 import ./player {
-  lazy_way, open_city, peony, pixel_of, robin, row_of, start_paused, start_round,
+  lazy_way, open_city, open_on_phone, peony, pixel_of, robin, row_of, start_paused, start_round,
   start_round_on_phone,
 }
 import ./point { Point }
@@ -411,4 +411,36 @@ test "a ship that arrives stays under the pointer, after the one that was there 
   tab.pointer_down()
   tab.pointer_up()
   expect player.marked() == ["Canary"] and player.place() == ("Post Office", 19)
+}
+
+test "a tap on Step doesn't board the marked ship that arrives before the finger lifts" {
+  player = open_on_phone()
+  player.resume_aboard(robin, from: 14, until: 85)
+  player.mark("Marigold")
+  player.tab.press("p")
+  player.wait_until(87)
+  expect player.board()[..2] == ["Chestnut 5 left", "Marigold in 1"]
+  expect player.step_rows() == ["Chestnut"]
+  player.hold(row_of("Chestnut"), is_touch: true)
+  player.wait_until(88)
+  wait(200ms)
+  player.let_go(is_touch: true)
+  expect player.tab.texts(css(".connection b"))[..2] == ["Chestnut", "Marigold"]
+  expect player.place() == ("Robin", 88)
+}
+
+test "a tap or a click marks the row that it went down on, though the row before has gone" {
+  is_touch = each(true, false)
+  player = open_on_phone()
+  player.resume_aboard(peony, from: 17, until: 58)
+  player.tab.press("p")
+  player.wait_until(73)
+  expect player.board()[..2] == ["Glasshouse 1 left", "Poppy 5 left"]
+  expect player.step_rows() == ["Glasshouse"]
+  player.hold(row_of("Poppy"), is_touch)
+  player.wait_until(74)
+  wait(100ms)
+  expect player.board()[0] == "Poppy 4 left"
+  player.let_go(is_touch)
+  expect player.marked() == ["Poppy"] and player.place() == ("Peony", 74)
 }

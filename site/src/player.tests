@@ -46,14 +46,19 @@ pub fn start_paused() -> Player {
   player
 }
 
-pub fn start_round_on_phone() -> Player {
+pub fn open_on_phone() -> Player {
   tab = open_blank_tab()
   tab.add_touch_screen()
   tab.resize(390, 800)
   tab.set_frame_rate(10)
   tab.visit("/?city=1")
-  tab.tap("Start the round")
   Player { tab }
+}
+
+pub fn start_round_on_phone() -> Player {
+  player = open_on_phone()
+  player.tab.tap("Start the round")
+  player
 }
 
 pub fn Player.tick(self) -> Int {
@@ -108,6 +113,23 @@ pub fn Player.skip(self) {
 }
 
 pub fn row_of(name: Str) -> Text { css(".connection b", text: name) }
+
+// Puts a finger or the mouse's button down on a control, until `let_go`.
+pub fn Player.hold(self, target: Str, is_touch: Bool) {
+  if is_touch { return @tab.finger_down(target, 5.0, 5.0) }
+  @tab.hover(target)
+  @tab.pointer_down()
+}
+
+pub fn Player.let_go(self, is_touch: Bool) {
+  if is_touch { @tab.finger_up() } else { @tab.pointer_up() }
+}
+
+// Marks a deck by the keyboard, which scrolls the list to it, and then scrolls the list back.
+pub fn Player.mark(self, name: Str) {
+  while @marked() != [name] { @tab.press("down") }
+  @tab.scroll_by(css(".board ol"), -2000.0, -2000.0)
+}
 
 pub fn Player.press_map(self, pixel: Point) {
   @tab.point_at(css(".game canvas[role=img]"), pixel.x, pixel.y)
@@ -192,6 +214,13 @@ pub fn Player.answer(self, label: Str) { @tab.click(css(".confirm button", text:
 pub fn Player.plant(self, decks: [Deck], city: Int = 1) {
   text = `{"decks":[DECKS],"is_race":false}`.replace("DECKS", decks.map(deck => "{deck}").join(","))
   @tab.store(:local, "sky-gap-round/{city}", text)
+}
+
+// Has a round of city 1 waiting that has boarded a ship at one tick, and ridden it until another.
+pub fn Player.resume_aboard(self, ship: Deck, from: Tick, until: Tick) {
+  @plant(List.filled(from, post_office) + List.filled(until + 1 - from, ship))
+  @tab.reload()
+  wait(400ms)
 }
 
 // The earliest way round city 1, which takes 214 ticks.
