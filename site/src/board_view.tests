@@ -1,3 +1,4 @@
+import random
 import test_tabs { becomes_true, css, wait }
 import ./player {
   lazy_way, open_city, open_on_phone, peony, pixel_of, robin, row_of, start_paused, start_round,
@@ -443,4 +444,38 @@ test "a tap or a click marks the row that it went down on, though the row before
   expect player.board()[0] == "Poppy 4 left"
   player.let_go(is_touch)
   expect player.marked() == ["Poppy"] and player.place() == ("Peony", 74)
+}
+
+// The game is paused, and the list is moved under each press by keys that skip, mark and scroll.
+test "however the list moves, a click or a tap steps to or marks only the row that it went down on" {
+  set_time_limit(480s)
+  is_touch = each(true, false)
+  var rng = random.new(3), moved = 0, steps = 0
+  player = open_on_phone()
+  tab = player.tab
+  player.resume_aboard(peony, from: 17, until: 40)
+  for _ in 0..30 {
+    tab.scroll_by(css(".board ol"), -2000.0, 0.0)
+    at = rng.below(2)
+    name = tab.texts(css(".connection b"))[at]
+    deck = player.deck()
+    (said_step, was_marked) = (player.step_rows() == [name], player.marked() == [name])
+    player.hold(row_of(name), is_touch)
+    if rng.below(3) == 0 { tab.press("up") }
+    if rng.below(4) > 0 { player.skip() }
+    wait(400ms)
+    if tab.texts(css(".connection b"))[at] != name { moved += 1 }
+    (says_step, is_marked) = (player.step_rows() == [name], player.marked() == [name])
+    player.let_go(is_touch)
+    wait(600ms)
+    if said_step and says_step {
+      expect player.deck() == name
+      steps += 1
+    } else {
+      unmarks = if said_step { is_marked } else { was_marked }
+      expect player.deck() == deck and player.marked().join("") == if unmarks { "" } else { name }
+    }
+  }
+
+  expect moved >= 8 and steps >= 2
 }
