@@ -55,9 +55,11 @@ The brief left these open.
 - A press on a row of the list does what one on its deck on the map would, with the same guards. So
   the outlined deck's row steps, and any other marks or unmarks its deck. A row says "Step" only
   while a press would step, and so not in a skip or while a guard holds. ↑ and ↓ only mark.
-- A click or a tap on a row steps only if the row said "Step" both when it went down and when it came
-  up. One that began before the deck arrived marks or unmarks it, however long it's held. For half a
-  second, the rest of a double click or tap is dropped if another row has come under the pointer.
+- A click or a tap belongs to the row that it went down on, however the list moves before it comes
+  up. It steps only if that row said "Step" at both moments. One that began before the deck arrived
+  marks or unmarks it, however long it's held, and so does one whose row has stopped saying "Step".
+  Sliding off the row calls it off. For half a second, the rest of a double click or tap is dropped
+  if another row has come under the pointer.
 - Rows that are alongside keep the order in which they came, even across a step, and a newcomer goes
   after them, marked or not. Decks that come in the same tick are in the fleet's order.
 - When the marked deck or a tower that's due a parcel gets the outline, the list scrolls to its row.

@@ -14,7 +14,7 @@ import ./sky_view { SkyView }
 const config = site.Config { base: "./" }
 
 view Page() {
-  <div on.keydown={keys.press(event)}>
+  <div on.keydown={keys.press(event)} on.pointerdown={board_view.drop_hold()}>
     if game.phase == :finished {
       // One finished round can give way to another, and its replay and drawings then start afresh.
       journey = game.courier.journey

@@ -49,6 +49,7 @@
   background: #343a6b;
 }
 
+/* A mouse sends no click if what it went down on has gone, so it goes down on the row instead. */
 .step-label {
   grid-area: step;
   padding-inline: 0.35em;
@@ -57,6 +58,7 @@
   color: var(--night);
   font-size: 0.85em;
   font-weight: 700;
+  pointer-events: none;
 }
 
 .connection .swatch { grid-area: blimp }

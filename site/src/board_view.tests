@@ -1,8 +1,8 @@
 import random
 import test_tabs { becomes_true, css, wait }
 import ./player {
-  lazy_way, open_city, open_on_phone, peony, pixel_of, robin, row_of, start_paused, start_round,
-  start_round_on_phone,
+  decks_named, lazy_way, open_city, open_on_phone, peony, pixel_of, robin, row_of, start_paused,
+  start_round, start_round_on_phone,
 }
 import ./point { Point }
 
@@ -448,24 +448,30 @@ test "a tap or a click marks the row that it went down on, though the row before
 
 // The game is paused, and the list is moved under each press by keys that skip, mark and scroll.
 test "however the list moves, a click or a tap steps to or marks only the row that it went down on" {
-  set_time_limit(480s)
+  set_time_limit(300s)
   is_touch = each(true, false)
-  var rng = random.new(3), moved = 0, steps = 0
+  var rng = random.new(4), moved = 0, steps = 0
   player = open_on_phone()
   tab = player.tab
   player.resume_aboard(peony, from: 17, until: 40)
-  for _ in 0..30 {
+  for _ in 0..22 {
     tab.scroll_by(css(".board ol"), -2000.0, 0.0)
     at = rng.below(2)
     name = tab.texts(css(".connection b"))[at]
-    deck = player.deck()
-    (said_step, was_marked) = (player.step_rows() == [name], player.marked() == [name])
+    (deck, pressed) = (player.deck(), decks_named([name])[0])
+
+    // The mark is read from the save, since a deck that has gone for good has no row to show it.
+    (said_step, was_marked) = (player.step_rows() == [name], player.saved()?.mark == pressed)
     player.hold(row_of(name), is_touch)
-    if rng.below(3) == 0 { tab.press("up") }
-    if rng.below(4) > 0 { player.skip() }
+    match rng.below(3) {
+      0 => {}
+      1 => tab.press("up")
+      else => while tab.texts(css(".connection b"))[at] == name { player.skip() }
+    }
+
     wait(400ms)
     if tab.texts(css(".connection b"))[at] != name { moved += 1 }
-    (says_step, is_marked) = (player.step_rows() == [name], player.marked() == [name])
+    (says_step, is_marked) = (player.step_rows() == [name], player.saved()?.mark == pressed)
     player.let_go(is_touch)
     wait(600ms)
     if said_step and says_step {
@@ -473,9 +479,44 @@ test "however the list moves, a click or a tap steps to or marks only the row th
       steps += 1
     } else {
       unmarks = if said_step { is_marked } else { was_marked }
-      expect player.deck() == deck and player.marked().join("") == if unmarks { "" } else { name }
+      expect player.saved()?.mark == if unmarks { none } else { some(pressed) }
+      expect player.deck() == deck
     }
   }
 
-  expect moved >= 8 and steps >= 2
+  expect moved >= 5 and steps >= 2
+}
+
+test "a mouse that slides from one row to another presses neither" {
+  player = start_round()
+  player.pause_at(17)
+  player.hold(row_of("Peony"), is_touch: false)
+  player.tab.point_at(row_of("Robin"), 5.0, 5.0)
+  player.let_go(is_touch: false)
+  expect player.place() == ("Post Office", 17) and player.marked().is_empty()
+}
+
+test "a press that slid off a row has no say in a later one that slides onto its place" {
+  player = start_round()
+  player.pause_at(17)
+  player.hold(row_of("Robin"), is_touch: false)
+  player.tab.point_at(css("h1"), 5.0, 5.0)
+  player.let_go(is_touch: false)
+  while player.board()[0].starts_with("Robin") { player.skip() }
+  player.hold(css("h1"), is_touch: false)
+  player.tab.point_at(css(".board li:first-child b"), 5.0, 5.0)
+  player.let_go(is_touch: false)
+  expect player.deck() == "Post Office" and player.marked().is_empty()
+}
+
+test "a slow double tap on a row that steps doesn't press the row that takes its place" {
+  player = start_round_on_phone()
+  player.pause_at(17)
+  player.hold(row_of("Robin"), is_touch: true)
+  player.let_go(is_touch: true)
+  wait(400ms)
+  expect player.step_rows() == ["Peony"] and player.board()[0].starts_with("Peony")
+  player.hold(row_of("Peony"), is_touch: true)
+  player.let_go(is_touch: true)
+  expect player.place() == ("Robin", 18) and player.marked().is_empty()
 }

@@ -1,10 +1,12 @@
 // Plays the page as a person would.
+import json
 import test_tabs { BrowserTab, TestColor, becomes_true, css, open_blank_tab, wait }
 import ./city { City }
 import ./fleet
 import ./journey { Journey }
 import ./legs { legs_of }
 import ./point { Point }
+import ./saved_round { SavedRound }
 import ./sky { Deck, Tick }
 
 // These are decks of city 1. From the Post Office, Robin is in reach from tick 13 to 27, and Peony
@@ -214,6 +216,10 @@ pub fn Player.answer(self, label: Str) { @tab.click(css(".confirm button", text:
 pub fn Player.plant(self, decks: [Deck], city: Int = 1) {
   text = `{"decks":[DECKS],"is_race":false}`.replace("DECKS", decks.map(deck => "{deck}").join(","))
   @tab.store(:local, "sky-gap-round/{city}", text)
+}
+
+pub fn Player.saved(self) -> SavedRound? {
+  json.try_decode<SavedRound>(try @tab.stored(:local, "sky-gap-round/1"))
 }
 
 // Has a round of city 1 waiting that has boarded a ship at one tick, and ridden it until another.
