@@ -255,12 +255,7 @@ test "two quick clicks on a tower's row deliver its parcel and do no more, and t
   wait(1s)
   expect player.place() == ("Peony", 94)
   tab.hover(row_of("Opera"))
-  for _ in 0..2 {
-    tab.pointer_down()
-    tab.pointer_up()
-    wait(150ms)
-  }
-
+  player.click_twice()
   for _ in 0..2 {
     wait(1s)
     expect player.place() == ("Opera", 95) and player.marked().is_empty()
@@ -519,4 +514,18 @@ test "a slow double tap on a row that steps doesn't press the row that takes its
   player.hold(row_of("Peony"), is_touch: true)
   player.let_go(is_touch: true)
   expect player.place() == ("Robin", 18) and player.marked().is_empty()
+}
+
+test "just after a step no row marks, but the arrow keys do" {
+  player = start_round()
+  player.pause_at(13)
+  player.tab.press("space")
+  wait(200ms)
+  player.tab.click(row_of("Thistle"))
+  expect player.marked().is_empty()
+  player.tab.press("down")
+  expect player.marked() == ["Post Office"]
+  wait(200ms)
+  player.tab.click(row_of("Thistle"))
+  expect player.marked() == ["Thistle"]
 }

@@ -13,6 +13,7 @@ import ./sky { Deck, Tick }
 // from 16 to 26.
 pub const post_office = 0
 pub const glasshouse = 6
+pub const garnet = 9
 pub const robin = 10
 pub const peony = 36
 
@@ -127,6 +128,15 @@ pub fn Player.let_go(self, is_touch: Bool) {
   if is_touch { @tab.finger_up() } else { @tab.pointer_up() }
 }
 
+// Clicks where the pointer is, and again after 0.15 seconds.
+pub fn Player.click_twice(self) {
+  for _ in 0..2 {
+    @tab.pointer_down()
+    @tab.pointer_up()
+    wait(150ms)
+  }
+}
+
 // Marks a deck by the keyboard, which scrolls the list to it, and then scrolls the list back.
 pub fn Player.mark(self, name: Str) {
   while @marked() != [name] { @tab.press("down") }
@@ -227,6 +237,15 @@ pub fn Player.resume_aboard(self, ship: Deck, from: Tick, until: Tick) {
   @plant(List.filled(from, post_office) + List.filled(until + 1 - from, ship))
   @tab.reload()
   wait(400ms)
+}
+
+// Paused aboard Peony at tick 43, with the Opera marked and Garnet outlined.
+pub fn beside_garnet() -> Player {
+  player = open_city()
+  player.resume_aboard(peony, from: 17, until: 43)
+  player.tab.click(row_of("Opera"))
+  expect player.marked() == ["Opera"] and player.offer() == "Step to Garnet"
+  player
 }
 
 // The earliest way round city 1, which takes 214 ticks.

@@ -2,8 +2,8 @@ import test_tabs { TestColor, css, wait }
 import ./city { City }
 import ./sky { Deck, Sky }
 import ./player {
-  Player, glasshouse, peony, pixel_of, robin, start_paused, start_round, start_round_on_phone,
-  white,
+  Player, beside_garnet, garnet, glasshouse, peony, pixel_of, robin, start_paused, start_round,
+  start_round_on_phone, white,
 }
 
 with test_tabs
@@ -221,4 +221,15 @@ test "nothing is outlined in the planner, and a press on a deck in reach only ad
   expect player.color_at(on_line) != white
   player.press_map(pixel_of(robin, 17))
   expect player.entries() == ["Robin 18"] and player.tick() == 17
+}
+
+test "a double click on the map steps and keeps the mark, which a later miss clears" {
+  player = beside_garnet()
+  middle = pixel_of(garnet, 43)
+  player.tab.point_at(css(".game canvas[role=img]"), middle.x, middle.y)
+  player.click_twice()
+  expect player.place() == ("Garnet", 44) and player.saved()?.mark == opera
+  wait(1s)
+  player.press_map(Point { x: 5.0, y: 5.0 })
+  expect player.place() == ("Garnet", 44) and player.saved()?.mark is none
 }
