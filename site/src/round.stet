@@ -80,6 +80,19 @@ pub type Round {
     spec (before, after) = (meaning_of_press(old self), meaning_of_press(self))
     if after is :step(_) and before != after and before != :nothing { not @pacer.is_steady() }
   }
+  // The second half of a double press changes nothing. So a step shuts the map and the list, and
+  // they stay shut for as long as presses are ignored.
+  claim every method {
+    spec has_stepped = @courier.journey.deck() != old @courier.journey.deck()
+    if has_stepped or (is_shut(old self) and not @pacer.is_steady()) { is_shut(self) }
+  }
+
+// No press on the map or on a row does anything, wherever it is and whenever it went down.
+spec fn is_shut(round: Round) -> Bool {
+  (every pressed: Deck? { round.map_press(pressed) == :ignore }) and every deck: Deck {
+    every begun: DeckPress? { round.row_press(deck, begun) == :ignore }
+  }
+}
 
 // What the big button says.
 spec type Meaning = start | stop_skipping | step(Deck) | nothing
