@@ -46,6 +46,8 @@ The brief left these open.
 - A press with nothing in reach costs nothing. A press is ignored for 0.3 seconds after one that
   steps, stops a skip or starts the round. It's ignored for 0.15 after a skip ends by itself, or the
   highlight jumps by itself from one deck to another. No tick ends in that time.
+- For 0.3 seconds after any step, a press on the map or on a row does nothing, not even to the mark.
+  ↑ and ↓ still mark.
 - On the map, all that's on or inside the white outline belongs to that deck, even where another is
   on top of it. Elsewhere a press goes to the nearest deck. The list has every deck that's in reach,
   so one that's covered can be marked there.

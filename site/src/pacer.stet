@@ -24,12 +24,16 @@ pub type FrameTime = F64 where 0.0 <= it <= 0.1
 // A hidden tab gets no frames, so a long gap counts as a short one.
 pub fn frame_time(milliseconds: F64) -> FrameTime { (milliseconds / 1000.0).clamp(0.0, 0.1) }
 
+// What presses are being ignored after. Each of these guards against all that the one before does.
+pub type Guard = surprise | press | step
+
 // The picture is `lead` ticks ahead of the rules, and the next tick comes when that reaches a half.
-// Presses are ignored for `steadying` more seconds.
+// Presses are ignored for `steadying` more seconds, because of `cause`.
 pub type Pacer {
   pub readonly lead: F64 = 0.0,
   pub readonly since_step: F64 = F64.infinity(),
   pub readonly steadying: F64 = 0.0,
+  cause: Guard = :surprise,
   rate: F64 = 0.0,
 }
   claim 0.0 <= @steadying <= 0.3
@@ -47,6 +51,7 @@ pub fn Pacer.run(edit self, seconds: FrameTime, pace: Pace) -> Bool {
   claim if result { old @is_steady() and pace != :paused }
   claim @steadying == if seconds >= old @steadying { 0.0 } else { old @steadying - seconds }
   claim if old @is_steady() { @is_steady() }
+  claim @cause == old @cause
 
   was_steady = @is_steady()
   @since_step += seconds
@@ -69,18 +74,23 @@ pub fn Pacer.run(edit self, seconds: FrameTime, pace: Pace) -> Bool {
 
 pub fn Pacer.is_steady(self) -> Bool { @steadying == 0.0 }
 
+pub fn Pacer.guard(self) -> Guard? {
+  if @is_steady() { none } else { @cause }
+}
+
 // A step takes its tick at once, and the picture catches up during the hop.
 pub fn Pacer.note_step(edit self) {
-  claim @steadying == 0.3
+  claim @steadying == 0.3 and @guard() == :step
 
   @lead -= 1.0
   @since_step = 0.0
   @steadying = hop_seconds
+  @cause = :step
 }
 
 // After a skip the clock starts from rest, to give the player a moment.
 pub fn Pacer.note_end_of_skip(edit self) {
-  claim identical(@steadying, old @steadying)
+  claim identical(@steadying, old @steadying) and @guard() == old @guard()
 
   @lead = -0.5
   @rate = 0.0
@@ -88,14 +98,16 @@ pub fn Pacer.note_end_of_skip(edit self) {
 
 // A press has started the round, brought it back, stopped a skip or closed the planner.
 pub fn Pacer.note_press(edit self) {
-  claim @steadying == 0.3
+  claim @steadying == 0.3 and @guard() == if old @guard() == :step { Guard.step } else { :press }
 
+  if @guard() != :step { @cause = :press }
   @steadying = double_press_seconds
 }
 
 // What a press would do has changed, and not by anything that the player did.
 pub fn Pacer.note_surprise(edit self) {
-  claim @steadying == 0.15
+  claim @steadying == 0.15 and @guard() == :surprise
 
   @steadying = reaction_seconds
+  @cause = :surprise
 }

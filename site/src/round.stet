@@ -86,6 +86,12 @@ pub type Round {
     spec has_stepped = @courier.journey.deck() != old @courier.journey.deck()
     if has_stepped or (is_shut(old self) and not @pacer.is_steady()) { is_shut(self) }
   }
+  // Nothing else shuts them.
+  claim every method {
+    if @is_too_soon() and not old @is_too_soon() {
+      @courier.journey.deck() != old @courier.journey.deck()
+    }
+  }
 
 // No press on the map or on a row does anything, wherever it is and whenever it went down.
 spec fn is_shut(round: Round) -> Bool {
@@ -245,12 +251,15 @@ pub fn Round.run_frame(edit self, seconds: FrameTime) {
   }
 }
 
+// Whether a press on the map or on a row would be the second half of a double press.
+fn Round.is_too_soon(self) -> Bool { @pacer.guard() == :step }
+
 // Only a press on the highlighted deck is a step, so that missing a moving ship costs nothing.
 // `pressed` is the deck that the pointer is on, if any.
 pub fn Round.map_press(self, pressed: Deck?) -> DeckPress {
   spec is_on_aim = pressed is not none and pressed == @aim()
   spec is_too_new = pressed == @newcomer and @newcomer_age < 0.3 and pressed != @courier.mark
-  claim if not is_on_aim { result is :set_mark(_) }
+  claim if @is_too_soon() { result == :ignore } else if not is_on_aim { result is :set_mark(_) }
   claim if is_on_aim and @pacer.is_steady() {
     result == if is_too_new { DeckPress.set_mark(pressed) } else { DeckPress.step }
   }
@@ -258,6 +267,7 @@ pub fn Round.map_press(self, pressed: Deck?) -> DeckPress {
   // While presses are ignored, it marks nothing either.
   claim if is_on_aim and not @pacer.is_steady() { result == :ignore }
 
+  if @is_too_soon() { return :ignore }
   deck = pressed else return :set_mark(none)
   is_marked = @courier.mark == deck
   is_new = @newcomer == deck and @newcomer_age < newcomer_seconds
@@ -272,12 +282,13 @@ pub fn Round.map_press(self, pressed: Deck?) -> DeckPress {
 pub fn Round.row_press(self, deck: Deck, begun: DeckPress? = none) -> DeckPress {
   spec is_alongside = @courier.journey.sky.can_step(@courier.journey.deck(), deck, @tick())
   spec is_fresh = begun is none or begun == :step
-  claim if is_fresh { result == @map_press(deck) } else { result == begun }
+  claim if is_fresh or @is_too_soon() { result == @map_press(deck) } else { result == begun }
   claim if result == :step { is_alongside and @aim() == deck and @pacer.is_steady() }
-  claim if is_fresh and not is_alongside and deck != @courier.journey.deck() {
+  claim if is_fresh and not (is_alongside or @is_too_soon()) and deck != @courier.journey.deck() {
     result == :set_mark(if @courier.mark == deck { none } else { some(deck) })
   }
 
+  if @is_too_soon() { return :ignore }
   if begun is some(meant) and meant != :step { meant } else { @map_press(deck) }
 }
 
