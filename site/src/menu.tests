@@ -1,5 +1,5 @@
 import test_tabs { css, wait }
-import ./player { best_way, start_round }
+import ./player { beside_garnet, best_way, garnet, open_city, peony, post_office, start_round }
 
 with test_tabs
 
@@ -130,4 +130,46 @@ test "sound that's turned off stays off after a reload" {
   tab.reload()
   tab.click("Help and options")
   expect not tab.is_checked("Sound")
+}
+
+test "a double click on Close doesn't step to the outlined deck that's under it" {
+  set_time_limit(120s)
+  player = open_city()
+  tab = player.tab
+  tab.resize(1920, 1080)
+  player.plant(List.filled(17, post_office) + List.filled(27, peony) + [garnet])
+  tab.reload()
+  wait(400ms)
+  expect player.offer() == "Step to Peony"
+  tab.click("Help and options")
+  tab.hover("Close")
+  player.click_twice()
+  expect not tab.is_visible("How to play") and player.place() == ("Garnet", 44)
+
+  // The pointer really was on Peony.
+  wait(400ms)
+  player.click_twice()
+  expect player.place() == ("Peony", 45)
+}
+
+test "a double click on Close keeps the mark, and two presses of Space on it take no step" {
+  set_time_limit(120s)
+  player = beside_garnet()
+  tab = player.tab
+  tab.resize(1280, 800)
+  tab.click("Help and options")
+  tab.hover("Close")
+  player.click_twice()
+  expect not tab.is_visible("How to play") and player.marked() == ["Opera"]
+
+  wait(1s)
+  tab.press("?")
+  while not tab.is_focused("Close") { tab.press("tab") }
+  tab.press("space")
+  wait(150ms)
+  tab.press("space")
+  expect not tab.is_visible("How to play") and player.place() == ("Peony", 43)
+  wait(1s)
+  tab.press("space")
+  expect player.place() == ("Garnet", 44)
 }
