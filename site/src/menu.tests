@@ -1,5 +1,7 @@
 import test_tabs { css, wait }
-import ./player { beside_garnet, best_way, garnet, open_city, peony, post_office, start_round }
+import ./player {
+  Player, beside_garnet, best_way, garnet, open_city, peony, pixel_of, post_office, start_round,
+}
 
 with test_tabs
 
@@ -172,4 +174,92 @@ test "a double click on Close keeps the mark, and two presses of Space on it tak
   wait(1s)
   tab.press("space")
   expect player.place() == ("Garnet", 44)
+}
+
+type Screen = briefing | playing | planning
+
+fn at_rest_on(screen: Screen) -> Player {
+  if screen == :briefing { return open_city() }
+  player = beside_garnet()
+  if screen == :planning { player.plan(["Jay"]) }
+  player
+}
+
+// The focus goes back to where it was, so the second half of a double press would land there.
+test "whatever had the focus, a key that's pressed twice to close the help changes nothing" {
+  set_time_limit(240s)
+  screen = each(Screen.briefing, Screen.playing, Screen.planning)
+  player = at_rest_on(screen)
+  tab = player.tab
+  controls: List<Str> = match screen {
+    :briefing => []
+    :playing => [".step", ".skip", ".pause", ".open-planner", ".aimed", "#connection-4 button"]
+    :planning => [".done", ".entry button", "#offer-4", ".plan header button"]
+  }
+
+  before = (tab.screen(), player.saved())
+  for control in controls + [".menu-button"] {
+    for key in ["enter", "space", "escape"] {
+      tab.press_in(css(control), if control == ".menu-button" { "enter" } else { "?" })
+      tab.press_in("Close", key)
+      wait(200ms)
+      tab.press(key)
+      wait(200ms)
+      expect (tab.screen(), player.saved()) == before
+    }
+  }
+}
+
+test "wherever a double click beside the help lands, it only closes the help" {
+  set_time_limit(240s)
+  screen = each(Screen.briefing, Screen.playing, Screen.planning)
+  player = at_rest_on(screen)
+  tab = player.tab
+  tab.resize(1400, 800)
+  wait(200ms)
+  before = (tab.screen(), player.saved())
+  for place in tab.bounding_boxes(css("button, .map")) {
+    if place.y + 10.0 > 800.0 { continue }
+    tab.press_in(css(".menu-button"), "enter")
+    help = tab.bounding_box(css(".menu"))
+    tab.point_at(css(".menu"), place.x + 10.0 - help.x, place.y + 10.0 - help.y)
+    tab.double_click(css(".menu"))
+    wait(400ms)
+    expect (tab.screen(), player.saved()) == before
+  }
+}
+
+test "two presses that close the help leave a skip running, and the arrow keys still mark" {
+  player = beside_garnet()
+  tab = player.tab
+  for key in ["right", "?"] { tab.press(key) }
+  tab.press_in("Close", "space")
+  tab.press("space")
+  tab.click(css(".step"))
+  expect player.offer() == "Stop skipping"
+  tab.press("down")
+  expect player.marked() == ["Marlin"]
+}
+
+test "the help shuts the map when it's closed by Start over too" {
+  player = start_round()
+  player.tab.click("Help and options")
+  player.tab.click("Start over")
+  player.press_map(pixel_of(peony, 0))
+  expect player.marked().is_empty()
+  player.pause_at(2)
+  player.press_map(pixel_of(peony, 2))
+  expect player.marked() == ["Peony"]
+}
+
+test "two presses of Enter on New city don't start its round" {
+  tab = start_round().tab
+  tab.click("Help and options")
+  tab.press_in("New city", "enter")
+  wait(200ms)
+  tab.press("enter")
+  expect tab.is_visible("Start the round")
+  wait(200ms)
+  tab.press("enter")
+  expect not tab.is_visible("Start the round")
 }

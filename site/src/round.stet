@@ -80,11 +80,13 @@ pub type Round {
     spec (before, after) = (meaning_of_press(old self), meaning_of_press(self))
     if after is :step(_) and before != after and before != :nothing { not @pacer.is_steady() }
   }
-  // The second half of a double press changes nothing. So a step shuts the map and the list, and
-  // they stay shut for as long as presses are ignored.
+  // The second half of a double press changes nothing. So a step, or closing the help, shuts the
+  // map and the list, and they stay shut for as long as presses are ignored.
   claim every method {
     spec has_stepped = @courier.journey.deck() != old @courier.journey.deck()
-    if has_stepped or (is_shut(old self) and not @pacer.is_steady()) { is_shut(self) }
+    spec has_closed_help = old @is_menu_open and not @is_menu_open
+    (if has_stepped or has_closed_help { is_shut(self) and @pacer.steadying == 0.3 })
+      and (if is_shut(old self) and not @pacer.is_steady() { is_shut(self) })
   }
   // Nothing else shuts them.
   claim every method {
