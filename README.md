@@ -48,6 +48,9 @@ The brief left these open.
   highlight jumps by itself from one deck to another. No tick ends in that time.
 - For 0.3 seconds after any step, a press on the map or on a row does nothing, not even to the mark.
   ↑ and ↓ still mark.
+- However the help is closed, even by Start over or New city, presses are then ignored for 0.3
+  seconds. In that time the map and the rows, the planner's too, do nothing at all. Nor do Enter,
+  Space, Escape or the big button, even to stop a skip. The other keys work, so ↑ and ↓ still mark.
 - On the map, all that's on or inside the white outline belongs to that deck, even where another is
   on top of it. Elsewhere a press goes to the nearest deck. The list has every deck that's in reach,
   so one that's covered can be marked there.

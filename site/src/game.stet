@@ -28,6 +28,7 @@ pub live is_racing = @current.is_race
 pub live is_at_rest = @current.is_at_rest()
 pub live can_resume = @current.can_resume()
 pub live is_menu_open = @current.is_menu_open
+pub live has_just_closed_help = @current.has_just_closed_help()
 pub live is_planning = @current.is_planning
 pub live is_skipping = @current.is_skipping()
 pub live aim = @current.aim()
@@ -94,9 +95,16 @@ task reopen_on_waking {
 fn open_round() {
   start_over.stop()
   leave_for_new_city.stop()
-  @current = saves.open(City(choice.number))
+  replace_round(saves.open(City(choice.number)))
   @last_progress = @progress
   @is_saved = true
+}
+
+// The help goes with the round that it was open in, and that counts as closing it.
+fn replace_round(take next: Round) {
+  was_menu_open = @is_menu_open
+  @current = next
+  if was_menu_open { close_menu() }
 }
 
 task save_progress {
@@ -147,7 +155,7 @@ fn confirm_loss(question: Str, accept: Str) -> Bool {
 }
 
 pub fn start(as_race: Bool = false) {
-  @current = Round(@city, is_started: true, is_race: as_race)
+  replace_round(Round(@city, is_started: true, is_race: as_race))
   sound.wake()
 }
 

@@ -263,3 +263,16 @@ test "two presses of Enter on New city don't start its round" {
   tab.press("enter")
   expect not tab.is_visible("Start the round")
 }
+
+test "just after the help closes, a press on the planner's map or its rows adds nothing" {
+  player = start_round()
+  player.plan([])
+  player.tab.press("?")
+  player.tab.press("escape")
+  player.press_map(pixel_of(peony, 0))
+  player.tab.click(css(".offer b", text: "Robin"))
+  expect player.entries().is_empty()
+  wait(400ms)
+  player.press_map(pixel_of(peony, 0))
+  expect player.entries() == ["Peony 17"]
+}

@@ -25,7 +25,7 @@ pub type FrameTime = F64 where 0.0 <= it <= 0.1
 pub fn frame_time(milliseconds: F64) -> FrameTime { (milliseconds / 1000.0).clamp(0.0, 0.1) }
 
 // What presses are being ignored after. Each of these guards against all that the one before does.
-pub type Guard = surprise | press | step
+pub type Guard = surprise | press | step | help
 
 // The picture is `lead` ticks ahead of the rules, and the next tick comes when that reaches a half.
 // Presses are ignored for `steadying` more seconds, because of `cause`.
@@ -78,6 +78,13 @@ pub fn Pacer.guard(self) -> Guard? {
   if @is_steady() { none } else { @cause }
 }
 
+// Whether a press on the map or on a row is ignored altogether, and not just as a step.
+pub fn Pacer.shuts_map_and_list(self) -> Bool {
+  claim if result { not @is_steady() }
+
+  @guard() is some(:step | :help)
+}
+
 // A step takes its tick at once, and the picture catches up during the hop.
 pub fn Pacer.note_step(edit self) {
   claim @steadying == 0.3 and @guard() == :step
@@ -97,11 +104,20 @@ pub fn Pacer.note_end_of_skip(edit self) {
 }
 
 // A press has started the round, brought it back, stopped a skip or closed the planner.
+// It doesn't cut short a stronger guard.
 pub fn Pacer.note_press(edit self) {
-  claim @steadying == 0.3 and @guard() == if old @guard() == :step { Guard.step } else { :press }
+  claim @steadying == 0.3
+  claim @guard() == if old @shuts_map_and_list() { old @guard() } else { some(Guard.press) }
 
-  if @guard() != :step { @cause = :press }
+  if not @shuts_map_and_list() { @cause = :press }
   @steadying = double_press_seconds
+}
+
+pub fn Pacer.note_help_closed(edit self) {
+  claim @steadying == 0.3 and @guard() == :help
+
+  @steadying = double_press_seconds
+  @cause = :help
 }
 
 // What a press would do has changed, and not by anything that the player did.

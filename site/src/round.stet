@@ -52,7 +52,7 @@ pub type Round {
   }
   claim every method except [press] { @courier.journey.deck() == old @courier.journey.deck() }
   claim every method except [press, run_frame] { @tick() == old @tick() }
-  claim every method except [press, run_frame, close_planner] {
+  claim every method except [press, run_frame, close_planner, set_menu_open] {
     @pacer.steadying == old @pacer.steadying
   }
   claim every method except [press, set_mark, change_plan, close_planner] {
@@ -89,8 +89,8 @@ pub type Round {
       and (if is_shut(old self) and not @pacer.is_steady() { is_shut(self) })
   }
   // Nothing else shuts them.
-  claim every method {
-    if @is_too_soon() and not old @is_too_soon() {
+  claim every method except [set_menu_open] {
+    if @pacer.shuts_map_and_list() and not old @pacer.shuts_map_and_list() {
       @courier.journey.deck() != old @courier.journey.deck()
     }
   }
@@ -189,11 +189,17 @@ pub fn Round.is_under_way(self) -> Bool {
   @phase == :playing and not @is_menu_open and not @is_planning and not @is_delivered()
 }
 
+// Any press now may be the second half of the one that closed the help. The results have no frames
+// to count that time in.
+pub fn Round.has_just_closed_help(self) -> Bool {
+  @pacer.guard() == :help and not @is_menu_open and @phase != :finished
+}
+
 // Time slows while there's a step to take, and more for one that the player has been waiting for.
 // A skip works during a pause too, which lets the game be played in turns.
 fn Round.pace(self) -> Pace {
   if @is_skipping() { return :skipping }
-  if @is_paused or @is_delivered() { return :paused }
+  if @phase != :playing or @is_paused or @is_delivered() { return :paused }
   aim = @aim() else return :open_sky
   if board.is_awaited(@courier, aim) { :careful } else { :passing }
 }
@@ -205,7 +211,7 @@ pub fn Round.run_frame(edit self, seconds: FrameTime) {
     @pacer.steadying == 0.15
   } else if old @is_skipping() and not @is_skipping() {
     @pacer.steadying == 0.15
-  } else if @phase == :playing and not @is_menu_open {
+  } else if not @is_menu_open {
     @pacer.steadying == max(old @pacer.steadying - seconds, 0.0)
   }
 
@@ -233,7 +239,7 @@ pub fn Round.run_frame(edit self, seconds: FrameTime) {
   @newcomer_age += seconds
   @since_skip += seconds
   pace = @pace()
-  if @phase != :playing or @is_menu_open or not @pacer.run(seconds, pace) { return }
+  if @is_menu_open or not @pacer.run(seconds, pace) { return }
   earlier_aim = @aim()
   @courier.wait()
   if @skip_until == @courier.journey.tick() {
@@ -253,15 +259,17 @@ pub fn Round.run_frame(edit self, seconds: FrameTime) {
   }
 }
 
-// Whether a press on the map or on a row would be the second half of a double press.
-fn Round.is_too_soon(self) -> Bool { @pacer.guard() == :step }
-
 // Only a press on the highlighted deck is a step, so that missing a moving ship costs nothing.
 // `pressed` is the deck that the pointer is on, if any.
 pub fn Round.map_press(self, pressed: Deck?) -> DeckPress {
   spec is_on_aim = pressed is not none and pressed == @aim()
   spec is_too_new = pressed == @newcomer and @newcomer_age < 0.3 and pressed != @courier.mark
-  claim if @is_too_soon() { result == :ignore } else if not is_on_aim { result is :set_mark(_) }
+  claim if @pacer.shuts_map_and_list() {
+    result == :ignore
+  } else if not is_on_aim {
+    result is :set_mark(_)
+  }
+
   claim if is_on_aim and @pacer.is_steady() {
     result == if is_too_new { DeckPress.set_mark(pressed) } else { DeckPress.step }
   }
@@ -269,7 +277,7 @@ pub fn Round.map_press(self, pressed: Deck?) -> DeckPress {
   // While presses are ignored, it marks nothing either.
   claim if is_on_aim and not @pacer.is_steady() { result == :ignore }
 
-  if @is_too_soon() { return :ignore }
+  if @pacer.shuts_map_and_list() { return :ignore }
   deck = pressed else return :set_mark(none)
   is_marked = @courier.mark == deck
   is_new = @newcomer == deck and @newcomer_age < newcomer_seconds
@@ -284,13 +292,20 @@ pub fn Round.map_press(self, pressed: Deck?) -> DeckPress {
 pub fn Round.row_press(self, deck: Deck, begun: DeckPress? = none) -> DeckPress {
   spec is_alongside = @courier.journey.sky.can_step(@courier.journey.deck(), deck, @tick())
   spec is_fresh = begun is none or begun == :step
-  claim if is_fresh or @is_too_soon() { result == @map_press(deck) } else { result == begun }
+  claim if is_fresh or @pacer.shuts_map_and_list() {
+    result == @map_press(deck)
+  } else {
+    result == begun
+  }
+
   claim if result == :step { is_alongside and @aim() == deck and @pacer.is_steady() }
-  claim if is_fresh and not (is_alongside or @is_too_soon()) and deck != @courier.journey.deck() {
+  claim if is_fresh
+      and not (is_alongside or @pacer.shuts_map_and_list())
+      and deck != @courier.journey.deck() {
     result == :set_mark(if @courier.mark == deck { none } else { some(deck) })
   }
 
-  if @is_too_soon() { return :ignore }
+  if @pacer.shuts_map_and_list() { return :ignore }
   if begun is some(meant) and meant != :step { meant } else { @map_press(deck) }
 }
 
@@ -304,12 +319,14 @@ pub fn Round.press(edit self) -> Bool {
     identical(@courier, old @courier)
   }
 
-  claim @pacer.steadying == if result or old @is_skipping() { 0.3 } else { old @pacer.steadying }
-  claim not @is_skipping()
+  spec stops_skip = old (@is_skipping() and not @has_just_closed_help())
+  claim @pacer.steadying == if result or stops_skip { 0.3 } else { old @pacer.steadying }
+  claim if old @has_just_closed_help() { identical(self, old self) } else { not @is_skipping() }
   claim @courier.mark == old @courier.mark
     or old @courier.mark == @courier.journey.deck()
     or (old @courier.plan).first() == @courier.journey.deck()
 
+  if @has_just_closed_help() { return false }
   if @is_skipping() {
     @stop_skipping()
     @pacer.note_press()
@@ -369,7 +386,9 @@ pub fn Round.open_planner(edit self) {
 }
 
 pub fn Round.change_plan(edit self, change: PlanChange) {
-  if @is_planning { @courier.change_plan(change) }
+  claim if old @has_just_closed_help() { identical(self, old self) }
+
+  if @is_planning and not @has_just_closed_help() { @courier.change_plan(change) }
 }
 
 // A press at this moment was meant for the planner.
@@ -394,9 +413,11 @@ pub fn Round.close_planner(edit self) {
 }
 
 pub fn Round.set_menu_open(edit self, is_open: Bool) {
-  claim identical(self, Round { ..old self, is_menu_open: is_open })
+  claim identical(self, Round { ..old self, is_menu_open: is_open, pacer: @pacer })
+  claim if is_open { identical(@pacer, old @pacer) } else { @pacer.guard() == :help }
 
   @is_menu_open = is_open
+  if not is_open { @pacer.note_help_closed() }
 }
 
 pub fn Round.show_results(edit self) {

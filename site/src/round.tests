@@ -10,12 +10,15 @@ fn round_at(tick: Tick) -> Round {
   round
 }
 
-test "a press waits for the menu to close, and then goes to the same deck" {
+test "a press waits until 0.3 seconds after the menu closes, and then goes to the same deck" {
   var round = round_at(13)
   round.set_menu_open(true)
   for _ in 0..100 { round.run_frame(0.1) }
   expect not round.press() and round.tick() == 13
   round.set_menu_open(false)
+  for _ in 0..29 { round.run_frame(0.01) }
+  expect not round.press() and round.tick() == 13
+  round.run_frame(0.02)
   expect round.press() and round.courier.journey.deck() == robin
 }
 
