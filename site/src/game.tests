@@ -1,7 +1,9 @@
 // The claims stop at round.stet. These try the page's wiring to it.
 import random
 import test_tabs { css, wait }
-import ./player { Player, decks_named, glasshouse, open_city, pixel_of, start_round, white }
+import ./player {
+  Player, beside_garnet, decks_named, glasshouse, open_city, pixel_of, robin, start_round, white,
+}
 import ./point { Point }
 
 with test_tabs
@@ -182,4 +184,39 @@ test "P or its button, just after a skip has ended by itself, leaves the game pa
   expect player.tick() == 94 and tab.texts(css(".pause .words")) == ["Resume"]
   tab.press("p")
   player.wait_until(95)
+}
+
+test "the big button doesn't step to a deck that it came to name while it was held" {
+  is_touch = each(false, true)
+  player = open_city()
+  player.resume_aboard(robin, from: 14, until: 85)
+  player.mark("Marigold")
+  player.tab.press("p")
+  player.wait_until(87)
+  expect player.offer() == "Step to Chestnut"
+  player.hold(css(".step"), is_touch)
+  player.wait_until(88)
+  wait(200ms)
+  expect player.offer() == "Step to Marigold"
+  player.let_go(is_touch)
+  expect player.place() == ("Robin", 88) and player.marked() == ["Marigold"]
+  player.tab.press("p")
+  wait(1s)
+  player.tab.click(css(".step"))
+  expect player.place() == ("Marigold", 89)
+}
+
+test "a double click on the big button doesn't step by its second half, however long that's held" {
+  stops_skip = each(false, true)
+  player = beside_garnet()
+  if stops_skip { player.tab.press("right") }
+  player.tab.click(css(".step"))
+  place = player.place()
+  expect place == if stops_skip { ("Peony", 43) } else { ("Garnet", 44) }
+  wait(200ms)
+  expect player.offer().starts_with("Step to")
+  player.hold(css(".step"), is_touch: false)
+  wait(200ms)
+  player.let_go(is_touch: false)
+  expect player.place() == place
 }
