@@ -1,6 +1,6 @@
 // The claims stop at round.stet. These try the page's wiring to it.
 import random
-import test_tabs { css, wait }
+import test_tabs { becomes_true, css, wait }
 import ./player {
   Player, beside_garnet, decks_named, glasshouse, open_city, pixel_of, robin, start_round, white,
 }
@@ -219,4 +219,37 @@ test "a double click on the big button doesn't step by its second half, however 
   wait(200ms)
   player.let_go(is_touch: false)
   expect player.place() == place
+}
+
+// The button is let go either in a skip, or once any wait is over.
+test "whatever happens while the big button is held, it steps just if it named one deck both times" {
+  set_time_limit(240s)
+  is_touch = each(false, true)
+  var rng = random.new(2), steps = 0, refusals = 0, stopped_skips = 0
+  player = beside_garnet()
+  tab = player.tab
+  for _ in 0..30 {
+    if rng.below(3) == 0 { tab.press("right") }
+    (deck, first) = (player.deck(), player.offer())
+    player.hold(css(".step"), is_touch)
+    for _ in 0..rng.below(3) { tab.press(["down", "right"][rng.below(2)]) }
+    if player.offer() != "Stop skipping" or rng.below(3) > 0 {
+      expect becomes_true(60s, () => player.offer() != "Stop skipping")
+      wait(200ms)
+    }
+
+    (now, last) = (player.tick(), player.offer())
+    player.let_go(is_touch)
+    wait(400ms)
+    if first == last and last.starts_with("Step to") {
+      expect last == "Step to {player.deck()}" and player.tick() == now + 1
+      steps += 1
+    } else {
+      expect player.place() == (deck, now) and player.offer() != "Stop skipping"
+      if last == "Stop skipping" { stopped_skips += 1 }
+      if last.starts_with("Step to") { refusals += 1 }
+    }
+  }
+
+  expect steps >= 3 and refusals >= 3 and stopped_skips >= 2
 }
