@@ -184,15 +184,15 @@ pub fn Player.take_a_step(self) {
   expect @deck() != "Post Office"
 }
 
-// Takes each step of a journey at its very tick, without a pause or a skip. A press may be ignored
-// at first, so it's made again in each frame until the tick is over.
+// Takes each step of a journey at its very tick, without a pause or a skip. A mark or a press may
+// be ignored at first, so it's made again in each frame until the tick is over.
 pub fn Player.follow(self, journey: Journey, press: fn(Deck, Tick)) {
   for leg in legs_of(journey)[1..] {
     (name, tick) = (fleet.name_of(leg.deck), leg.first - 1)
     @wait_until(tick)
-    if @offer() != "Step to {name}" { @tab.click(css(".connection b", text: name)) }
     while @tick() == tick {
-      press(leg.deck, tick)
+      if @offer() != "Step to {name}" { @tab.click(row_of(name)) }
+      if @offer() == "Step to {name}" { press(leg.deck, tick) }
       wait(100ms)
     }
 
