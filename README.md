@@ -57,6 +57,9 @@ The brief left these open.
 - For 0.3 seconds after the clock gives an unmarked deck the outline when no deck had it, a press on
   that deck on the map marks it and doesn't step. Once it's marked, a press on it steps. That goes
   for the end of a skip too, after the 0.15 seconds in which a press is ignored.
+- A click or a tap on the big button steps only if that named the same deck when it went down and
+  when it came up. One that goes down in the 0.3 seconds in which presses are ignored never steps,
+  however long it's held. In a skip it stops that, whatever it went down on.
 - A press on a row of the list does what one on its deck on the map would, with the same guards. So
   the outlined deck's row steps, and any other marks or unmarks its deck. A row says "Step" only
   while a press would step, and so not in a skip or while a guard holds. ↑ and ↓ only mark.

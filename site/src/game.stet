@@ -186,6 +186,12 @@ pub fn step() {
   }
 }
 
+pub fn begin_button_press() -> Deck? { @current.button_target() }
+
+pub fn press_button(target: Deck?) {
+  if @current.heeds_button(target) { step() }
+}
+
 pub fn press_map(pressed: Deck?) {
   if @is_planning { return change_plan(:add(pressed else return)) }
   carry_out(@current.map_press(pressed))

@@ -50,6 +50,14 @@ pub view Parcels() {
 }
 
 pub view Controls() {
+  // The deck that the pointer's latest press on the big button was for, as it went down.
+  var target: Deck? = none
+
+  fn press(click: PointerEvent) {
+    is_by_key = click.click_count == 0
+    if is_by_key { game.step() } else { game.press_button(@target.take()) }
+  }
+
   <div class="controls in-play">
     if game.plan.first() is some(next) { <PlanSummary next={next}/> }
     // The button isn't really disabled between ships, since that would take the focus from it.
@@ -58,7 +66,8 @@ pub view Controls() {
       autofocus
       class.idle={game.aim is none}
       aria-disabled={game.aim is none and not game.is_skipping}
-      on.click={game.step()}
+      on.pointerdown={@target = game.begin_button_press()}
+      on.click={press(event)}
     >
       <span role="status">
         if game.is_skipping {

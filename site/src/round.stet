@@ -309,6 +309,28 @@ pub fn Round.row_press(self, deck: Deck, begun: DeckPress? = none) -> DeckPress 
   if begun is some(meant) and meant != :step { meant } else { @map_press(deck) }
 }
 
+// The deck that a pointer is for, as it goes down on the big button. The second half of a double
+// press is for none, however long it's held.
+pub fn Round.button_target(self) -> Deck? {
+  claim result == if @pacer.is_steady() or @pacer.guard() == :surprise { @aim() } else { none }
+
+  if @pacer.guard() is some(:press | :step | :help) { none } else { @aim() }
+}
+
+// Whether a pointer that went down on the big button for `target` presses it as it comes up.
+pub fn Round.heeds_button(self, target: Deck?) -> Bool {
+  claim if @is_skipping() or (target is some(deck) and @aim() == deck) { result }
+
+  @is_skipping() or (target is not none and target == @aim())
+}
+
+// Whatever happens while it's held, a click on the big button gets through only to stop a skip, or
+// to step to the deck that was highlighted both as it went down and as it came up.
+pub proof fn a_click_steps_only_where_it_said(down: Round, up: Round) {
+  require up.heeds_button(down.button_target())
+  claim up.is_skipping() or (up.aim() is not none and up.aim() == down.aim())
+}
+
 // The press of Space, the big button, or the highlighted deck or its row. Returns whether it took a
 // step.
 pub fn Round.press(edit self) -> Bool {
