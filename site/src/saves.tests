@@ -1,6 +1,6 @@
 import test_tabs { css, wait }
 import ./player {
-  Player, best_way, finish_round, lazy_way, open_city, peony, pixel_of, post_office, robin,
+  Player, best_way, finish_round, lazy_way, open_city, peony, pixel_of, post_office, robin, row_of,
   start_paused, start_round,
 }
 import ./point { Point }
@@ -346,4 +346,29 @@ test "a plan puts its city in the address, and is asked about if it can't be sav
   player.answer("Cancel")
   tab.reload()
   expect tab.browser_messages() == ["Leave site?"]
+}
+
+test "a forgotten tab's clock doesn't save over a later round, but a mark there does" {
+  set_time_limit(240s)
+  is_marked = each(false, true)
+  first = open_city()
+  first.resume_aboard(peony, from: 17, until: 17)
+  first.tab.press("p")
+  first.wait_until(18)
+  first.tab.hide()
+  second = open_city()
+  second.ride(["Jay"])
+  expect second.place() == ("Jay", 58)
+  second.tab.close()
+
+  first.tab.show()
+  wait(1s)
+  expect first.deck() == "Peony" and first.tick() > 18 and not first.tab.is_visible("Paused")
+  if is_marked { first.tab.click(row_of("Opera")) }
+  wait(1s)
+  place = first.place()
+  first.tab.reload()
+  expect first.tab.browser_messages().join("") == if is_marked { "" } else { "Leave site?" }
+  expect first.place() == if is_marked { place } else { ("Jay", 58) }
+  expect first.marked().join("") == if is_marked { "Opera" } else { "" }
 }
