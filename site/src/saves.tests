@@ -1,3 +1,4 @@
+import random
 import test_tabs { css, wait }
 import ./player {
   Player, best_way, finish_round, lazy_way, open_city, peony, pixel_of, post_office, robin, row_of,
@@ -371,4 +372,80 @@ test "a forgotten tab's clock doesn't save over a later round, but a mark there 
   expect first.tab.browser_messages().join("") == if is_marked { "" } else { "Leave site?" }
   expect first.place() == if is_marked { place } else { ("Jay", 58) }
   expect first.marked().join("") == if is_marked { "Opera" } else { "" }
+}
+
+type Idling = run | pause | hide | visit_help | visit_planner | miss_with_no_mark
+type Playing = step | skip | mark | change_plan
+
+fn idle(player: Player, way: Idling) {
+  tab = player.tab
+  match way {
+    :run => if tab.is_visible("Resume") { tab.press("p") }
+    :pause => if tab.is_visible("Pause") { tab.press("p") }
+    :hide => {
+      tab.hide()
+      wait(1s)
+      tab.show()
+    }
+    :visit_help => for key in ["?", "escape"] { tab.press(key) }
+    :visit_planner => for key in ["l", "l"] { tab.press(key) }
+    :miss_with_no_mark => if player.marked().is_empty() {
+      player.press_map(Point { x: 5.0, y: 5.0 })
+    }
+  }
+}
+
+// Returns false if there was no step to take.
+fn play(player: Player, way: Playing) -> Bool {
+  tab = player.tab
+  deck = player.deck()
+  match way {
+    :step => tab.press("space")
+    :skip => tab.press("right")
+    :mark => tab.press("down")
+    :change_plan => {
+      tab.press("l")
+      tab.click(if player.entries().is_empty() { css("li:first-child > .offer") } else { "Clear" })
+      tab.press("l")
+    }
+  }
+
+  way != :step or player.deck() != deck
+}
+
+// A tab that's frozen doesn't hear of the other's save.
+test "whatever this tab does, another's round stays saved just until the player plays on here" {
+  set_time_limit(300s)
+  is_heard = each(true, false)
+  var rng = random.new(1), taken_back = Set<Playing>(), outlasted = Set<Idling>()
+  player = open_city()
+  player.resume_aboard(peony, from: 17, until: 41)
+  for turn in 0..12 {
+    theirs = json.encode(SavedRound {
+      decks: to_robin_from(13 + turn),
+      mark: none,
+      aim: none,
+      is_race: false,
+    })
+
+    player.tab.store(:local, "sky-gap-round/1", theirs, is_heard: is_heard)
+    for _ in 0..3 {
+      way = Idling.all[rng.below(Idling.all.size)]
+      idle(player, way)
+      wait(600ms)
+      expect player.tab.stored(:local, "sky-gap-round/1") == theirs
+      outlasted.add(way)
+    }
+
+    way = Playing.all[turn % Playing.all.size]
+    if not play(player, way) { continue }
+    taken_back.add(way)
+    for _ in 0..2 {
+      saved = player.saved() else panic("nothing is saved")
+      expect saved.decks.size == player.tick() + 1 and saved.decks[17] == peony
+      wait(600ms)
+    }
+  }
+
+  expect taken_back.size == Playing.all.size and outlasted.size == Idling.all.size
 }
