@@ -123,8 +123,13 @@ In these rules, having a plan counts as having a step.
 - Back, a reload and New city ask only if the round has a step and isn't the one that's saved. A
   phone may not ask at a reload. If the browser won't save a round, play goes on, and its earlier
   save is dropped, since that's not the round as it was left.
-- With one city in two tabs, neither changes what the other shows, and the round that changed last
-  is the one saved. The other tab then asks before it's left.
+- With one city in two tabs, neither changes what the other shows. Once one has saved the round, the
+  other plays on unsaved, and asks before it's left. Its clock never saves over that round, and nor
+  does pausing, resuming, hiding or showing it, or opening or closing its help or planner. If
+  that round is dropped, the clock saves again.
+- A step, a skip, a change of mark or a change of plan does save its tab's round over another's, and
+  that tab's clock then saves as usual. A browser has no lock on its storage, so if two tabs save
+  within a few milliseconds, either may win, and the other then asks before it's left.
 
 ## What's proved
 

@@ -68,6 +68,9 @@ fn with_plan_adopted(take courier: Courier) -> Courier {
 
 // Only a change from this is saved, or just opening a round would save it over another tab's.
 var last_progress = @progress
+
+// The city's saved text as this tab last read or wrote it. Any other text is another tab's round.
+var own_save = saves.text_of(@city.number)
 var is_saved = true
 live is_at_risk = @progress is not none and not @is_saved
 
@@ -78,8 +81,12 @@ live loss_warning = if @plan.is_empty() {
 }
 
 // Another tab may save over this round, or drop it. It goes on here, but leaving would now lose it.
-live other_tabs =
-  storage.watch(saves.prefix, on.outside_change: @is_saved = saves.read(@city.number) == @progress)
+live other_tabs = storage.watch(saves.prefix, on.outside_change: hear_other_tab())
+
+fn hear_other_tab() {
+  if saves.text_of(@city.number) != @own_save { @own_save = none }
+  @is_saved = saves.read(@city.number) == @progress
+}
 
 task follow_address {
   restart on choice.number
@@ -97,6 +104,7 @@ fn open_round() {
   leave_for_new_city.stop()
   replace_round(saves.open(City(choice.number)))
   @last_progress = @progress
+  @own_save = saves.text_of(@city.number)
   @is_saved = true
 }
 
@@ -107,17 +115,28 @@ fn replace_round(take next: Round) {
   if was_menu_open { close_menu() }
 }
 
+// This looks in the storage each time, since a tab that's frozen doesn't hear of others' saves.
 task save_progress {
   restart on @progress
 
   if @progress == @last_progress { return }
   @last_progress = @progress
-  if @progress is some(progress) {
-    @is_saved = saves.save(@city.number, progress)
-  } else if @is_saved {
+  if saves.text_of(@city.number) is some(text) and text != @own_save {
+    @is_saved = false
+  } else if @progress is none {
     // A plan was all that the round had, and it mustn't come back once it's been emptied.
     saves.drop(@city.number)
+  } else {
+    save()
   }
+}
+
+// This replaces even another tab's round, so a step, a skip, a mark and a change of plan call it.
+fn save() {
+  latest = @progress else return
+  @last_progress = latest
+  @is_saved = saves.save(@city.number, latest)
+  @own_save = saves.text_of(@city.number)
 }
 
 // After midnight the bare address leads to another city, so a reload of it would miss this round.
@@ -178,6 +197,7 @@ pub fn step() {
   sound.wake()
   is_delivery = @aim is some(to) and @courier.journey.is_due_at(to)
   if not @current.press() { return }
+  save()
   if @is_delivered {
     records.note(@city.number, @tick)
     sound.play(:last_delivery)
@@ -209,7 +229,11 @@ fn carry_out(press: DeckPress) {
   }
 }
 
-fn set_mark(mark: Deck?) { @current.set_mark(mark) }
+fn set_mark(mark: Deck?) {
+  earlier_mark = @courier.mark
+  @current.set_mark(mark)
+  if @courier.mark != earlier_mark { save() }
+}
 
 pub fn move_mark(is_down: Bool) {
   listed = @connections.map(connection => connection.deck)
@@ -225,6 +249,7 @@ pub fn move_mark_through_fleet(is_down: Bool) {
 pub fn skip() {
   sound.wake()
   @current.skip()
+  if @is_skipping { save() }
 }
 
 pub fn toggle_pause() {
@@ -234,7 +259,11 @@ pub fn toggle_pause() {
 
 pub fn open_planner() { @current.open_planner() }
 
-pub fn change_plan(change: PlanChange) { @current.change_plan(change) }
+pub fn change_plan(change: PlanChange) {
+  earlier_plan = @plan
+  @current.change_plan(change)
+  if @plan != earlier_plan { save() }
+}
 
 pub fn close_planner() { @current.close_planner() }
 

@@ -14,8 +14,10 @@ const order_key = "sky-gap-played"
 
 fn key_of(city_number: Int) -> Text { "{prefix}{city_number}" }
 
+pub fn text_of(city_number: Int) -> Text? { Storage.get(:local, key_of(city_number)) }
+
 pub fn read(city_number: Int) -> SavedRound? {
-  json.try_decode<SavedRound>(try Storage.get(:local, key_of(city_number)))
+  json.try_decode<SavedRound>(try text_of(city_number))
 }
 
 // The city's saved round, or else its briefing.
