@@ -57,12 +57,10 @@ pub fn connections(courier: Courier) -> List<Connection> {
   prove are_in_turn(journey, all)
   var shown = List<Connection>()
   for at, connection in all {
-    invariant are_in_turn(journey, shown)
     invariant every row in shown {
       every next in at..all.size { turn_of(journey, row) < turn_of(journey, all[next]) }
     }
 
-    invariant every row in shown { next_for(courier, row.deck) == row }
     invariant every row in all[..at] {
       if must_be_listed(courier, row) { shown.has(row) }
     }
