@@ -137,7 +137,7 @@ These hold for every timetable, with three limits.
 
 - They're about the rules, and not the page around them. Which deck or row a pointer is on, what a
   held press meant when it went down, passing each press on, drawing, and when a round is saved are
-  only tested. REVIEWS.md has a tap that lands on the wrong row.
+  only tested.
 - They say what happens as ticks pass. That the clock, or a skip, keeps running is only tested.
 - Seconds are counted in frames, so they don't pass in a hidden tab.
 
@@ -158,23 +158,30 @@ These hold for every timetable, with three limits.
   those three reasons (courier.stet).
 - Whatever the order of frames, marks, skips, pauses and menus, the courier changes decks only by a
   press, and then goes to the deck that's highlighted as the press takes effect. For the big button
-  and a row, that's when the pointer comes up. Space and the big button do step if a deck is
-  highlighted, unless presses are being ignored, the menu is open or the round hasn't begun. A round
-  keeps to one city (round.stet).
-- Presses are ignored for 0.3 seconds after a step, the start of the round, or a skip that Space or
-  the big button stops. They're ignored for 0.15 after a skip ends, or the highlight jumps, by
-  itself. That covers only steps, and presses on the highlighted deck. A press elsewhere can still
-  change or clear the mark. Marking or pausing starts no such wait, even if it stops a skip
+  and a row, that's when the pointer comes up. Space does step if a deck is highlighted, unless
+  presses are being ignored, the menu is open or the round hasn't begun. A round keeps to one city
+  (round.stet).
+- A click on the big button steps only to the deck that was highlighted both as it went down and as
+  it came up. It then does what Space would, unless it went down in a wait of 0.3 seconds. In a skip
+  it always does what Space would (round.stet).
+- Presses are ignored for 0.3 seconds after a step, the help's closing, the start of the round, or a
+  skip that Space or the big button stops. They're ignored for 0.15 after a skip ends, or the
+  highlight jumps, by itself. Marking or pausing starts no such wait, even if it stops a skip
   (pacer.stet, round.stet).
+- In the wait after a step or the help, no press on the map or on a row of the list does anything,
+  whenever it went down. After the help, no press stops a skip or changes the plan either. The other
+  waits cover only steps and presses on the highlighted deck, so a press elsewhere can still change
+  or clear the mark (round.stet). That Start over and New city start the help's wait is only tested.
 - No tick ends while presses are ignored or the menu is open, or in a pause except by a step or a
   skip. A frame ends at most one tick (round.stet).
 - A press on the map steps only if it's on the highlighted deck. For 0.3 seconds after the clock
   outlines an unmarked deck when none was outlined, a press on that deck marks it instead. Otherwise,
   or once it's marked, the press steps, unless presses are being ignored (round.stet).
-- A press on a row does what one on its deck on the map would. But if it didn't mean a step when the
-  pointer went down on that row, it does what it meant then. It steps only if that deck is in reach
-  and highlighted, and presses aren't being ignored. The row of a deck that's still to come marks or
-  unmarks it, and marking never takes a step or costs a tick (round.stet).
+- Outside the wait after a step or the help, a press on a row does what one on its deck on the map
+  would. But if it didn't mean a step when the pointer went down on that row, it does what it meant
+  then. It steps only if that deck is in reach and highlighted, and presses aren't being ignored. The
+  row of a deck that's still to come marks or unmarks it, and marking never takes a step or costs a
+  tick (round.stet).
 - P during a skip, or within 0.3 seconds after one ends by itself, leaves the game paused with no
   skip. Only P ends a pause, and never while the planner is open (round.stet).
 - A mark stays until the player changes it, steps to that deck or the plan's first, changes the plan
@@ -189,6 +196,8 @@ These hold for every timetable, with three limits.
   deck that's in reach, and any marked deck or due tower that's coming. The list and the skip look
   480 ticks ahead (board.stet). A deck stays in reach for all the ticks that its row has left. That
   it's gone just after them is only tested.
+- A row that's alongside is never overtaken, by a newcomer or any other. Whatever is ahead of it after
+  a mark, a tick or a step was ahead of it before (board.stet).
 - A row names just the addresses still to be served that its ship passes, in the order that a
   courier who boards it at the first chance gets to them (board.stet).
 
@@ -245,6 +254,11 @@ on to it, saves it, and replaces it for a fresh start or another city. "Highligh
   random moves, and checks that just those that say "Step" do.
 - That a click, a tap or Enter on a row steps, that such a step delivers, crosses off and is saved,
   that a held press remembers how it began, and how "Step" fits a phone. Those are tried in city 1.
+- That a click or a tap belongs to the row that it went down on, and that the big button remembers
+  what it named. Two tests hold them through random skips and marks, with a mouse and with a finger.
+- That the second half of a double press on the help changes nothing else. That's tried with keys and
+  double clicks on each screen's controls. On a button other than the big one or a row, it's Stet
+  that drops such a click, and only if the browser counts it as a double one.
 - All that's drawn or listed, including that a ship is drawn at its timetable's spot and that the
   outline is on the deck that the rules chose. Page tests read back pixels, figures and lists.
   While the clock runs, ships are drawn between ticks, so one in reach can be just off the circle.
@@ -256,7 +270,8 @@ on to it, saves it, and replaces it for a fresh start or another city. "Highligh
   frame rates. The tests' player reacts within a frame, which a person won't.
 - When a round is saved, opened and dropped: the 20 cities, two tabs, full storage, damaged text,
   midnight, an open planner, an emptied plan, and the questions before one is lost. A script tries
-  Back from another site, to a page that the browser has kept alive.
+  Back from another site, to a page that the browser has kept alive. One test makes random moves
+  between another tab's saves, heard and unheard, and checks whose round is stored.
 - How fast the clock runs, which rows fill the rest of the list, the keys, links and best times,
   and which day it is.
 - That a number yields a city at all, that its ships keep moving and fly smoothly, that its earliest

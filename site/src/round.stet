@@ -88,7 +88,13 @@ pub type Round {
     (if has_stepped or has_closed_help { is_shut(self) and @pacer.steadying == 0.3 })
       and (if is_shut(old self) and not @pacer.is_steady() { is_shut(self) })
   }
-  // Nothing else shuts them.
+  // The help's own guard lasts for all of its wait too.
+  claim every method {
+    spec is_waiting_on_help =
+      old (@is_menu_open or @has_just_closed_help()) and not @pacer.is_steady()
+    if is_waiting_on_help and not @is_menu_open and @phase != :finished { @has_just_closed_help() }
+  }
+  // Nothing else shuts the map and the list.
   claim every method except [set_menu_open] {
     if @pacer.shuts_map_and_list() and not old @pacer.shuts_map_and_list() {
       @courier.journey.deck() != old @courier.journey.deck()
