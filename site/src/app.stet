@@ -3,6 +3,7 @@ import site
 import widgets/dialog { ConfirmDialog }
 import widgets/toasts { ToastList }
 import ./board_view { Board }
+import ./fleet
 import ./game
 import ./keys
 import ./menu { MenuButton }
@@ -28,7 +29,12 @@ view Page() {
 }
 
 view Round() {
-  <main class="game" class.planning={game.is_planning}>
+  // A marked deck may have no row, so the tests read the mark from here.
+  <main
+    class="game"
+    class.planning={game.is_planning}
+    data-mark={game.courier.mark.map(deck => fleet.name_of(deck))}
+  >
     <header>
       <h1>"Mind the Sky Gap"</h1>
       <p class="city">{game.city_title}</p>

@@ -43,7 +43,7 @@ test "a marked ship is skipped to and boarded, though another is alongside first
   expect player.tick() == 16 and player.offer() == "Step to Peony"
   player.tab.press("space")
   expect player.tab.texts(css(".board h2")) == ["Aboard Peony"]
-  expect player.tab.count(css(".connection[aria-pressed=true]")) == 0
+  expect player.marked().is_empty()
 }
 
 test "the arrow keys choose between two ships that are both in reach" {
@@ -60,7 +60,7 @@ test "the keyboard can mark a ship that's too far off to be listed, and skip to 
   player.tab.press("p")
   expect not player.board().any(row => row.starts_with("Camellia"))
   for _ in 0..7 { player.tab.press("shift+up") }
-  expect player.tab.texts(css(".connection[aria-pressed=true] b")) == ["Camellia"]
+  expect player.marked() == ["Camellia"]
   player.skip()
   expect player.offer() == "Step to Camellia"
 }
@@ -70,7 +70,7 @@ test "the keyboard goes past the ship that the courier is on" {
   player = start_round()
   player.ride(["Robin"])
   for _ in 0..3 { player.tab.press("shift+down") }
-  expect player.tab.texts(css(".connection[aria-pressed=true] b")) == ["Marigold"]
+  expect player.marked() == ["Marigold"]
 }
 
 test "a press during a skip stops it, and doesn't step to a ship that's flashing by" {
@@ -94,7 +94,7 @@ test "on the map, a press marks a ship, a miss clears the mark, and only the hig
   player.press_map(peonys_tail)
   expect player.offer() == "Step to Peony" and player.tick() == 17
   player.press_map(Point { x: 5.0, y: 5.0 })
-  expect player.tab.count(css(".connection[aria-pressed=true]")) == 0 and player.tick() == 17
+  expect player.marked().is_empty() and player.tick() == 17
   player.press_map(robins_nose)
   expect player.offer() == "Step to Robin" and player.tick() == 17
   player.press_map(robins_nose)

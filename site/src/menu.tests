@@ -32,7 +32,7 @@ test "starting over forgets the journey, the mark, the skip and the pause" {
   player.tab.click("Start over")
   player.answer("Start over")
   expect player.tick() == 0 and player.tab.texts(css(".board h2")) == ["At the Post Office"]
-  expect player.tab.count(css(".connection[aria-pressed=true]")) == 0
+  expect player.marked().is_empty()
   wait(1s)
   expect 3 <= player.tick() <= 6
 }

@@ -76,7 +76,16 @@ pub fn Player.deck(self) -> Text {
   @tab.texts(css(".board h2")).join("").replace("Aboard ", "").replace("At the ", "")
 }
 
-pub fn Player.marked(self) -> List<Text> { @tab.texts(css(".connection[aria-pressed=true] b")) }
+// The rows that are shown as marked. A marked deck that has no row is reported too, so this is
+// empty only if nothing is marked.
+pub fn Player.marked(self) -> List<Text> {
+  rows = @tab.texts(css(".connection[aria-pressed=true] b"))
+  if rows.is_empty() and @tab.attribute(css(".game"), "data-mark") is some(name) {
+    return ["{name}, with no row"]
+  }
+
+  rows
+}
 
 // The decks whose rows say Step.
 pub fn Player.step_rows(self) -> List<Text> { @tab.texts(css(".connection:has(.step-label) b")) }

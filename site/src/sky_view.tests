@@ -229,7 +229,9 @@ test "a double click on the map steps and keeps the mark, which a later miss cle
   player.tab.point_at(css(".game canvas[role=img]"), middle.x, middle.y)
   player.click_twice()
   expect player.place() == ("Garnet", 44) and player.saved()?.mark == opera
+  expect player.marked() == ["Opera, with no row"]
   wait(1s)
   player.press_map(Point { x: 5.0, y: 5.0 })
   expect player.place() == ("Garnet", 44) and player.saved()?.mark is none
+  expect player.marked().is_empty()
 }
