@@ -1,12 +1,11 @@
 import test_tabs { TestColor, css, wait }
 import ./player {
-  open_city, peony, pixel_of, post_office, robin, start_round, start_round_on_phone, white,
+  open_city, peony, pixel_of, post_office, red_coat, robin, row_button_of, start_round,
+  start_round_on_phone, white,
 }
 import ./point { Point }
 
 with test_tabs
-
-const red_coat = TestColor { r: 232, g: 54, b: 47, a: 255 }
 
 test "the ground fills the map, and again after the window grows" {
   tab = open_city().tab
@@ -91,7 +90,7 @@ test "a phone, held either way, shows the map, a connection and the controls" {
   tab.resize(width, height)
   wait(200ms)
   expect not tab.overflows_horizontally(css("html"))
-  (row, step) = (tab.bounding_box(css("#connection-10")), tab.bounding_box(css(".step")))
+  (row, step) = (tab.bounding_box(row_button_of("Robin")), tab.bounding_box(css(".step")))
   expect row.y + row.height <= step.y and step.y + step.height <= F64(height)
   expect tab.bounding_box(css(".map")).height >= 350.0
 }
@@ -102,7 +101,7 @@ test "a tap on a phone's turned map steps to the highlighted ship" {
   player.tab.tap("Skip to Robin")
   wait(3s)
   player.tap_map(player.turned_pixel_of(robin, 13))
-  expect player.tab.texts(css(".board h2")) == ["Aboard Robin"]
+  expect player.deck() == "Robin"
 }
 
 test "the ships wait while the tab is hidden" {

@@ -1,8 +1,8 @@
 import random
 import test_tabs { becomes_true, css, wait }
 import ./player {
-  decks_named, lazy_way, open_city, open_on_phone, peony, pixel_of, robin, row_of, start_paused,
-  start_round, start_round_on_phone,
+  deck_named, lazy_way, open_city, open_on_phone, peony, pixel_of, robin, row_addresses_of,
+  row_button_of, row_of, start_paused, start_round, start_round_on_phone,
 }
 import ./point { Point }
 
@@ -10,7 +10,7 @@ with test_tabs
 
 test "the board counts down to each ship, and then counts the ticks left to catch it" {
   player = start_round()
-  expect player.tab.texts(css(".board h2")) == ["At the Post Office"]
+  expect player.deck() == "Post Office"
   expect player.board()[..2] == ["Robin in 13", "Peony in 16"]
   player.pause_at(14)
   expect player.board()[..2] == ["Robin 14 left", "Peony in 2"]
@@ -19,15 +19,15 @@ test "the board counts down to each ship, and then counts the ticks left to catc
 
 test "a row says which addresses its ship passes, in order" {
   player = start_round()
-  expect player.tab.texts(css("#connection-36 .passes")) == ["for Opera, Cathedral, Windmill"]
-  expect not player.tab.has_text(css("#connection-10"), "for")
+  expect player.tab.texts(row_addresses_of("Peony")) == ["for Opera, Cathedral, Windmill"]
+  expect not player.tab.has_text(row_button_of("Robin"), "for")
 }
 
 test "an address that a ship has left by the time that it's boarded comes last in its row" {
   // Jay comes alongside Marigold at tick 92, which is Jay's last in reach of the Opera.
   player = start_round()
   player.ride(["Robin", "Marigold"])
-  expect player.tab.texts(css("#connection-27 .passes")) == ["for Cathedral, Opera"]
+  expect player.tab.texts(row_addresses_of("Jay")) == ["for Cathedral, Opera"]
   player.ride(["Jay"])
   expect player.tab.texts(css(".board > header .passes")) == ["for Cathedral, Opera"]
 }
@@ -36,13 +36,13 @@ test "a marked ship is skipped to and boarded, though another is alongside first
   player = start_round()
   player.tab.press("p")
   expect player.tab.has_text(css(".skip"), "Skip to Robin")
-  player.tab.click(css(".connection b", text: "Peony"))
+  player.tab.click(row_of("Peony"))
   expect player.tab.has_text(css(".skip"), "Skip to Peony")
   player.skip()
   wait(1s)
   expect player.tick() == 16 and player.offer() == "Step to Peony"
   player.tab.press("space")
-  expect player.tab.texts(css(".board h2")) == ["Aboard Peony"]
+  expect player.deck() == "Peony"
   expect player.marked().is_empty()
 }
 
@@ -76,7 +76,7 @@ test "the keyboard goes past the ship that the courier is on" {
 test "a press during a skip stops it, and doesn't step to a ship that's flashing by" {
   player = start_round()
   player.tab.press("p")
-  player.tab.click(css(".connection b", text: "Peony"))
+  player.tab.click(row_of("Peony"))
   player.tab.press("right")
   player.wait_until(14)
   player.tab.press("space")
@@ -98,7 +98,7 @@ test "on the map, a press marks a ship, a miss clears the mark, and only the hig
   player.press_map(robins_nose)
   expect player.offer() == "Step to Robin" and player.tick() == 17
   player.press_map(robins_nose)
-  expect player.tab.texts(css(".board h2")) == ["Aboard Robin"]
+  expect player.deck() == "Robin"
 }
 
 test "a ship's loop is drawn while its row is hovered, and not after" {
@@ -108,7 +108,7 @@ test "a ship's loop is drawn while its row is hovered, and not after" {
   // The loop is dashed, so this looks at several places along it.
   places = [70, 71, 72, 73].map(tick => pixel_of(peony, tick))
   expect places.all(place => player.color_at(place).a < 150)
-  player.tab.hover(css(".connection b", text: "Peony"))
+  player.tab.hover(row_of("Peony"))
   wait(200ms)
   expect places.any(place => player.color_at(place).a > 150)
   player.tab.hover(css(".step"))
@@ -128,7 +128,7 @@ test "one skip too many doesn't cost a delivery" {
 test "one skip too many doesn't lose the marked ship" {
   player = start_round()
   player.tab.press("p")
-  player.tab.click(css(".connection b", text: "Peony"))
+  player.tab.click(row_of("Peony"))
   player.skip()
   expect player.offer() == "Step to Peony" and player.tick() == 16
   player.skip()
@@ -139,7 +139,7 @@ test "on a phone, a long name doesn't run into its count of ticks" {
   player = start_round_on_phone()
   player.ride(["Peony", "Jay"])
   expect player.board()[0] == "Glasshouse 9 left"
-  expect not player.tab.overflows_horizontally(css("#connection-6 b"))
+  expect not player.tab.overflows_horizontally(row_of("Glasshouse"))
 }
 
 test "on a small phone every name fits on one line, on the way to the towers with the longest" {
@@ -163,7 +163,7 @@ test "addresses are shown whole, in a row and beside the courier's own ship" {
   player = start_round_on_phone()
   tab = player.tab
   tab.resize(width, height)
-  (row, passes) = (css("#connection-36"), css("#connection-36 .passes"))
+  (row, passes) = (row_button_of("Peony"), row_addresses_of("Peony"))
   expect tab.texts(passes) == ["for Opera, Cathedral, Windmill"]
   (outer, inner) = (tab.bounding_box(row), tab.bounding_box(passes))
   expect not tab.overflows_horizontally(passes) and inner.y + inner.height <= outer.y + outer.height
@@ -186,7 +186,7 @@ test "a click, a tap or Enter on the outlined deck's row steps there, and the ga
   match way {
     "click" => tab.click(row_of("Robin"))
     "tap" => tab.tap(row_of("Robin"))
-    else => tab.press_in(css("#connection-10 button"), "enter")
+    else => tab.press_in(row_button_of("Robin"), "enter")
   }
 
   wait(1s)
@@ -290,7 +290,7 @@ test "just after a step, the outlined deck's row neither steps nor marks" {
 
 test "a held Enter marks a row once, and doesn't step when its ship comes" {
   player = start_round()
-  player.tab.focus(css("#connection-10 button"))
+  player.tab.focus(row_button_of("Robin"))
   player.tab.key_down("enter")
   player.pause_at(13)
   player.tab.key_repeat("enter")
@@ -356,15 +356,9 @@ test "a click or a tap that began before its ship arrived only marks or unmarks 
   tab = player.tab
   if was_marked { tab.press("down") }
   player.wait_until(12)
-  if is_phone {
-    tab.finger_down(row_of("Robin"), 5.0, 5.0)
-  } else {
-    tab.hover(row_of("Robin"))
-    tab.pointer_down()
-  }
-
+  player.hold(row_of("Robin"), is_touch: is_phone)
   expect becomes_true(2s, () => player.step_rows() == ["Robin"])
-  if is_phone { tab.finger_up() } else { tab.pointer_up() }
+  player.let_go(is_touch: is_phone)
   expect player.deck() == "Post Office" and player.marked().is_empty() == was_marked
 }
 
@@ -372,24 +366,22 @@ test "a click that began on Step takes none if the outline has moved by its end"
   player = start_round()
   tab = player.tab
   player.pause_at(17)
-  tab.hover(row_of("Robin"))
-  tab.pointer_down()
+  player.hold(row_of("Robin"), is_touch: false)
   for _ in 0..2 { tab.press("down") }
   expect player.step_rows() == ["Peony"]
-  tab.pointer_up()
+  player.let_go(is_touch: false)
   expect player.place() == ("Post Office", 17) and player.step_rows() == ["Robin"]
 }
 
 test "a press that slid off a row has no say in a later Enter" {
   player = start_paused()
   tab = player.tab
-  tab.hover(row_of("Robin"))
-  tab.pointer_down()
+  player.hold(row_of("Robin"), is_touch: false)
   tab.point_at(css("h1"), 5.0, 5.0)
-  tab.pointer_up()
+  player.let_go(is_touch: false)
   player.skip()
   wait(1s)
-  tab.press_in(css("#connection-10 button"), "enter")
+  tab.press_in(row_button_of("Robin"), "enter")
   expect player.place() == ("Robin", 14)
 }
 
@@ -404,8 +396,7 @@ test "a ship that arrives stays under the pointer, after the one that was there 
   player.wait_until(19)
   wait(100ms)
   expect player.board()[..2] == ["Amethyst 11 left", "Canary 16 left"]
-  tab.pointer_down()
-  tab.pointer_up()
+  player.click()
   expect player.marked() == ["Canary"] and player.place() == ("Post Office", 19)
 }
 
@@ -453,7 +444,7 @@ test "however the list moves, a click or a tap steps to or marks only the row th
     tab.scroll_by(css(".board ol"), -2000.0, 0.0)
     at = rng.below(2)
     name = tab.texts(css(".connection b"))[at]
-    (deck, pressed) = (player.deck(), decks_named([name])[0])
+    (deck, pressed) = (player.deck(), deck_named(name))
 
     // The mark is read from the save, since a deck that has gone for good has no row to show it.
     (said_step, was_marked) = (player.step_rows() == [name], player.saved()?.mark == pressed)

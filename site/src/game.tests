@@ -2,7 +2,8 @@
 import random
 import test_tabs { becomes_true, css, wait }
 import ./player {
-  Player, beside_garnet, decks_named, glasshouse, open_city, pixel_of, robin, start_round, white,
+  Player, beside_garnet, glasshouse, open_city, pixel_of, robin, row_button_of, row_of, start_round,
+  white,
 }
 import ./point { Point }
 
@@ -61,7 +62,7 @@ test "whatever came before, a press on a row steps just if it says Step, and els
     name = player.tab.texts(css(".connection b"))[rng.below(2)]
     (before, offer, says_step) = (player.place(), player.offer(), player.step_rows().has(name))
     is_alongside = player.tab.texts(css(".connection.open b")).has(name)
-    player.tab.press_in(css("#connection-{decks_named([name])[0]} button"), "enter")
+    player.tab.press_in(row_button_of(name), "enter")
     if says_step {
       expect offer == "Step to {name}" and player.place() == (name, before.1 + 1)
       steps += 1
@@ -131,7 +132,7 @@ test "a press to stop a skip takes no step, though the skip has just ended by it
 
 test "a double click on the button that stops a skip takes no step" {
   player = start_round()
-  player.tab.click(css(".connection b", text: "Peony"))
+  player.tab.click(row_of("Peony"))
   player.tab.press("right")
   player.wait_until(14)
   player.tab.double_click(css(".step"))
@@ -155,7 +156,7 @@ test "P or its button stops a skip that began in a pause, and the game stays pau
   player = start_round()
   player.ride(["Peony"])
   tab = player.tab
-  tab.click(css(".connection b", text: "Opera"))
+  tab.click(row_of("Opera"))
   tab.press("right")
   player.wait_until(22)
   label = tab.texts(css(".pause .words"))
@@ -174,7 +175,7 @@ test "P or its button, just after a skip has ended by itself, leaves the game pa
   player = start_round()
   player.ride(["Peony"])
   tab = player.tab
-  tab.click(css(".connection b", text: "Opera"))
+  tab.click(row_of("Opera"))
   tab.press("right")
   player.wait_until(94)
   wait(100ms)

@@ -1,6 +1,7 @@
 import test_tabs { css, wait }
 import ./player {
-  Player, beside_garnet, best_way, garnet, open_city, peony, pixel_of, post_office, start_round,
+  Player, beside_garnet, best_way, garnet, offer_button_of, offer_of, open_city, peony, pixel_of,
+  post_office, row_button_of, row_of, start_round,
 }
 
 with test_tabs
@@ -14,7 +15,7 @@ test "the clock and the keys rest while the menu is open" {
   expect player.tab.is_visible("How to play") and player.tick() == 13
   player.tab.press("escape")
   player.wait_until(15)
-  expect player.tab.texts(css(".board h2")) == ["At the Post Office"]
+  expect player.deck() == "Post Office"
 }
 
 test "the help tells of stepping from the list" {
@@ -26,12 +27,12 @@ test "the help tells of stepping from the list" {
 test "starting over forgets the journey, the mark, the skip and the pause" {
   player = start_round()
   player.ride(["Peony"])
-  player.tab.click(css(".connection b", text: "Opera"))
+  player.tab.click(row_of("Opera"))
   player.tab.press("right")
   player.tab.click("Help and options")
   player.tab.click("Start over")
   player.answer("Start over")
-  expect player.tick() == 0 and player.tab.texts(css(".board h2")) == ["At the Post Office"]
+  expect player.tick() == 0 and player.deck() == "Post Office"
   expect player.marked().is_empty()
   wait(1s)
   expect 3 <= player.tick() <= 6
@@ -191,16 +192,25 @@ test "whatever had the focus, a key that's pressed twice to close the help chang
   screen = each(Screen.briefing, Screen.playing, Screen.planning)
   player = at_rest_on(screen)
   tab = player.tab
-  controls: List<Str> = match screen {
+  menu_button = css(".menu-button")
+  controls: List<Text> = match screen {
     :briefing => []
-    :playing => [".step", ".skip", ".pause", ".open-planner", ".aimed", "#connection-4 button"]
-    :planning => [".done", ".entry button", "#offer-4", ".plan header button"]
+    :playing => [
+      css(".step"), css(".skip"), css(".pause"), css(".open-planner"), css(".aimed"),
+      row_button_of("Opera"),
+    ]
+    :planning => [
+      css(".done"),
+      css(".entry button"),
+      offer_button_of("Opera"),
+      css(".plan header button"),
+    ]
   }
 
   before = (tab.screen(), player.saved())
-  for control in controls + [".menu-button"] {
+  for control in controls + [menu_button] {
     for key in ["enter", "space", "escape"] {
-      tab.press_in(css(control), if control == ".menu-button" { "enter" } else { "?" })
+      tab.press_in(control, if control == menu_button { "enter" } else { "?" })
       tab.press_in("Close", key)
       wait(200ms)
       tab.press(key)
@@ -270,7 +280,7 @@ test "just after the help closes, a press on the planner's map or its rows adds 
   player.tab.press("?")
   player.tab.press("escape")
   player.press_map(pixel_of(peony, 0))
-  player.tab.click(css(".offer b", text: "Robin"))
+  player.tab.click(offer_of("Robin"))
   expect player.entries().is_empty()
   wait(400ms)
   player.press_map(pixel_of(peony, 0))

@@ -1,5 +1,8 @@
 import test_tabs { css, wait }
-import ./player { best_way, lazy_way, start_paused, start_round, start_round_on_phone }
+import ./player {
+  best_way, lazy_way, offer_addresses_of, offer_button_of, offer_of, start_paused, start_round,
+  start_round_on_phone,
+}
 
 with test_tabs
 
@@ -18,13 +21,13 @@ test "the planner offers what comes in reach of the plan's end, and costs no tic
     "Iris 169", "Camellia 225",
   ]
 
-  expect tab.texts(css("#offer-36 .passes")) == ["Opera 95, Cathedral 218, Windmill 257"]
-  tab.click(css(".offer b", text: "Peony"))
+  expect tab.texts(offer_addresses_of("Peony")) == ["Opera 95, Cathedral 218, Windmill 257"]
+  tab.click(offer_of("Peony"))
   expect tab.is_visible("Look ahead: tick 17") and player.tick() == 0
   expect player.offers().size == 19 and player.offers().last() == "Vixen 493"
   expect player.offers().has("Jay 58") and player.outcome() == "Ends at tick 17"
-  expect tab.texts(css("#offer-27 .passes")) == ["Opera 89, Cathedral 130"]
-  expect tab.texts(css("#offer-4 .passes")) == ["Deliver here"]
+  expect tab.texts(offer_addresses_of("Jay")) == ["Opera 89, Cathedral 130"]
+  expect tab.texts(offer_addresses_of("Opera")) == ["Deliver here"]
   wait(30s)
   player.close_planner()
   expect player.place() == ("Post Office", 0) and tab.is_visible("Paused")
@@ -120,9 +123,9 @@ test "on a phone a plan is made by touch, with the map, nine entries and the add
   player = start_round_on_phone()
   tab = player.tab
   tab.tap("Plan")
-  expect not tab.overflows_horizontally(css("#offer-36"))
+  expect not tab.overflows_horizontally(offer_button_of("Peony"))
   for name in best_way {
-    tab.tap(css(".offer b", text: name))
+    tab.tap(offer_of(name))
 
     // A second tap on the same spot any sooner is dropped, as half of a double one.
     wait(600ms)

@@ -1,7 +1,7 @@
 import ./city { City, CityNumber }
 import ./fleet
 import ./legs { legs_of }
-import ./player { best_way, decks_named, glasshouse, peony, post_office, robin }
+import ./player { best_way, decks_named, peony }
 import ./small_skies { depot, express, far_tower, ferry, last_tower, near_tower, track, travel }
 
 fn at_the_start() -> Journey { Journey(City(1).sky()) }
@@ -50,7 +50,7 @@ test "a plan that delivers every parcel is offered nothing more" {
     and offers(at_the_start(), plan).is_empty()
 }
 
-// The ticket's three rules, applied one removal at a time.
+// The README's three rules for tidying a plan, applied one removal at a time.
 fn slowly_tidied(journey: Journey, decks: [Deck]) -> List<Deck> {
   for at in 0..decks.size {
     is_repeat = decks[at] == if at == 0 { journey.deck() } else { decks[at - 1] }

@@ -12,12 +12,15 @@ import ./sky { Deck, Tick }
 // These are decks of city 1. From the Post Office, Robin is in reach from tick 13 to 27, and Peony
 // from 16 to 26.
 pub const post_office = 0
+pub const opera = 4
 pub const glasshouse = 6
 pub const garnet = 9
 pub const robin = 10
+pub const jay = 27
 pub const peony = 36
 
 pub const white = TestColor { r: 255, g: 255, b: 255, a: 255 }
+pub const red_coat = TestColor { r: 232, g: 54, b: 47, a: 255 }
 
 pub data Player { tab: BrowserTab }
 
@@ -34,6 +37,8 @@ pub fn decks_named(names: [Str]) -> List<Deck> {
   all = List.filled_by(fleet.deck_count, deck => fleet.name_of(deck))
   names.map(name => all.find(name) else panic("no deck is called {name}"))
 }
+
+pub fn deck_named(name: Str) -> Deck { decks_named([name])[0] }
 
 pub fn pixel_of(deck: Deck, tick: Tick) -> Point { Point.at(City(1).sky().spot(deck, tick)) / 2.0 }
 
@@ -73,7 +78,10 @@ pub fn Player.offer(self) -> Text { @tab.texts(css(".step [role=status]")).join(
 
 // The name of the deck that the courier is on.
 pub fn Player.deck(self) -> Text {
-  @tab.texts(css(".board h2")).join("").replace("Aboard ", "").replace("At the ", "")
+  heading = @tab.texts(css(".board h2")).join("")
+  name = heading.replace("Aboard ", "").replace("At the ", "")
+  expect heading == if fleet.is_ship(deck_named(name)) { "Aboard {name}" } else { "At the {name}" }
+  name
 }
 
 // The rows that are shown as marked. A marked deck that has no row is reported too, so this is
@@ -124,7 +132,20 @@ pub fn Player.skip(self) {
   wait(200ms)
 }
 
+// A deck's name in the list, which is where a person would press its row.
 pub fn row_of(name: Str) -> Text { css(".connection b", text: name) }
+
+// The whole row, which can take the focus.
+pub fn row_button_of(name: Str) -> Text { css("#connection-{deck_named(name)} button") }
+
+pub fn row_addresses_of(name: Str) -> Text { css("#connection-{deck_named(name)} .passes") }
+
+// These are the same for a row of the planner's offers.
+pub fn offer_of(name: Str) -> Text { css(".offer b", text: name) }
+
+pub fn offer_button_of(name: Str) -> Text { css("#offer-{deck_named(name)}") }
+
+pub fn offer_addresses_of(name: Str) -> Text { css("#offer-{deck_named(name)} .passes") }
 
 // Puts a finger or the mouse's button down on a control, until `let_go`.
 pub fn Player.hold(self, target: Str, is_touch: Bool) {
@@ -137,11 +158,16 @@ pub fn Player.let_go(self, is_touch: Bool) {
   if is_touch { @tab.finger_up() } else { @tab.pointer_up() }
 }
 
+// Clicks where the pointer is.
+pub fn Player.click(self) {
+  @tab.pointer_down()
+  @tab.pointer_up()
+}
+
 // Clicks where the pointer is, and again after 0.15 seconds.
 pub fn Player.click_twice(self) {
   for _ in 0..2 {
-    @tab.pointer_down()
-    @tab.pointer_up()
+    @click()
     wait(150ms)
   }
 }
@@ -154,8 +180,7 @@ pub fn Player.mark(self, name: Str) {
 
 pub fn Player.press_map(self, pixel: Point) {
   @tab.point_at(css(".game canvas[role=img]"), pixel.x, pixel.y)
-  @tab.pointer_down()
-  @tab.pointer_up()
+  @click()
 }
 
 // Where a deck of city 1 is on a phone, whose map is turned on its side.
@@ -212,7 +237,7 @@ pub fn Player.follow(self, journey: Journey, press: fn(Deck, Tick)) {
 // Opens the planner, and adds each of these decks by its row.
 pub fn Player.plan(self, names: [Str]) {
   @tab.click("Plan")
-  for name in names { @tab.click(css(".offer b", text: name)) }
+  for name in names { @tab.click(offer_of(name)) }
 }
 
 pub fn Player.close_planner(self) {
@@ -235,6 +260,12 @@ pub fn Player.answer(self, label: Str) { @tab.click(css(".confirm button", text:
 pub fn Player.plant(self, decks: [Deck], city: Int = 1) {
   text = `{"decks":[DECKS],"is_race":false}`.replace("DECKS", decks.map(deck => "{deck}").join(","))
   @tab.store(:local, "sky-gap-round/{city}", text)
+}
+
+// A round of city 1 that waits at the Post Office until this tick, and then steps to Robin.
+pub fn stepping_to_robin(from: Tick) -> SavedRound {
+  decks: List<Deck> = List.filled(from + 1, post_office) + [robin]
+  SavedRound { decks, mark: none, aim: none, is_race: false }
 }
 
 pub fn Player.saved(self) -> SavedRound? {

@@ -1,12 +1,11 @@
 import test_tabs { TestColor, css, wait }
-import ./player { Player, best_way, finish_round, lazy_way, peony, pixel_of }
+import ./player { Player, best_way, finish_round, jay, lazy_way, peony, pixel_of }
 import ./point { Point }
 
 with test_tabs
 
 const yours = "[aria-label='Your journey']"
 const earliest = "[aria-label='The earliest journey']"
-const jay = 27
 const pink = TestColor { r: 255, g: 143, b: 203, a: 255 }
 const azure = TestColor { r: 124, g: 200, b: 255, a: 255 }
 

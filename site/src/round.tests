@@ -1,4 +1,4 @@
-import ./player { best_way, decks_named, lazy_way, peony, robin }
+import ./player { best_way, deck_named, decks_named, lazy_way, peony, robin }
 
 fn run_to(edit round: Round, tick: Tick) {
   while round.tick() < tick { round.run_frame(0.05) }
@@ -140,7 +140,7 @@ test "the first deck's mark can't be cleared, and goes with its entry" {
 
 test "a step to the first deck marks the next, whatever else was marked" {
   var round = following(["Robin", "Peony"])
-  round.set_mark(decks_named(["Thistle"])[0])
+  round.set_mark(deck_named("Thistle"))
   round.toggle_pause()
   run_to(edit round, 13)
   expect round.press() and round.courier.plan == [peony] and round.courier.mark == peony

@@ -1,12 +1,7 @@
 import ./city { CityNumber }
 import ./courier { PlanChange }
 import ./legs { legs_of }
-import ./player { peony, post_office, robin }
-
-fn stepping_to_robin(from: Int) -> SavedRound {
-  decks: List<Deck> = List.filled(from + 1, post_office) + [robin]
-  SavedRound { decks, mark: none, aim: none, is_race: false }
-}
+import ./player { peony, post_office, robin, stepping_to_robin }
 
 test "a step comes back only if it was in reach at its tick" {
   (from, is_allowed) = each((12, false), (13, true), (27, true), (28, false))

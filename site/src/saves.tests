@@ -1,25 +1,22 @@
 import random
 import test_tabs { css, wait }
 import ./player {
-  Player, best_way, finish_round, lazy_way, open_city, peony, pixel_of, post_office, robin, row_of,
-  start_paused, start_round,
+  Player, best_way, lazy_way, open_city, peony, pixel_of, row_of, start_paused, start_round,
+  stepping_to_robin,
 }
 import ./point { Point }
-import ./sky { Deck }
 
 with test_tabs
 
 const your_legs = "[aria-label='Your journey'] .leg"
 const best_of_257 = `{"best_ticks":[[1,257]]}`
 
-fn to_robin_from(tick: Int) -> List<Deck> { List.filled(tick + 1, post_office) + [robin] }
-
 test "a reload gives the round as it was left, and it can be played on to its end" {
   set_time_limit(120s)
   player = start_round()
   tab = player.tab
   player.ride(best_way[..3])
-  tab.click(css(".connection b", text: "Jay"))
+  tab.click(row_of("Jay"))
   tab.reload()
   wait(5s)
   expect tab.browser_messages().is_empty() and tab.is_visible("Paused")
@@ -56,7 +53,7 @@ test "a race that's left with the clock running comes back paused, with its ghos
 test "a round that's left in a skip, with the menu open, comes back with neither" {
   player = start_round()
   player.ride(["Peony"])
-  player.tab.click(css(".connection b", text: "Opera"))
+  player.tab.click(row_of("Opera"))
   player.tab.press("right")
   player.wait_until(22)
   player.tab.press("?")
@@ -114,11 +111,11 @@ test "a saved step has to be in reach at its tick" {
   player = open_city()
   tab = player.tab
   tab.store(:local, "sky-gap-records", best_of_257)
-  player.plant(to_robin_from(12))
+  player.plant(stepping_to_robin(12).decks)
   tab.reload()
   expect tab.is_visible("Start the round") and tab.is_visible("Your best here is 257 ticks.")
   expect tab.stored(:local, "sky-gap-round/1") is none
-  player.plant(to_robin_from(13))
+  player.plant(stepping_to_robin(13).decks)
   tab.reload()
   expect player.place() == ("Robin", 14)
 }
@@ -228,7 +225,7 @@ test "with the order of play damaged, a new round is saved and just one other go
   expect saved_cities(player).size == 20 and saved_cities(player).has(2)
 }
 
-test "two tabs keep their own rounds, and the one that changed last is saved" {
+test "two tabs keep their own rounds, and the one that was played on last is saved" {
   set_time_limit(480s)
   first = start_round()
   first.ride(["Peony"])
@@ -246,7 +243,7 @@ test "two tabs keep their own rounds, and the one that changed last is saved" {
   second.tab.reload()
   expect second.place() == ("Jay", 58) and second.tab.browser_messages().is_empty()
 
-  first.tab.click(css(".connection b", text: "Opera"))
+  first.tab.click(row_of("Opera"))
   wait(1s)
   expect second.place() == ("Jay", 58) and second.marked().is_empty()
   first.tab.close()
@@ -286,7 +283,7 @@ test "a plan with no step is kept, comes back with the planner closed, and goes 
   set_time_limit(120s)
   player = start_paused()
   tab = player.tab
-  tab.click(css(".connection b", text: "Robin"))
+  tab.click(row_of("Robin"))
   player.plan(best_way)
   tab.reload()
   wait(1s)
@@ -421,13 +418,7 @@ test "whatever this tab does, another's round stays saved just until the player 
   player = open_city()
   player.resume_aboard(peony, from: 17, until: 41)
   for turn in 0..12 {
-    theirs = json.encode(SavedRound {
-      decks: to_robin_from(13 + turn),
-      mark: none,
-      aim: none,
-      is_race: false,
-    })
-
+    theirs = json.encode(stepping_to_robin(13 + turn))
     player.tab.store(:local, "sky-gap-round/1", theirs, is_heard: is_heard)
     for _ in 0..3 {
       way = Idling.all[rng.below(Idling.all.size)]

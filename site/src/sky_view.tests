@@ -2,15 +2,12 @@ import test_tabs { TestColor, css, wait }
 import ./city { City }
 import ./sky { Deck, Sky }
 import ./player {
-  Player, beside_garnet, garnet, glasshouse, peony, pixel_of, robin, start_paused, start_round,
-  start_round_on_phone, white,
+  Player, beside_garnet, garnet, glasshouse, jay, offer_of, opera, peony, pixel_of, red_coat, robin,
+  row_of, start_paused, start_round, start_round_on_phone, white,
 }
 
 with test_tabs
 
-const opera = 4
-const jay = 27
-const red_coat = TestColor { r: 232, g: 54, b: 47, a: 255 }
 const canary_yellow = TestColor { r: 240, g: 216, b: 79, a: 255 }
 const gold = TestColor { r: 255, g: 201, b: 77, a: 255 }
 const mint = TestColor { r: 139, g: 224, b: 176, a: 255 }
@@ -49,15 +46,15 @@ test "an address's gold pin turns green when its parcel is delivered" {
 
 test "a press just as the highlight jumps is ignored, since it was meant for the other ship" {
   player = start_round()
-  player.tab.click(css(".connection b", text: "Peony"))
+  player.tab.click(row_of("Peony"))
   player.wait_until(15)
   expect player.offer() == "Step to Robin"
   player.wait_until(16)
   player.tab.press("space")
-  expect player.tab.texts(css(".board h2")) == ["At the Post Office"]
+  expect player.deck() == "Post Office"
   wait(200ms)
   player.tab.press("space")
-  expect player.tab.texts(css(".board h2")) == ["Aboard Peony"]
+  expect player.deck() == "Peony"
 }
 
 // At tick 58, Peony's middle is inside the ring round the Glasshouse, and Jay's is at its edge.
@@ -176,7 +173,7 @@ test "the planner's map shows the courier and the pins at the last timed entry" 
   wait(100ms)
   expect player.color_at(pixel_of(peony, 17) + Point { y: -9.0 }) == red_coat
   expect player.color_at(pin + Point { x: -8.5 }) == gold
-  player.tab.click(css(".offer b", text: "Opera"))
+  player.tab.click(offer_of("Opera"))
   wait(100ms)
   expect player.color_at(pixel_of(opera, 0) + Point { y: -9.0 }) == red_coat
   expect player.color_at(pin + Point { x: -3.0, y: -3.0 }) == mint
