@@ -32,12 +32,12 @@ test "a press a tick too early does nothing, and one in time steps across" {
   player = start_round()
   player.pause_at(12)
   player.tab.press("space")
-  expect player.offer() == "Nothing alongside" and player.tick() == 12
+  expect player.big_button() == "Nothing alongside" and player.tick() == 12
   player.tab.press("p")
   player.pause_at(13)
-  expect player.offer() == "Step to Robin"
+  expect player.big_button() == "Step to Robin"
   player.tab.click(css(".step"))
-  expect player.offer() == "Step to Peony" and player.tick() == 14
+  expect player.big_button() == "Step to Peony" and player.tick() == 14
 }
 
 test "a double press or a held key takes only one step" {
@@ -48,7 +48,7 @@ test "a double press or a held key takes only one step" {
   wait(1s)
   player.tab.key_repeat("space")
   player.tab.key_up("space")
-  expect player.offer() == "Step to Peony" and player.tick() == 14
+  expect player.big_button() == "Step to Peony" and player.tick() == 14
 }
 
 test "Space still steps after a button has taken the focus" {

@@ -40,7 +40,7 @@ test "a marked ship is skipped to and boarded, though another is alongside first
   expect player.tab.has_text(css(".skip"), "Skip to Peony")
   player.skip()
   wait(1s)
-  expect player.tick() == 16 and player.offer() == "Step to Peony"
+  expect player.tick() == 16 and player.big_button() == "Step to Peony"
   player.tab.press("space")
   expect player.deck() == "Peony"
   expect player.marked().is_empty()
@@ -51,7 +51,7 @@ test "the arrow keys choose between two ships that are both in reach" {
   player.pause_at(17)
   for (key, name) in [("down", "Robin"), ("down", "Peony"), ("up", "Robin")] {
     player.tab.press(key)
-    expect player.offer() == "Step to {name}"
+    expect player.big_button() == "Step to {name}"
   }
 }
 
@@ -62,7 +62,7 @@ test "the keyboard can mark a ship that's too far off to be listed, and skip to 
   for _ in 0..7 { player.tab.press("shift+up") }
   expect player.marked() == ["Camellia"]
   player.skip()
-  expect player.offer() == "Step to Camellia"
+  expect player.big_button() == "Step to Camellia"
 }
 
 test "the keyboard goes past the ship that the courier is on" {
@@ -81,7 +81,7 @@ test "a press during a skip stops it, and doesn't step to a ship that's flashing
   player.wait_until(14)
   player.tab.press("space")
   wait(1s)
-  expect player.tick() == 14 and player.offer() == "Step to Robin"
+  expect player.tick() == 14 and player.big_button() == "Step to Robin"
 }
 
 test "on the map, a press marks a ship, a miss clears the mark, and only the highlighted one steps" {
@@ -92,11 +92,11 @@ test "on the map, a press marks a ship, a miss clears the mark, and only the hig
   peonys_tail = pixel_of(peony, 17) + Point { x: -2.0, y: -15.0 }
   robins_nose = pixel_of(robin, 17) + Point { x: 12.0, y: -9.0 }
   player.press_map(peonys_tail)
-  expect player.offer() == "Step to Peony" and player.tick() == 17
+  expect player.big_button() == "Step to Peony" and player.tick() == 17
   player.press_map(Point { x: 5.0, y: 5.0 })
   expect player.marked().is_empty() and player.tick() == 17
   player.press_map(robins_nose)
-  expect player.offer() == "Step to Robin" and player.tick() == 17
+  expect player.big_button() == "Step to Robin" and player.tick() == 17
   player.press_map(robins_nose)
   expect player.deck() == "Robin"
 }
@@ -119,10 +119,10 @@ test "a ship's loop is drawn while its row is hovered, and not after" {
 test "one skip too many doesn't cost a delivery" {
   player = start_round()
   player.ride(["Peony"])
-  while player.offer() != "Step to Opera" { player.skip() }
+  while player.big_button() != "Step to Opera" { player.skip() }
   expect player.tick() == 94 and player.tab.has_text(css(".skip"), "Skip one tick")
   player.skip()
-  expect player.offer() == "Step to Opera" and player.tick() == 95
+  expect player.big_button() == "Step to Opera" and player.tick() == 95
 }
 
 test "one skip too many doesn't lose the marked ship" {
@@ -130,9 +130,9 @@ test "one skip too many doesn't lose the marked ship" {
   player.tab.press("p")
   player.tab.click(row_of("Peony"))
   player.skip()
-  expect player.offer() == "Step to Peony" and player.tick() == 16
+  expect player.big_button() == "Step to Peony" and player.tick() == 16
   player.skip()
-  expect player.offer() == "Step to Peony" and player.tick() == 17
+  expect player.big_button() == "Step to Peony" and player.tick() == 17
 }
 
 test "on a phone, a long name doesn't run into its count of ticks" {
@@ -240,7 +240,7 @@ test "the row of a ship that's alongside but not outlined gives it the outline, 
   expect player.step_rows() == ["Robin"]
   player.tab.click(row_of("Peony"))
   expect player.place() == ("Post Office", 17) and player.step_rows() == ["Peony"]
-  expect player.offer() == "Step to Peony"
+  expect player.big_button() == "Step to Peony"
   player.tab.click(row_of("Peony"))
   expect player.place() == ("Peony", 18)
 }
@@ -306,7 +306,7 @@ test "a plan is followed with just the right arrow and its next deck's row" {
   player.close_planner()
   for at, name in lazy_way {
     expect player.marked() == [name]
-    while player.offer() != "Step to {name}" { player.skip() }
+    while player.big_button() != "Step to {name}" { player.skip() }
     wait(1s)
     tab.click(row_of(name))
     expect player.place() == (name, [17, 95, 96, 218, 219, 257][at])
@@ -334,7 +334,7 @@ test "on a phone, a marked row that says Step is in view and whole, with the lon
   player.ride(ways[way])
   while tab.count(row_of(name)) == 0 { player.skip() }
   tab.tap(row_of(name))
-  while player.offer() != "Step to {name}" { player.skip() }
+  while player.big_button() != "Step to {name}" { player.skip() }
   wait(1s)
   expect player.step_rows() == [name]
 

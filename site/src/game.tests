@@ -39,12 +39,12 @@ test "whatever came before, the courier moves only by a press, and to the deck t
   player = start_round()
   for _ in 0..120 {
     move = moves[rng.below(moves.size)]
-    (offer, deck) = (player.offer(), player.deck())
+    (label, deck) = (player.big_button(), player.deck())
     make(player, move)
     is_press = move is :press_space | :press_button
-    if is_press and offer == "Stop skipping" { stopped_skips += 1 }
+    if is_press and label == "Stop skipping" { stopped_skips += 1 }
     if player.deck() == deck { continue }
-    expect is_press and offer == "Step to {player.deck()}"
+    expect is_press and label == "Step to {player.deck()}"
     steps += 1
   }
 
@@ -60,11 +60,11 @@ test "whatever came before, a press on a row steps just if it says Step, and els
     make(player, moves[rng.below(moves.size)])
     wait(100ms * rng.below(4))
     name = player.tab.texts(css(".connection b"))[rng.below(2)]
-    (before, offer, says_step) = (player.place(), player.offer(), player.step_rows().has(name))
+    (before, label, says_step) = (player.place(), player.big_button(), player.step_rows().has(name))
     is_alongside = player.tab.texts(css(".connection.open b")).has(name)
     player.tab.press_in(row_button_of(name), "enter")
     if says_step {
-      expect offer == "Step to {name}" and player.place() == (name, before.1 + 1)
+      expect label == "Step to {name}" and player.place() == (name, before.1 + 1)
       steps += 1
     } else {
       expect player.place() == before
@@ -81,7 +81,7 @@ test "a press that comes just after a change of city takes no step in either" {
   tab.click("New city")
   tab.click("Start the round")
   player.skip()
-  expect player.offer().starts_with("Step to")
+  expect player.big_button().starts_with("Step to")
   tab.back()
   expect tab.is_visible("Start the round")
 
@@ -95,13 +95,13 @@ test "the outline is off during a skip, and is on the offered deck once that's s
   player = start_round()
   player.ride(["Peony", "Jay"])
   on_ring = pixel_of(glasshouse, 0) + Point { x: 17.5 }
-  expect player.offer() == "Step to Glasshouse" and player.color_at(on_ring) == white
+  expect player.big_button() == "Step to Glasshouse" and player.color_at(on_ring) == white
   player.tab.press("right")
   player.wait_until(59)
   expect player.color_at(on_ring) != white
   player.tab.press("p")
   wait(100ms)
-  expect player.offer() == "Step to Glasshouse" and player.color_at(on_ring) == white
+  expect player.big_button() == "Step to Glasshouse" and player.color_at(on_ring) == white
 }
 
 test "the earliest journey can be played with the clock running, in other cities too" {
@@ -121,7 +121,7 @@ test "a press to stop a skip takes no step, though the skip has just ended by it
   player = start_round()
   player.tab.press("right")
   player.wait_until(12)
-  expect player.offer() == "Stop skipping"
+  expect player.big_button() == "Stop skipping"
   player.wait_until(13)
   player.tab.press("space")
   expect player.deck() == "Post Office"
@@ -136,7 +136,7 @@ test "a double click on the button that stops a skip takes no step" {
   player.tab.press("right")
   player.wait_until(14)
   player.tab.double_click(css(".step"))
-  expect player.offer() == "Step to Robin" and player.deck() == "Post Office"
+  expect player.big_button() == "Step to Robin" and player.deck() == "Post Office"
 }
 
 test "a double press of Space starts the round and takes no step, though a ship is alongside" {
@@ -144,7 +144,7 @@ test "a double press of Space starts the round and takes no step, though a ship 
   player.tab.press("space")
   wait(200ms)
   player.tab.press("space")
-  expect player.offer() == "Step to Thistle" and player.deck() == "Post Office"
+  expect player.big_button() == "Step to Thistle" and player.deck() == "Post Office"
   wait(300ms)
   player.tab.press("space")
   expect player.deck() == "Thistle"
@@ -194,11 +194,11 @@ test "the big button doesn't step to a deck that it came to name while it was he
   player.mark("Marigold")
   player.tab.press("p")
   player.wait_until(87)
-  expect player.offer() == "Step to Chestnut"
+  expect player.big_button() == "Step to Chestnut"
   player.hold(css(".step"), is_touch)
   player.wait_until(88)
   wait(200ms)
-  expect player.offer() == "Step to Marigold"
+  expect player.big_button() == "Step to Marigold"
   player.let_go(is_touch)
   expect player.place() == ("Robin", 88) and player.marked() == ["Marigold"]
   player.tab.press("p")
@@ -215,7 +215,7 @@ test "a double click on the big button doesn't step by its second half, however 
   place = player.place()
   expect place == if stops_skip { ("Peony", 43) } else { ("Garnet", 44) }
   wait(200ms)
-  expect player.offer().starts_with("Step to")
+  expect player.big_button().starts_with("Step to")
   player.hold(css(".step"), is_touch: false)
   wait(200ms)
   player.let_go(is_touch: false)
@@ -231,22 +231,22 @@ test "whatever happens while the big button is held, it steps just if it named o
   tab = player.tab
   for _ in 0..30 {
     if rng.below(3) == 0 { tab.press("right") }
-    (deck, first) = (player.deck(), player.offer())
+    (deck, first) = (player.deck(), player.big_button())
     player.hold(css(".step"), is_touch)
     for _ in 0..rng.below(3) { tab.press(["down", "right"][rng.below(2)]) }
-    if player.offer() != "Stop skipping" or rng.below(3) > 0 {
-      expect becomes_true(60s, () => player.offer() != "Stop skipping")
+    if player.big_button() != "Stop skipping" or rng.below(3) > 0 {
+      expect becomes_true(60s, () => player.big_button() != "Stop skipping")
       wait(200ms)
     }
 
-    (now, last) = (player.tick(), player.offer())
+    (now, last) = (player.tick(), player.big_button())
     player.let_go(is_touch)
     wait(400ms)
     if first == last and last.starts_with("Step to") {
       expect last == "Step to {player.deck()}" and player.tick() == now + 1
       steps += 1
     } else {
-      expect player.place() == (deck, now) and player.offer() != "Stop skipping"
+      expect player.place() == (deck, now) and player.big_button() != "Stop skipping"
       if last == "Stop skipping" { stopped_skips += 1 }
       if last.starts_with("Step to") { refusals += 1 }
     }

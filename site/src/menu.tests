@@ -143,7 +143,7 @@ test "a double click on Close doesn't step to the outlined deck that's under it"
   player.plant(List.filled(17, post_office) + List.filled(27, peony) + [garnet])
   tab.reload()
   wait(400ms)
-  expect player.offer() == "Step to Peony"
+  expect player.big_button() == "Step to Peony"
   tab.click("Help and options")
   tab.hover("Close")
   player.click_twice()
@@ -246,7 +246,7 @@ test "two presses that close the help leave a skip running, and the arrow keys s
   tab.press_in("Close", "space")
   tab.press("space")
   tab.click(css(".step"))
-  expect player.offer() == "Stop skipping"
+  expect player.big_button() == "Stop skipping"
   tab.press("down")
   expect player.marked() == ["Marlin"]
 }

@@ -44,7 +44,7 @@ test "a finished plan takes no more, and is followed with just the right arrow a
   expect tab.texts(css(".entry:has(.delivery) b")) == ["Opera", "Cathedral", "Windmill"]
   player.close_planner()
   for at, name in best_way {
-    while player.offer() != "Step to {name}" { player.skip() }
+    while player.big_button() != "Step to {name}" { player.skip() }
     tab.press("space")
     expect "{player.deck()} {player.tick()}" == best_entries[at]
     wait(400ms)
@@ -79,7 +79,7 @@ test "a step off the plan leaves it whole, and no key steps, skips or resumes in
   player.plan(best_way)
   player.close_planner()
   player.ride(["Robin"])
-  expect player.marked() == ["Peony"] and player.offer() == "Step to Peony"
+  expect player.marked() == ["Peony"] and player.big_button() == "Step to Peony"
   expect player.next_entry() == "Next: Peony 15" and player.outcome() == "Finishes at tick 214"
   if is_key { tab.press("l") } else { tab.click("Plan") }
   for key in ["space", "right", "p"] { tab.press(key) }
@@ -115,7 +115,7 @@ test "a double click on Plan adds nothing, and one on Done takes no step" {
   expect player.entries().is_empty() and tab.bounding_box(css(".done")) == step
   tab.double_click("Done")
   wait(1s)
-  expect player.place() == ("Post Office", 14) and player.offer() == "Step to Robin"
+  expect player.place() == ("Post Office", 14) and player.big_button() == "Step to Robin"
 }
 
 test "on a phone a plan is made by touch, with the map, nine entries and the addresses in view" {
@@ -170,7 +170,7 @@ test "a delivery off the plan breaks it, and stepping back mends it and makes it
   player.close_planner()
   player.ride(["Peony"])
   player.skip()
-  expect player.tick() == 94 and player.offer() == "Step to Opera"
+  expect player.tick() == 94 and player.big_button() == "Step to Opera"
   player.tab.press("space")
   wait(400ms)
   expect player.next_entry() == "Next: Cathedral, no connection"

@@ -74,7 +74,8 @@ pub fn Player.tick(self) -> Int {
   clock.to_int() else panic("the clock says {clock}")
 }
 
-pub fn Player.offer(self) -> Text { @tab.texts(css(".step [role=status]")).join("") }
+// What the big button says.
+pub fn Player.big_button(self) -> Text { @tab.texts(css(".step [role=status]")).join("") }
 
 // The name of the deck that the courier is on.
 pub fn Player.deck(self) -> Text {
@@ -128,7 +129,7 @@ fn Player.timed_rows(self, selector: Str) -> List<Text> {
 // Skips, and takes a moment to see where that has led.
 pub fn Player.skip(self) {
   @tab.press("right")
-  expect becomes_true(60s, () => @offer() != "Stop skipping")
+  expect becomes_true(60s, () => @big_button() != "Stop skipping")
   wait(200ms)
 }
 
@@ -202,8 +203,8 @@ pub fn Player.ride(self, names: [Str]) {
   for name in names {
     row = row_of(name)
     while @tab.count(row) == 0 { @skip() }
-    if @marked() != [name] and @offer() != "Step to {name}" { @tab.click(row) }
-    while @offer() != "Step to {name}" { @skip() }
+    if @marked() != [name] and @big_button() != "Step to {name}" { @tab.click(row) }
+    while @big_button() != "Step to {name}" { @skip() }
     @tab.press("space")
     wait(400ms)
   }
@@ -213,7 +214,7 @@ pub fn Player.ride(self, names: [Str]) {
 pub fn Player.take_a_step(self) {
   @tab.press("p")
   wait(400ms)
-  if not @offer().starts_with("Step to") { @skip() }
+  if not @big_button().starts_with("Step to") { @skip() }
   @tab.press("space")
   expect @deck() != "Post Office"
 }
@@ -225,8 +226,8 @@ pub fn Player.follow(self, journey: Journey, press: fn(Deck, Tick)) {
     (name, tick) = (fleet.name_of(leg.deck), leg.first - 1)
     @wait_until(tick)
     while @tick() == tick {
-      if @offer() != "Step to {name}" { @tab.click(row_of(name)) }
-      if @offer() == "Step to {name}" { press(leg.deck, tick) }
+      if @big_button() != "Step to {name}" { @tab.click(row_of(name)) }
+      if @big_button() == "Step to {name}" { press(leg.deck, tick) }
       wait(100ms)
     }
 
@@ -247,6 +248,7 @@ pub fn Player.close_planner(self) {
 
 pub fn Player.entries(self) -> List<Text> { @timed_rows(".entry") }
 
+// The planner's offers, each with its tick.
 pub fn Player.offers(self) -> List<Text> { @timed_rows(".offer") }
 
 pub fn Player.next_entry(self) -> Text { @tab.texts(css(".next")).join("") }
@@ -284,7 +286,7 @@ pub fn beside_garnet() -> Player {
   player = open_city()
   player.resume_aboard(peony, from: 17, until: 43)
   player.tab.click(row_of("Opera"))
-  expect player.marked() == ["Opera"] and player.offer() == "Step to Garnet"
+  expect player.marked() == ["Opera"] and player.big_button() == "Step to Garnet"
   player
 }
 

@@ -21,7 +21,7 @@ test "a reload gives the round as it was left, and it can be played on to its en
   wait(5s)
   expect tab.browser_messages().is_empty() and tab.is_visible("Paused")
   expect player.place() == ("Opera", 89) and tab.texts(css(".delivered b")) == ["Opera"]
-  expect player.marked() == ["Jay"] and player.offer() == "Step to Jay"
+  expect player.marked() == ["Jay"] and player.big_button() == "Step to Jay"
 
   player.ride(best_way[3..])
   wait(2s)
@@ -71,7 +71,7 @@ test "a press just as a round comes back takes no step" {
   player.tab.click("New city")
   player.tab.back()
   player.tab.press("space")
-  expect player.place() == ("Robin", 14) and player.offer() == "Step to Peony"
+  expect player.place() == ("Robin", 14) and player.big_button() == "Step to Peony"
   wait(400ms)
   player.tab.press("space")
   expect player.place() == ("Peony", 15)
@@ -82,7 +82,7 @@ test "a round that's left just after its last delivery comes back as its results
   again = each("Try again", "Race the earliest")
   player = start_round()
   player.ride(lazy_way)
-  expect player.offer() == "All delivered!"
+  expect player.big_button() == "All delivered!"
   player.tab.reload()
   expect player.tab.texts(css(".journey header p")) == ["257 ticks, 6 steps", "214 ticks, 9 steps"]
 

@@ -48,7 +48,7 @@ test "a press just as the highlight jumps is ignored, since it was meant for the
   player = start_round()
   player.tab.click(row_of("Peony"))
   player.wait_until(15)
-  expect player.offer() == "Step to Robin"
+  expect player.big_button() == "Step to Robin"
   player.wait_until(16)
   player.tab.press("space")
   expect player.deck() == "Post Office"
@@ -61,7 +61,7 @@ test "a press just as the highlight jumps is ignored, since it was meant for the
 fn ride_to_crowd(player: Player) {
   player.ride(["Peony", "Jay"])
   wait(1s)
-  expect player.tick() == 58 and player.offer() == "Step to Glasshouse"
+  expect player.tick() == 58 and player.big_button() == "Step to Glasshouse"
 }
 
 test "a press on the outlined tower steps to it, though a ship is on top of it" {
@@ -162,7 +162,7 @@ test "a phone's map names a tower while it's outlined or marked" {
   wait(100ms)
   expect player.marked() == ["Glasshouse"] and has_long_name_under(player, glasshouse)
   player.ride(["Jay"])
-  expect player.offer() == "Step to Glasshouse" and player.marked().is_empty()
+  expect player.big_button() == "Step to Glasshouse" and player.marked().is_empty()
   expect has_long_name_under(player, glasshouse)
 }
 
