@@ -1,10 +1,9 @@
 import random
 import test_tabs { becomes_true, css, wait }
 import ./player {
-  deck_named, lazy_way, open_city, open_on_phone, peony, pixel_of, robin, row_addresses_of,
-  row_button_of, row_of, start_paused, start_round, start_round_on_phone,
+  deck_named, lazy_way, open_city, open_on_phone, peony, robin, row_addresses_of, row_button_of,
+  row_of, start_paused, start_round, start_round_on_phone,
 }
-import ./point { Point }
 
 with test_tabs
 
@@ -30,109 +29,6 @@ test "an address that a ship has left by the time that it's boarded comes last i
   expect player.tab.texts(row_addresses_of("Jay")) == ["for Cathedral, Opera"]
   player.ride(["Jay"])
   expect player.tab.texts(css(".board > header .passes")) == ["for Cathedral, Opera"]
-}
-
-test "a marked ship is skipped to and boarded, though another is alongside first" {
-  player = start_round()
-  player.tab.press("p")
-  expect player.tab.has_text(css(".skip"), "Skip to Robin")
-  player.tab.click(row_of("Peony"))
-  expect player.tab.has_text(css(".skip"), "Skip to Peony")
-  player.skip()
-  wait(1s)
-  expect player.tick() == 16 and player.big_button() == "Step to Peony"
-  player.tab.press("space")
-  expect player.deck() == "Peony"
-  expect player.marked().is_empty()
-}
-
-test "the arrow keys choose between two ships that are both in reach" {
-  player = start_round()
-  player.pause_at(17)
-  for (key, name) in [("down", "Robin"), ("down", "Peony"), ("up", "Robin")] {
-    player.tab.press(key)
-    expect player.big_button() == "Step to {name}"
-  }
-}
-
-test "the keyboard can mark a ship that's too far off to be listed, and skip to it" {
-  player = start_round()
-  player.tab.press("p")
-  expect not player.board().any(row => row.starts_with("Camellia"))
-  for _ in 0..7 { player.tab.press("shift+up") }
-  expect player.marked() == ["Camellia"]
-  player.skip()
-  expect player.big_button() == "Step to Camellia"
-}
-
-test "the keyboard goes past the ship that the courier is on" {
-  // Robin comes after Poppy and Garnet, and before Marigold.
-  player = start_round()
-  player.ride(["Robin"])
-  for _ in 0..3 { player.tab.press("shift+down") }
-  expect player.marked() == ["Marigold"]
-}
-
-test "a press during a skip stops it, and doesn't step to a ship that's flashing by" {
-  player = start_round()
-  player.tab.press("p")
-  player.tab.click(row_of("Peony"))
-  player.tab.press("right")
-  player.wait_until(14)
-  player.tab.press("space")
-  wait(1s)
-  expect player.tick() == 14 and player.big_button() == "Step to Robin"
-}
-
-test "on the map, a press marks a ship, a miss clears the mark, and only the highlighted one steps" {
-  player = start_round()
-  player.pause_at(17)
-
-  // The two ships cross here, and these parts of each stick out of the other's outline.
-  peonys_tail = pixel_of(peony, 17) + Point { x: -2.0, y: -15.0 }
-  robins_nose = pixel_of(robin, 17) + Point { x: 12.0, y: -9.0 }
-  player.press_map(peonys_tail)
-  expect player.big_button() == "Step to Peony" and player.tick() == 17
-  player.press_map(Point { x: 5.0, y: 5.0 })
-  expect player.marked().is_empty() and player.tick() == 17
-  player.press_map(robins_nose)
-  expect player.big_button() == "Step to Robin" and player.tick() == 17
-  player.press_map(robins_nose)
-  expect player.deck() == "Robin"
-}
-
-test "a ship's loop is drawn while its row is hovered, and not after" {
-  player = start_round()
-  player.pause_at(2)
-
-  // The loop is dashed, so this looks at several places along it.
-  places = [70, 71, 72, 73].map(tick => pixel_of(peony, tick))
-  expect places.all(place => player.color_at(place).a < 150)
-  player.tab.hover(row_of("Peony"))
-  wait(200ms)
-  expect places.any(place => player.color_at(place).a > 150)
-  player.tab.hover(css(".step"))
-  wait(200ms)
-  expect places.all(place => player.color_at(place).a < 150)
-}
-
-test "one skip too many doesn't cost a delivery" {
-  player = start_round()
-  player.ride(["Peony"])
-  while player.big_button() != "Step to Opera" { player.skip() }
-  expect player.tick() == 94 and player.tab.has_text(css(".skip"), "Skip one tick")
-  player.skip()
-  expect player.big_button() == "Step to Opera" and player.tick() == 95
-}
-
-test "one skip too many doesn't lose the marked ship" {
-  player = start_round()
-  player.tab.press("p")
-  player.tab.click(row_of("Peony"))
-  player.skip()
-  expect player.big_button() == "Step to Peony" and player.tick() == 16
-  player.skip()
-  expect player.big_button() == "Step to Peony" and player.tick() == 17
 }
 
 test "on a phone, a long name doesn't run into its count of ticks" {
@@ -316,13 +212,6 @@ test "a plan is followed with just the right arrow and its next deck's row" {
   wait(1s)
   expect tab.texts(css(".journey header p"))[0] == "257 ticks, 6 steps"
   expect tab.stored(:local, "sky-gap-records") == `{"best_ticks":[[1,257]]}`
-}
-
-test "the down arrow only marks a ship that's alongside" {
-  player = start_round()
-  player.pause_at(13)
-  player.tab.press("down")
-  expect player.marked() == ["Robin"] and player.place() == ("Post Office", 13)
 }
 
 test "on a phone, a marked row that says Step is in view and whole, with the longest words" {

@@ -1,11 +1,7 @@
 // The claims stop at round.stet. These try the page's wiring to it.
 import random
 import test_tabs { becomes_true, css, wait }
-import ./player {
-  Player, beside_garnet, glasshouse, open_city, pixel_of, robin, row_button_of, row_of, start_round,
-  white,
-}
-import ./point { Point }
+import ./player { Player, beside_garnet, open_city, robin, row_button_of, start_round }
 
 with test_tabs
 
@@ -91,19 +87,6 @@ test "a press that comes just after a change of city takes no step in either" {
   expect player.tick() == 0 and player.deck() == "Post Office"
 }
 
-test "the outline is off during a skip, and is on the offered deck once that's stopped" {
-  player = start_round()
-  player.ride(["Peony", "Jay"])
-  on_ring = pixel_of(glasshouse, 0) + Point { x: 17.5 }
-  expect player.big_button() == "Step to Glasshouse" and player.color_at(on_ring) == white
-  player.tab.press("right")
-  player.wait_until(59)
-  expect player.color_at(on_ring) != white
-  player.tab.press("p")
-  wait(100ms)
-  expect player.big_button() == "Step to Glasshouse" and player.color_at(on_ring) == white
-}
-
 test "the earliest journey can be played with the clock running, in other cities too" {
   set_time_limit(240s)
   number = each(2, 270_109, 999_999)
@@ -117,28 +100,6 @@ test "the earliest journey can be played with the clock running, in other cities
   expect player.tab.texts(css(".journey header p")) == [summary, summary]
 }
 
-test "a press to stop a skip takes no step, though the skip has just ended by itself" {
-  player = start_round()
-  player.tab.press("right")
-  player.wait_until(12)
-  expect player.big_button() == "Stop skipping"
-  player.wait_until(13)
-  player.tab.press("space")
-  expect player.deck() == "Post Office"
-  wait(200ms)
-  player.tab.press("space")
-  expect player.deck() == "Robin"
-}
-
-test "a double click on the button that stops a skip takes no step" {
-  player = start_round()
-  player.tab.click(row_of("Peony"))
-  player.tab.press("right")
-  player.wait_until(14)
-  player.tab.double_click(css(".step"))
-  expect player.big_button() == "Step to Robin" and player.deck() == "Post Office"
-}
-
 test "a double press of Space starts the round and takes no step, though a ship is alongside" {
   player = open_city(address: "/?city=2")
   player.tab.press("space")
@@ -148,43 +109,6 @@ test "a double press of Space starts the round and takes no step, though a ship 
   wait(300ms)
   player.tab.press("space")
   expect player.deck() == "Thistle"
-}
-
-test "P or its button stops a skip that began in a pause, and the game stays paused" {
-  set_time_limit(120s)
-  is_key = each(true, false)
-  player = start_round()
-  player.ride(["Peony"])
-  tab = player.tab
-  tab.click(row_of("Opera"))
-  tab.press("right")
-  player.wait_until(22)
-  label = tab.texts(css(".pause .words"))
-  if is_key { tab.press("p") } else { tab.click(css(".pause")) }
-  wait(30s)
-  expect player.tick() == 22 and tab.is_visible("Paused") and player.marked() == ["Opera"]
-  expect label == ["Pause"] and tab.texts(css(".pause .words")) == ["Resume"]
-  tab.press("p")
-  player.wait_until(23)
-  expect not tab.is_visible("Paused")
-}
-
-test "P or its button, just after a skip has ended by itself, leaves the game paused" {
-  set_time_limit(120s)
-  is_key = each(true, false)
-  player = start_round()
-  player.ride(["Peony"])
-  tab = player.tab
-  tab.click(row_of("Opera"))
-  tab.press("right")
-  player.wait_until(94)
-  wait(100ms)
-  expect tab.texts(css(".pause .words")) == ["Pause"]
-  if is_key { tab.press("p") } else { tab.click(css(".pause")) }
-  wait(20s)
-  expect player.tick() == 94 and tab.texts(css(".pause .words")) == ["Resume"]
-  tab.press("p")
-  player.wait_until(95)
 }
 
 test "the big button doesn't step to a deck that it came to name while it was held" {

@@ -232,3 +232,35 @@ test "a double click on the map steps and keeps the mark, which a later miss cle
   expect player.place() == ("Garnet", 44) and player.saved()?.mark is none
   expect player.marked().is_empty()
 }
+
+test "on the map, a press marks a ship, a miss clears the mark, and only the highlighted one steps" {
+  player = start_round()
+  player.pause_at(17)
+
+  // The two ships cross here, and these parts of each stick out of the other's outline.
+  peonys_tail = pixel_of(peony, 17) + Point { x: -2.0, y: -15.0 }
+  robins_nose = pixel_of(robin, 17) + Point { x: 12.0, y: -9.0 }
+  player.press_map(peonys_tail)
+  expect player.big_button() == "Step to Peony" and player.tick() == 17
+  player.press_map(Point { x: 5.0, y: 5.0 })
+  expect player.marked().is_empty() and player.tick() == 17
+  player.press_map(robins_nose)
+  expect player.big_button() == "Step to Robin" and player.tick() == 17
+  player.press_map(robins_nose)
+  expect player.deck() == "Robin"
+}
+
+test "a ship's loop is drawn while its row is hovered, and not after" {
+  player = start_round()
+  player.pause_at(2)
+
+  // The loop is dashed, so this looks at several places along it.
+  places = [70, 71, 72, 73].map(tick => pixel_of(peony, tick))
+  expect places.all(place => player.color_at(place).a < 150)
+  player.tab.hover(row_of("Peony"))
+  wait(200ms)
+  expect places.any(place => player.color_at(place).a > 150)
+  player.tab.hover(css(".step"))
+  wait(200ms)
+  expect places.all(place => player.color_at(place).a < 150)
+}
