@@ -409,3 +409,12 @@ test "just after a step no row marks, but the arrow keys do" {
   player.tab.click(row_of("Thistle"))
   expect player.marked() == ["Thistle"]
 }
+
+test "rows keep the order in which they came across a step, and the deck that's left comes after" {
+  player = start_round()
+  player.pause_at(17)
+  expect player.board()[..2] == ["Robin 11 left", "Peony 10 left"]
+  player.tab.press("space")
+  expect player.place() == ("Robin", 18)
+  expect player.board()[..2] == ["Peony 5 left", "Post Office 10 left"]
+}

@@ -1,7 +1,8 @@
 import test_tabs { css, wait }
+import ./city { City }
 import ./player {
-  Player, beside_garnet, best_way, garnet, offer_button_of, offer_of, open_city, peony, pixel_of,
-  post_office, row_button_of, row_of, start_round,
+  Player, beside_garnet, best_way, garnet, lazy_way, offer_button_of, offer_of, open_city, peony,
+  pixel_of, post_office, row_button_of, row_of, start_round,
 }
 
 with test_tabs
@@ -285,4 +286,44 @@ test "just after the help closes, a press on the planner's map or its rows adds 
   wait(400ms)
   player.press_map(pixel_of(peony, 0))
   expect player.entries() == ["Peony 17"]
+}
+
+test "just after the planner closes a row still marks, but not just after the help does" {
+  (opens, closes, mark) = each(("l", "l", "Jay"), ("?", "escape", "Opera"))
+  player = beside_garnet()
+  for key in [opens, closes] { player.tab.press(key) }
+  wait(100ms)
+  player.tab.press("space")
+  player.tab.click(row_of("Jay"))
+  expect player.place() == ("Peony", 43) and player.marked() == [mark]
+}
+
+test "the results wait behind the help, and come a second and a half after it closes" {
+  set_time_limit(120s)
+  player = start_round()
+  tab = player.tab
+  player.ride(lazy_way)
+  tab.press("?")
+  wait(10s)
+  expect tab.is_visible("How to play") and tab.count(css(".results")) == 0
+  tab.click("Close")
+  wait(1s)
+  expect not tab.is_visible("How to play") and tab.count(css(".results")) == 0
+  wait(1s)
+  expect tab.texts(css(".results h1")) == ["First-class post"]
+  expect tab.texts(css(".journey header p"))[0] == "257 ticks, 6 steps"
+}
+
+test "a race that's started over is still a race" {
+  set_time_limit(120s)
+  player = open_city()
+  player.plant(City(1).best.decks)
+  player.tab.reload()
+  player.tab.click("Race the earliest")
+  player.ride(["Robin"])
+  player.tab.click("Help and options")
+  player.tab.click("Start over")
+  player.answer("Start over")
+  player.pause_at(36)
+  expect player.place() == ("Post Office", 36) and player.shows_ghost_on(peony, 36)
 }

@@ -113,6 +113,11 @@ pub fn Player.color_at(self, pixel: Point) -> TestColor {
   @tab.color_at(css(".game canvas[role=img]"), pixel.x, pixel.y)
 }
 
+// The ghost's name is on a dark plate over its ship, where there's otherwise only thin cloud.
+pub fn Player.shows_ghost_on(self, ship: Deck, tick: Tick) -> Bool {
+  @color_at(pixel_of(ship, tick) + Point { y: -42.0 }).a > 190
+}
+
 // Each row of the board, as its name and when it's alongside.
 pub fn Player.board(self) -> List<Text> { @timed_rows(".connection") }
 

@@ -1,5 +1,5 @@
 import test_tabs { TestColor, css, wait }
-import ./player { Player, best_way, finish_round, jay, lazy_way, peony, pixel_of }
+import ./player { Player, best_way, finish_round, jay, lazy_way, peony }
 import ./point { Point }
 
 with test_tabs
@@ -93,8 +93,5 @@ test "a race has a ghost that sets off on the earliest journey, and a plain roun
   player = finish_round(best_way)
   player.tab.click(if is_race { "Race the earliest" } else { "Try again" })
   player.pause_at(36)
-
-  // The ghost's name is on a dark plate over Peony, where there's otherwise only thin cloud.
-  plate = player.color_at(pixel_of(peony, 36) + Point { y: -42.0 })
-  expect (plate.a > 190) == is_race
+  expect player.shows_ghost_on(peony, 36) == is_race
 }

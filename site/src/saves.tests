@@ -1,7 +1,7 @@
 import random
 import test_tabs { css, wait }
 import ./player {
-  Player, best_way, lazy_way, open_city, peony, pixel_of, row_of, start_paused, start_round,
+  Player, best_way, lazy_way, open_city, peony, row_of, start_paused, start_round,
   stepping_to_robin,
 }
 import ./point { Point }
@@ -45,9 +45,7 @@ test "a race that's left with the clock running comes back paused, with its ghos
   player.tab.reload()
   wait(5s)
   expect player.place() == ("Peony", 40) and player.tab.is_visible("Paused")
-
-  // The ghost's name is on a dark plate over Peony.
-  expect (player.color_at(pixel_of(peony, 40) + Point { y: -42.0 }).a > 190) == is_race
+  expect player.shows_ghost_on(peony, 40) == is_race
 }
 
 test "a round that's left in a skip, with the menu open, comes back with neither" {
@@ -369,6 +367,36 @@ test "a forgotten tab's clock doesn't save over a later round, but a mark there 
   expect first.tab.browser_messages().join("") == if is_marked { "" } else { "Leave site?" }
   expect first.place() == if is_marked { place } else { ("Jay", 58) }
   expect first.marked().join("") == if is_marked { "Opera" } else { "" }
+}
+
+test "a tab's clock saves again once the other tab's round has been dropped" {
+  set_time_limit(240s)
+  first = open_city()
+  first.resume_aboard(peony, from: 17, until: 17)
+  second = open_city()
+  second.ride(["Jay"])
+  first.tab.press("p")
+  first.wait_until(25)
+  expect first.saved()?.decks.size == 59 and second.place() == ("Jay", 58)
+
+  second.tab.click("Help and options")
+  second.tab.click("Start over")
+  second.answer("Start over")
+  second.tab.close()
+  first.pause_at(40)
+  first.tab.reload()
+  expect first.tab.browser_messages().is_empty() and first.place() == ("Peony", 40)
+}
+
+test "a round that another tab saves is that tab's, even if this one once saved the same" {
+  player = open_city()
+  player.resume_aboard(peony, from: 17, until: 17)
+  same = player.tab.stored(:local, "sky-gap-round/1")
+  player.tab.store(:local, "sky-gap-round/1", none)
+  player.tab.store(:local, "sky-gap-round/1", same)
+  player.tab.press("p")
+  player.wait_until(20)
+  expect player.tab.stored(:local, "sky-gap-round/1") == same
 }
 
 type Idling = run | pause | hide | visit_help | visit_planner | miss_with_no_mark
