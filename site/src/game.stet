@@ -28,7 +28,7 @@ pub live is_racing = @current.is_race
 pub live is_at_rest = @current.is_at_rest()
 pub live can_resume = @current.can_resume()
 pub live is_menu_open = @current.is_menu_open
-pub live has_just_closed_help = @current.has_just_closed_help()
+pub live blocks_other_presses = @current.blocks_other_presses()
 pub live is_planning = @current.is_planning
 pub live is_skipping = @current.is_skipping()
 pub live aim = @current.aim()

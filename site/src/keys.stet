@@ -40,10 +40,11 @@ pub const planner_commands: List<Command<PlannerOrder>> = [
 var listener = shortcuts.Listener()
 
 // These can close the help, and a second press of one would go to whatever has the focus then.
+// They're among the presses that the help's wait blocks, in waits.stet.
 const closing_keys: List<Str> = ["Enter", " ", "Escape"]
 
 pub fn press(event: KeyEvent) {
-  if game.has_just_closed_help and closing_keys.has(event.key) { return event.prevent_default() }
+  if game.blocks_other_presses and closing_keys.has(event.key) { return event.prevent_default() }
   if game.phase != :playing { return }
   if game.is_planning { return press_in_planner(event) }
   order = @listener.press(event, commands) else return

@@ -5,35 +5,27 @@ import ./courier { Courier, PlanChange }
 import ./pacer { FrameTime, Pace, Pacer }
 import ./plans
 import ./sky { Deck, Tick }
+import ./waits { Timer, Waits }
 
 pub type Phase = briefing | playing | finished
 
 // What a press on the map, or on a row of the list, does.
 pub type DeckPress = step | set_mark(Deck?) | ignore
 
-// A press on a deck this soon after it has got the outline was meant to mark it.
-const newcomer_seconds = 0.3
-
-// A P this soon after a skip has ended by itself was meant to stop it.
-const late_pause_seconds = 0.3
-
 // In a race, a ghost takes the earliest journey while the player takes theirs.
-// `newcomer` is the last unmarked deck that the clock gave the outline to when no deck had it, and
-// `newcomer_age` is how many seconds ago that was. `since_skip` is how many seconds ago a skip last
-// ended by itself.
+// `newcomer` is the last unmarked deck that the clock gave the outline to when no deck had it.
 pub type Round {
   pub readonly city: City,
   pub readonly courier: Courier,
   pub readonly phase: Phase,
-  pub readonly pacer: Pacer,
+  pub readonly pacer: Pacer = Pacer(),
+  pub readonly waits: Waits,
   pub readonly is_race: Bool,
   pub readonly is_paused: Bool = false,
   pub readonly is_menu_open: Bool = false,
   pub readonly is_planning: Bool = false,
   pub readonly skip_until: Tick? = none,
   newcomer: Deck? = none,
-  newcomer_age: F64 = 0.0,
-  since_skip: F64 = F64.infinity(),
 }
   // The player is under the same sky as the journey that they're judged against.
   claim @courier.journey.sky == @city.best.sky
@@ -53,7 +45,7 @@ pub type Round {
   claim every method except [press] { @courier.journey.deck() == old @courier.journey.deck() }
   claim every method except [press, run_frame] { @tick() == old @tick() }
   claim every method except [press, run_frame, close_planner, set_menu_open] {
-    @pacer.steadying == old @pacer.steadying
+    @waits.seconds_unsteady() == old @waits.seconds_unsteady()
   }
   claim every method except [press, set_mark, change_plan, close_planner] {
     @courier.mark == old @courier.mark
@@ -71,32 +63,34 @@ pub type Round {
   }
   claim every method except [toggle_pause, open_planner] { @is_paused == old @is_paused }
   claim every method except [run_frame] {
-    @newcomer == old @newcomer and identical(@newcomer_age, old @newcomer_age)
+    @newcomer == old @newcomer and identical(@waits.newcomer, old @waits.newcomer)
   }
-  claim every method except [run_frame] { identical(@since_skip, old @since_skip) }
+  claim every method except [run_frame] { identical(@waits.late_pause, old @waits.late_pause) }
   // A press that was meant for something else doesn't step. So presses are ignored whenever their
   // meaning turns into a step, unless the player has brought that about with another control.
   claim every method except [set_mark, toggle_pause, stop_skipping] {
     spec (before, after) = (meaning_of_press(old self), meaning_of_press(self))
-    if after is :step(_) and before != after and before != :nothing { not @pacer.is_steady() }
+    if after is :step(_) and before != after and before != :nothing { not @waits.is_steady() }
   }
   // The second half of a double press changes nothing. So a step, or closing the help, shuts the
   // map and the list, and they stay shut for as long as presses are ignored.
   claim every method {
     spec has_stepped = @courier.journey.deck() != old @courier.journey.deck()
     spec has_closed_help = old @is_menu_open and not @is_menu_open
-    (if has_stepped or has_closed_help { is_shut(self) and @pacer.steadying == 0.3 })
-      and (if is_shut(old self) and not @pacer.is_steady() { is_shut(self) })
+    (if has_stepped or has_closed_help { is_shut(self) and @waits.seconds_unsteady() == 0.3 })
+      and (if is_shut(old self) and not @waits.is_steady() { is_shut(self) })
   }
-  // The help's own guard lasts for all of its wait too.
+  // The help's wait is never swapped for one that blocks less.
   claim every method {
     spec is_waiting_on_help =
-      old (@is_menu_open or @has_just_closed_help()) and not @pacer.is_steady()
-    if is_waiting_on_help and not @is_menu_open and @phase != :finished { @has_just_closed_help() }
+      old (@is_menu_open or has_just_closed_help(self)) and not @waits.is_steady()
+    if is_waiting_on_help and not @is_menu_open and @phase != :finished {
+      has_just_closed_help(self)
+    }
   }
   // Nothing else shuts the map and the list.
   claim every method except [set_menu_open] {
-    if @pacer.shuts_map_and_list() and not old @pacer.shuts_map_and_list() {
+    if is_after_step_or_help(self) and not is_after_step_or_help(old self) {
       @courier.journey.deck() != old @courier.journey.deck()
     }
   }
@@ -106,6 +100,12 @@ spec fn is_shut(round: Round) -> Bool {
   (every pressed: Deck? { round.map_press(pressed) == :ignore }) and every deck: Deck {
     every begun: DeckPress? { round.row_press(deck, begun) == :ignore }
   }
+}
+
+spec fn is_after_step_or_help(round: Round) -> Bool { round.waits.cause() is some(:step | :help) }
+
+spec fn has_just_closed_help(round: Round) -> Bool {
+  round.waits.cause() == :help and not round.is_menu_open and round.phase != :finished
 }
 
 // What the big button says.
@@ -131,22 +131,22 @@ pub spec fn heeds_presses(round: Round) -> Bool {
   round.phase == :playing
     and not (round.is_menu_open or round.is_planning)
     and not round.courier.journey.is_complete()
-    and round.pacer.is_steady()
+    and round.waits.is_steady()
 }
 
 pub fn Round.new(take city: City, is_started: Bool, is_race: Bool = false) -> Round {
   claim identical(result.city, city) and result.courier.journey.decks == [city.best.sky.depot]
   claim result.phase == if is_started { :playing } else { :briefing }
-  claim if meaning_of_press(result) is :step(_) { not result.pacer.is_steady() }
-  claim result.pacer.steadying == if is_started { 0.3 } else { 0.0 }
+  claim if meaning_of_press(result) is :step(_) { not result.waits.is_steady() }
+  claim result.waits.seconds_unsteady() == if is_started { 0.3 } else { 0.0 }
   claim result.courier.mark is none and result.is_race == is_race
   claim not (result.is_paused or result.is_menu_open or result.is_skipping())
   claim result.courier.plan.is_empty() and not result.is_planning
 
-  var pacer = Pacer()
-  if is_started { pacer.note_press() }
+  var waits = Waits()
+  if is_started { waits.start(:press) }
   phase = if is_started { Phase.playing } else { Phase.briefing }
-  Round { courier: Courier(city.sky()), city, phase, pacer, is_race }
+  Round { courier: Courier(city.sky()), city, phase, waits, is_race }
 }
 
 // A round that the player has come back to. A press at that moment was meant for the screen before.
@@ -155,10 +155,10 @@ pub fn Round.resume(take city: City, take courier: Courier, is_race: Bool) -> Ro
   claim identical(result.city, city) and identical(result.courier, courier)
   claim result.is_race == is_race and is_waiting(result)
 
-  var pacer = Pacer()
-  pacer.note_press()
+  var waits = Waits()
+  waits.start(:press)
   phase = if courier.journey.is_complete() { Phase.finished } else { Phase.playing }
-  Round { city, courier, phase, pacer, is_race, is_paused: true }
+  Round { city, courier, phase, waits, is_race, is_paused: true }
 }
 
 // No tick can pass until the player asks for one, and no press can step for 0.3 seconds.
@@ -166,7 +166,7 @@ pub spec fn is_waiting(round: Round) -> Bool {
   round.phase == (if round.is_delivered() { Phase.finished } else { Phase.playing })
     and round.is_paused
     and not (round.is_menu_open or round.is_planning or round.is_skipping())
-    and round.pacer.steadying == 0.3
+    and round.waits.seconds_unsteady() == 0.3
 }
 
 pub fn Round.tick(self) -> Tick { @courier.journey.tick() }
@@ -180,7 +180,7 @@ pub fn Round.is_at_rest(self) -> Bool { @is_paused and not @is_skipping() }
 
 // Whether P means Resume, and not Pause.
 pub fn Round.can_resume(self) -> Bool {
-  @is_at_rest() and not @is_planning and not (@since_skip < late_pause_seconds)
+  @is_at_rest() and not @is_planning and not @waits.blocks(:resume)
 }
 
 // The highlighted deck. Ships flash by too fast to choose from during a skip, so there's none then,
@@ -195,10 +195,12 @@ pub fn Round.is_under_way(self) -> Bool {
   @phase == :playing and not @is_menu_open and not @is_planning and not @is_delivered()
 }
 
-// Any press now may be the second half of the one that closed the help. The results have no frames
-// to count that time in.
-pub fn Round.has_just_closed_help(self) -> Bool {
-  @pacer.guard() == :help and not @is_menu_open and @phase != :finished
+// The help's wait doesn't reach into the help, if that's opened again, or into the results, which
+// have no frames to count it in.
+pub fn Round.blocks_other_presses(self) -> Bool {
+  claim result == has_just_closed_help(self)
+
+  @waits.blocks(:other_press) and not @is_menu_open and @phase != :finished
 }
 
 // Time slows while there's a step to take, and more for one that the player has been waiting for.
@@ -214,11 +216,11 @@ pub fn Round.run_frame(edit self, seconds: FrameTime) {
   // Presses are ignored afresh only for a jump of the highlight or the end of a skip. Otherwise
   // that time runs down.
   claim if old @aim() is some(from) and @aim() is some(to) and from != to {
-    @pacer.steadying == 0.15
+    @waits.seconds_unsteady() == 0.15
   } else if old @is_skipping() and not @is_skipping() {
-    @pacer.steadying == 0.15
+    @waits.seconds_unsteady() == 0.15
   } else if not @is_menu_open {
-    @pacer.steadying == max(old @pacer.steadying - seconds, 0.0)
+    @waits.seconds_unsteady() == max(old @waits.seconds_unsteady() - seconds, 0.0)
   }
 
   // The frame that gives an unmarked deck the outline doesn't turn a press on it into a step.
@@ -227,41 +229,41 @@ pub fn Round.run_frame(edit self, seconds: FrameTime) {
   }
 
   claim if old @aim() is none and @aim() is some(to) and @courier.mark != to {
-    @newcomer == to and @newcomer_age == 0.0
+    @newcomer == to and identical(@waits.newcomer, Timer(:newcomer))
   } else {
-    @newcomer == old @newcomer and identical(@newcomer_age, old @newcomer_age + seconds)
+    @newcomer == old @newcomer and identical(@waits.newcomer, (old @waits.newcomer).after(seconds))
   }
 
   claim if old @is_skipping() and not @is_skipping() {
-    @since_skip == 0.0 and not @can_resume()
+    identical(@waits.late_pause, Timer(:late_pause)) and not @can_resume()
   } else {
-    identical(@since_skip, old @since_skip + seconds)
+    identical(@waits.late_pause, (old @waits.late_pause).after(seconds))
   }
 
   // A skip ends at its stop, and no sooner.
   claim @skip_until == if old @skip_until == @tick() { none } else { old @skip_until }
   claim @phase == old @phase and @is_menu_open == old @is_menu_open and @is_paused == old @is_paused
 
-  @newcomer_age += seconds
-  @since_skip += seconds
-  pace = @pace()
-  if @is_menu_open or not @pacer.run(seconds, pace) { return }
+  // A tick ends only in a frame that began with steps allowed, so the player had a chance at them.
+  (pace, is_held) = (@pace(), @waits.blocks(:tick))
+  @waits.run(seconds, @is_menu_open)
+  if @is_menu_open or not @pacer.run(seconds, pace, is_held: is_held) { return }
   earlier_aim = @aim()
   @courier.wait()
   if @skip_until == @courier.journey.tick() {
     @skip_until = none
-    @since_skip = 0.0
     @pacer.note_end_of_skip()
-    @pacer.note_surprise()
+    @waits.start(:late_pause)
+    @waits.start(:surprise)
   }
 
   if earlier_aim is not none and @courier.aim is not none and @courier.aim != earlier_aim {
-    @pacer.note_surprise()
+    @waits.start(:surprise)
   }
 
   if earlier_aim is none and @aim() is not none and @aim() != @courier.mark {
     @newcomer = @aim()
-    @newcomer_age = 0.0
+    @waits.start(:newcomer)
   }
 }
 
@@ -269,25 +271,26 @@ pub fn Round.run_frame(edit self, seconds: FrameTime) {
 // `pressed` is the deck that the pointer is on, if any.
 pub fn Round.map_press(self, pressed: Deck?) -> DeckPress {
   spec is_on_aim = pressed is not none and pressed == @aim()
-  spec is_too_new = pressed == @newcomer and @newcomer_age < 0.3 and pressed != @courier.mark
-  claim if @pacer.shuts_map_and_list() {
+  spec is_too_new =
+    pressed == @newcomer and @waits.newcomer.is_running() and pressed != @courier.mark
+  claim if is_after_step_or_help(self) {
     result == :ignore
   } else if not is_on_aim {
     result is :set_mark(_)
   }
 
-  claim if is_on_aim and @pacer.is_steady() {
+  claim if is_on_aim and @waits.is_steady() {
     result == if is_too_new { DeckPress.set_mark(pressed) } else { DeckPress.step }
   }
 
   // While presses are ignored, it marks nothing either.
-  claim if is_on_aim and not @pacer.is_steady() { result == :ignore }
+  claim if is_on_aim and not @waits.is_steady() { result == :ignore }
 
-  if @pacer.shuts_map_and_list() { return :ignore }
+  if @waits.blocks(:map_or_row) { return :ignore }
   deck = pressed else return :set_mark(none)
   is_marked = @courier.mark == deck
-  is_new = @newcomer == deck and @newcomer_age < newcomer_seconds
-  if @aim() == deck and not @pacer.is_steady() { return :ignore }
+  is_new = @newcomer == deck and @waits.blocks(:step_to_newcomer)
+  if @aim() == deck and @waits.blocks(:step) { return :ignore }
   if @aim() == deck and (is_marked or not is_new) { return :step }
   :set_mark(if is_marked or deck == @courier.journey.deck() { none } else { deck })
 }
@@ -298,29 +301,29 @@ pub fn Round.map_press(self, pressed: Deck?) -> DeckPress {
 pub fn Round.row_press(self, deck: Deck, begun: DeckPress? = none) -> DeckPress {
   spec is_alongside = @courier.journey.sky.can_step(@courier.journey.deck(), deck, @tick())
   spec is_fresh = begun is none or begun == :step
-  claim if is_fresh or @pacer.shuts_map_and_list() {
+  claim if is_fresh or is_after_step_or_help(self) {
     result == @map_press(deck)
   } else {
     result == begun
   }
 
-  claim if result == :step { is_alongside and @aim() == deck and @pacer.is_steady() }
+  claim if result == :step { is_alongside and @aim() == deck and @waits.is_steady() }
   claim if is_fresh
-      and not (is_alongside or @pacer.shuts_map_and_list())
+      and not (is_alongside or is_after_step_or_help(self))
       and deck != @courier.journey.deck() {
     result == :set_mark(if @courier.mark == deck { none } else { some(deck) })
   }
 
-  if @pacer.shuts_map_and_list() { return :ignore }
+  if @waits.blocks(:map_or_row) { return :ignore }
   if begun is some(meant) and meant != :step { meant } else { @map_press(deck) }
 }
 
 // The deck that a pointer is for, as it goes down on the big button. The second half of a double
 // press is for none, however long it's held.
 pub fn Round.button_target(self) -> Deck? {
-  claim result == if @pacer.is_steady() or @pacer.guard() == :surprise { @aim() } else { none }
+  claim result == if @waits.is_steady() or @waits.cause() == :surprise { @aim() } else { none }
 
-  if @pacer.guard() is some(:press | :step | :help) { none } else { @aim() }
+  if @waits.blocks(:hold_button) { none } else { @aim() }
 }
 
 // Whether a pointer that went down on the big button for `target` presses it as it comes up.
@@ -347,22 +350,24 @@ pub fn Round.press(edit self) -> Bool {
     identical(@courier, old @courier)
   }
 
-  spec stops_skip = old (@is_skipping() and not @has_just_closed_help())
-  claim @pacer.steadying == if result or stops_skip { 0.3 } else { old @pacer.steadying }
-  claim if old @has_just_closed_help() { identical(self, old self) } else { not @is_skipping() }
+  spec stops_skip = old (@is_skipping() and not has_just_closed_help(self))
+  claim @waits.seconds_unsteady()
+    == if result or stops_skip { 0.3 } else { old @waits.seconds_unsteady() }
+  claim if has_just_closed_help(old self) { identical(self, old self) } else { not @is_skipping() }
   claim @courier.mark == old @courier.mark
     or old @courier.mark == @courier.journey.deck()
     or (old @courier.plan).first() == @courier.journey.deck()
 
-  if @has_just_closed_help() { return false }
+  if @blocks_other_presses() { return false }
   if @is_skipping() {
     @stop_skipping()
-    @pacer.note_press()
+    @waits.start(:press)
     return false
   }
 
-  if not @is_under_way() or not @pacer.is_steady() or not @courier.step() { return false }
+  if not @is_under_way() or @waits.blocks(:step) or not @courier.step() { return false }
   @pacer.note_step()
+  @waits.start(:step)
   true
 }
 
@@ -396,7 +401,8 @@ fn Round.stop_skipping(edit self) {
 pub fn Round.toggle_pause(edit self) {
   // It stops the ticks if any were passing, or a skip has only just ended. Otherwise it sets them
   // going, unless the planner is open.
-  claim @is_paused == old (@is_skipping() or not @is_paused or @since_skip < 0.3 or @is_planning)
+  claim @is_paused
+    == old (@is_skipping() or not @is_paused or @waits.late_pause.is_running() or @is_planning)
   claim not @is_skipping() and identical(@courier, old @courier)
 
   @is_paused = not @can_resume()
@@ -414,9 +420,9 @@ pub fn Round.open_planner(edit self) {
 }
 
 pub fn Round.change_plan(edit self, change: PlanChange) {
-  claim if old @has_just_closed_help() { identical(self, old self) }
+  claim if has_just_closed_help(old self) { identical(self, old self) }
 
-  if @is_planning and not @has_just_closed_help() { @courier.change_plan(change) }
+  if @is_planning and not @blocks_other_presses() { @courier.change_plan(change) }
 }
 
 // A press at this moment was meant for the planner.
@@ -428,7 +434,7 @@ pub fn Round.close_planner(edit self) {
 
   claim if old @is_planning {
     @is_paused
-      and @pacer.steadying == 0.3
+      and @waits.seconds_unsteady() == 0.3
       and (if @courier.plan.first() is some(first) { @courier.mark == first })
   } else {
     identical(self, old self)
@@ -436,16 +442,16 @@ pub fn Round.close_planner(edit self) {
 
   if not @is_planning { return }
   @courier.adopt_plan()
-  @pacer.note_press()
+  @waits.start(:press)
   @is_planning = false
 }
 
 pub fn Round.set_menu_open(edit self, is_open: Bool) {
-  claim identical(self, Round { ..old self, is_menu_open: is_open, pacer: @pacer })
-  claim if is_open { identical(@pacer, old @pacer) } else { @pacer.guard() == :help }
+  claim identical(self, Round { ..old self, is_menu_open: is_open, waits: @waits })
+  claim if is_open { identical(@waits, old @waits) } else { @waits.cause() == :help }
 
   @is_menu_open = is_open
-  if not is_open { @pacer.note_help_closed() }
+  if not is_open { @waits.start(:help) }
 }
 
 pub fn Round.show_results(edit self) {

@@ -5,7 +5,6 @@ import ../board { Connection }
 import ../fleet { Tower }
 import ../journey { Journey }
 import ../legs { Leg, legs_of }
-import ../pacer { hop_seconds }
 import ../point { Point }
 import ../scene { Scene, outline_width }
 import ../sky { Deck, reach }
@@ -20,6 +19,7 @@ import ./trail { paint_legs }
 
 const highlight: Literal = "#ffffff"
 const ghost_blue: Literal = "#bfe6ff"
+const hop_seconds = 0.3
 
 pub fn paint_briefing(pen: Pen, scene: Scene, journey: Journey) {
   traffic.paint_clouds(pen, scene)
