@@ -3,16 +3,17 @@ import browser
 import router
 import storage
 import widgets/dialog
+import ./autosave { Autosave }
 import ./board
 import ./choice
 import ./city { City }
-import ./courier { Courier, PlanChange }
+import ./courier { PlanChange }
 import ./fleet
+import ./moves { Move }
 import ./pacer { FrameTime }
 import ./plans
 import ./records
 import ./round { DeckPress, Round }
-import ./saved_round { SavedRound }
 import ./saves
 import ./sky { Deck }
 import ./sound
@@ -57,35 +58,23 @@ pub live look_ahead = if @is_planning {
 pub live city_title = "{@city.name()}, "
   + (if @city.number == choice.today { "today's city" } else { "No. {@city.number}" })
 
-// A round comes back with the planner closed, so it's saved as closing that would leave it.
-live progress =
-  SavedRound.of(if @is_planning { with_plan_adopted(@courier) } else { @courier }, @is_racing)
+live progress = autosave.progress_of(@courier, @is_planning, @is_racing)
+var saver = Autosave(@city.number, @progress)
+live other_tabs = storage.watch(saves.prefix, on.outside_change: @saver.hear_other_tab(@progress))
 
-fn with_plan_adopted(take courier: Courier) -> Courier {
-  courier.adopt_plan()
-  courier
+live has_progress = @progress is not none
+live is_at_risk = @has_progress and not @saver.is_saved
+
+task save_progress {
+  restart on @progress
+
+  @saver.keep_up(@progress)
 }
-
-// Only a change from this is saved, or just opening a round would save it over another tab's.
-var last_progress = @progress
-
-// The city's saved text as this tab last read or wrote it. Any other text is another tab's round.
-var own_save = saves.text_of(@city.number)
-var is_saved = true
-live is_at_risk = @progress is not none and not @is_saved
 
 live loss_warning = if @plan.is_empty() {
   "Your journey so far will be lost."
 } else {
   "Your plan and your journey so far will be lost."
-}
-
-// Another tab may save over this round, or drop it. It goes on here, but leaving would now lose it.
-live other_tabs = storage.watch(saves.prefix, on.outside_change: hear_other_tab())
-
-fn hear_other_tab() {
-  if saves.text_of(@city.number) != @own_save { @own_save = none }
-  @is_saved = saves.read(@city.number) == @progress
 }
 
 task follow_address {
@@ -103,9 +92,7 @@ fn open_round() {
   start_over.stop()
   leave_for_new_city.stop()
   replace_round(saves.open(City(choice.number)))
-  @last_progress = @progress
-  @own_save = saves.text_of(@city.number)
-  @is_saved = true
+  @saver = Autosave(@city.number, @progress)
 }
 
 // The help goes with the round that it was open in, and that counts as closing it.
@@ -115,33 +102,9 @@ fn replace_round(take next: Round) {
   if was_menu_open { close_menu() }
 }
 
-// This looks in the storage each time, since a tab that's frozen doesn't hear of others' saves.
-task save_progress {
-  restart on @progress
-
-  if @progress == @last_progress { return }
-  @last_progress = @progress
-  if saves.text_of(@city.number) is some(text) and text != @own_save {
-    @is_saved = false
-  } else if @progress is none {
-    // A plan was all that the round had, and it mustn't come back once it's been emptied.
-    saves.drop(@city.number)
-  } else {
-    save()
-  }
-}
-
-// This replaces even another tab's round, so a step, a skip, a mark and a change of plan call it.
-fn save() {
-  latest = @progress else return
-  @last_progress = latest
-  @is_saved = saves.save(@city.number, latest)
-  @own_save = saves.text_of(@city.number)
-}
-
 // After midnight the bare address leads to another city, so a reload of it would miss this round.
 task pin_address {
-  run while @progress is not none and not choice.is_in_address
+  run while @has_progress and not choice.is_in_address
 
   choice.put_in_address()
 }
@@ -163,7 +126,7 @@ pub action leave_for_new_city() {
 pub action start_over(as_race: Bool = false) {
   skip if running
 
-  is_midway = @progress is not none and not @is_delivered
+  is_midway = @has_progress and not @is_delivered
   if is_midway and not await confirm_loss("Start this round over?", accept: "Start over") { return }
   saves.drop(@city.number)
   start(as_race: as_race)
@@ -192,12 +155,18 @@ task finish {
   @current.show_results()
 }
 
+// Playing on is what makes this tab's round the one that's saved.
+fn play(move: Move) -> Bool {
+  has_played = moves.make(edit @current, move)
+  if has_played { @saver.take_over(@progress) }
+  has_played
+}
+
 // A round that has come back had no press of Start, so each press that moves it on wakes the sound.
 pub fn step() {
   sound.wake()
   is_delivery = @aim is some(to) and @courier.journey.is_due_at(to)
-  if not @current.press() { return }
-  save()
+  if not play(:step) { return }
   if @is_delivered {
     records.note(@city.number, @tick)
     sound.play(:last_delivery)
@@ -229,11 +198,7 @@ fn carry_out(press: DeckPress) {
   }
 }
 
-fn set_mark(mark: Deck?) {
-  earlier_mark = @courier.mark
-  @current.set_mark(mark)
-  if @courier.mark != earlier_mark { save() }
-}
+fn set_mark(mark: Deck?) { _ = play(:mark(mark)) }
 
 pub fn move_mark(is_down: Bool) {
   listed = @connections.map(connection => connection.deck)
@@ -248,8 +213,7 @@ pub fn move_mark_through_fleet(is_down: Bool) {
 
 pub fn skip() {
   sound.wake()
-  @current.skip()
-  if @is_skipping { save() }
+  _ = play(:skip)
 }
 
 pub fn toggle_pause() {
@@ -259,11 +223,7 @@ pub fn toggle_pause() {
 
 pub fn open_planner() { @current.open_planner() }
 
-pub fn change_plan(change: PlanChange) {
-  earlier_plan = @plan
-  @current.change_plan(change)
-  if @plan != earlier_plan { save() }
-}
+pub fn change_plan(change: PlanChange) { _ = play(:change_plan(change)) }
 
 pub fn close_planner() { @current.close_planner() }
 

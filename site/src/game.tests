@@ -5,14 +5,15 @@ import ./player { Player, beside_garnet, open_city, robin, row_button_of, start_
 
 with test_tabs
 
-type Move = press_space | press_button | skip | pause | mark | visit_menu | look | wait_a_while
+type Input = press_space | press_button | skip | pause | mark | visit_menu | look | wait_a_while
 
 // Presses and skips come up more often than the rest.
-const moves: List<Move> = Move.all + [Move.press_space, Move.press_button, Move.skip, Move.look]
+const inputs: List<Input> =
+  Input.all + [Input.press_space, Input.press_button, Input.skip, Input.look]
 
-fn make(player: Player, move: Move) {
+fn make(player: Player, input: Input) {
   tab = player.tab
-  match move {
+  match input {
     :press_space => tab.press("space")
     :press_button => tab.click(css(".step"))
     :skip => tab.press("right")
@@ -34,10 +35,10 @@ test "whatever came before, the courier moves only by a press, and to the deck t
   var rng = random.new(5), steps = 0, stopped_skips = 0
   player = start_round()
   for _ in 0..120 {
-    move = moves[rng.below(moves.size)]
+    input = inputs[rng.below(inputs.size)]
     (label, deck) = (player.big_button(), player.deck())
-    make(player, move)
-    is_press = move is :press_space | :press_button
+    make(player, input)
+    is_press = input is :press_space | :press_button
     if is_press and label == "Stop skipping" { stopped_skips += 1 }
     if player.deck() == deck { continue }
     expect is_press and label == "Step to {player.deck()}"
@@ -53,7 +54,7 @@ test "whatever came before, a press on a row steps just if it says Step, and els
   player = start_round()
   player.wait_until(12)
   for _ in 0..60 {
-    make(player, moves[rng.below(moves.size)])
+    make(player, inputs[rng.below(inputs.size)])
     wait(100ms * rng.below(4))
     name = player.tab.texts(css(".connection b"))[rng.below(2)]
     (before, label, says_step) = (player.place(), player.big_button(), player.step_rows().has(name))
