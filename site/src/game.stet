@@ -1,8 +1,6 @@
-// The round that's on the page. Its rules are in round.stet, and this adds sounds and saving.
-import browser
-import router
+// The round that's on the page. This passes each press on to its rules in round.stet, plays the
+// sounds, and tells autosave.stet what has happened.
 import storage
-import widgets/dialog
 import ./autosave { Autosave }
 import ./board
 import ./choice
@@ -62,8 +60,8 @@ live progress = autosave.progress_of(@courier, @is_planning, @is_racing)
 var saver = Autosave(@city.number, @progress)
 live other_tabs = storage.watch(saves.prefix, on.outside_change: @saver.hear_other_tab(@progress))
 
-live has_progress = @progress is not none
-live is_at_risk = @has_progress and not @saver.is_saved
+pub live has_progress = @progress is not none
+pub live is_at_risk = @has_progress and not @saver.is_saved
 
 task save_progress {
   restart on @progress
@@ -71,26 +69,8 @@ task save_progress {
   @saver.keep_up(@progress)
 }
 
-live loss_warning = if @plan.is_empty() {
-  "Your journey so far will be lost."
-} else {
-  "Your plan and your journey so far will be lost."
-}
-
-task follow_address {
-  restart on choice.number
-
-  if @city.number != choice.number { open_round() }
-}
-
-// A browser may keep the page alive while the player is on another site, and wake it at Back.
-task reopen_on_waking {
-  window.on_pageshow(event => if event.persisted { open_round() })
-}
-
-fn open_round() {
-  start_over.stop()
-  leave_for_new_city.stop()
+// Opens the chosen city's saved round, or else its briefing.
+pub fn open_round() {
   replace_round(saves.open(City(choice.number)))
   @saver = Autosave(@city.number, @progress)
 }
@@ -100,40 +80,6 @@ fn replace_round(take next: Round) {
   was_menu_open = @is_menu_open
   @current = next
   if was_menu_open { close_menu() }
-}
-
-// After midnight the bare address leads to another city, so a reload of it would miss this round.
-task pin_address {
-  run while @has_progress and not choice.is_in_address
-
-  choice.put_in_address()
-}
-
-task guard_journey {
-  run while @is_at_risk
-  restart on @loss_warning
-
-  await router.ask_before_leaving("Leave this round? {@loss_warning}")
-}
-
-pub action leave_for_new_city() {
-  skip if running
-
-  if @is_at_risk and not await confirm_loss("Leave this round?", accept: "Leave") { return }
-  choice.go_to_new_city()
-}
-
-pub action start_over(as_race: Bool = false) {
-  skip if running
-
-  is_midway = @has_progress and not @is_delivered
-  if is_midway and not await confirm_loss("Start this round over?", accept: "Start over") { return }
-  saves.drop(@city.number)
-  start(as_race: as_race)
-}
-
-fn confirm_loss(question: Str, accept: Str) -> Bool {
-  await dialog.confirm(question, detail: @loss_warning, accept: accept, is_destructive: true)
 }
 
 pub fn start(as_race: Bool = false) {

@@ -4,6 +4,7 @@ import widgets/dialog
 import widgets/shortcuts
 import ./game
 import ./keys
+import ./leaving
 import ./sound
 
 pub view MenuButton() {
@@ -51,9 +52,9 @@ view Menu() {
         "Sound"
       </label>
       if game.phase == :playing {
-        <button on.click={game.start_over(as_race: game.is_racing)}>"Start over"</button>
+        <button on.click={leaving.start_over(as_race: game.is_racing)}>"Start over"</button>
       }
-      <button on.click={game.leave_for_new_city()}>"New city"</button>
+      <button on.click={leaving.leave_for_new_city()}>"New city"</button>
       <button class="primary" on.click={game.close_menu()}>"Close"</button>
     </footer>
   </dialog.Dialog>

@@ -3,6 +3,7 @@ import icons { Icon }
 import widgets/shortcuts { KeyCaps }
 import ./fleet { Tower }
 import ./game
+import ./leaving
 import ./plans
 import ./records
 import ./sky { Deck }
@@ -29,7 +30,7 @@ pub view Briefing() {
   </section>
   <div class="controls">
     <button class="primary step" autofocus on.click={game.start()}>"Start the round"</button>
-    <button on.click={game.leave_for_new_city()}><Icon name={icons.dices}/>"New city"</button>
+    <button on.click={leaving.leave_for_new_city()}><Icon name={icons.dices}/>"New city"</button>
   </div>
 }
 

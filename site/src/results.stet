@@ -7,6 +7,7 @@ import ./city { City }
 import ./fleet
 import ./game
 import ./journey { Journey }
+import ./leaving
 import ./legs { Leg, legs_of }
 import ./map_view { MapView }
 import ./paint/pen { fresh_pen }
@@ -37,9 +38,9 @@ pub view Results(city: City, journey: Journey) {
       </div>
       <div class="actions">
         <button on.click={await copy_challenge(city, journey)}>"Copy a challenge"</button>
-        <button on.click={game.start_over()}>"Try again"</button>
-        <button on.click={game.start_over(as_race: true)}>"Race the earliest"</button>
-        <button class="primary" on.click={game.leave_for_new_city()}>"New city"</button>
+        <button on.click={leaving.start_over()}>"Try again"</button>
+        <button on.click={leaving.start_over(as_race: true)}>"Race the earliest"</button>
+        <button class="primary" on.click={leaving.leave_for_new_city()}>"New city"</button>
       </div>
     </header>
     <JourneyCard title="Your journey" city={city} journey={journey} span={journey.tick()}/>
