@@ -5,6 +5,7 @@ import widgets/toasts { ToastList }
 import ./board_view { Board }
 import ./fleet
 import ./game
+import ./hold
 import ./keys
 import ./menu { MenuButton }
 import ./panel { Briefing, Controls, Parcels, PlannerControls }
@@ -15,7 +16,7 @@ import ./sky_view { SkyView }
 const config = site.Config { base: "./" }
 
 view Page() {
-  <div on.keydown={keys.press(event)} on.pointerdown={board_view.drop_hold()}>
+  <div on.keydown={keys.press(event)} on.pointerdown={hold.call_off_row()}>
     if game.phase == :finished {
       // One finished round can give way to another, and its replay and drawings then start afresh.
       journey = game.courier.journey

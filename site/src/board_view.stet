@@ -1,29 +1,17 @@
 // The list of what's coming alongside.
-import page { Rect }
 import ./board { Connection }
 import ./fleet
 import ./game
-import ./round { DeckPress }
+import ./hold
 import ./sky { Deck }
 
 // The deck whose row the pointer is on.
 pub var hovered: Deck? = none
 
-// A pointer that has gone down on a row, with what that meant and where the row was.
-data Hold { deck: Deck, begun: DeckPress, place: Rect }
-
-var hold: Hold? = none
-
 pub view Board() {
-  <div role="presentation" style.display="contents" on.mouseup={let_go_off_row(event)}>
-    <Connections/>
-  </div>
-}
-
-view Connections() {
   live deck = game.courier.journey.deck()
 
-  <section class="board" aria-label="Connections">
+  <section class="board" aria-label="Connections" on.mouseup={hold.come_up_in_list(event)}>
     <header>
       <h2>
         <Swatch deck={@deck}/>
@@ -36,33 +24,15 @@ view Connections() {
     </header>
     <h3>"Coming alongside, in ticks"</h3>
     // Each deck gets a fresh list, which is scrolled to its top and has no row hovered or held.
-    <ol
-      key={@deck}
-      tabindex="-1"
-      on.mount={(@hovered, @hold) = (none, none)}
-      on.pointerleave={@hovered = none}
-    >
+    <ol key={@deck} tabindex="-1" on.mount={start_afresh()} on.pointerleave={@hovered = none}>
       for connection in game.connections { <Row connection={connection}/> }
     </ol>
   </section>
 }
 
-fn take_hold(down: PointerEvent, deck: Deck) {
-  down.stop_propagation()
-  (x, y) = (down.client_x - down.x, down.client_y - down.y)
-  place = Rect { x, y, width: down.width, height: down.height }
-  @hold = Hold { deck, begun: game.begin_row_press(deck), place }
-}
-
-// The page calls this for a pointer that goes down anywhere but on a row.
-pub fn drop_hold() { @hold = none }
-
-// If the held row has moved away, a tap's click goes to another, and a mouse may send none. Both do
-// send a mouseup. A pointer that has left the row's old place has slid off, to call the press off.
-fn let_go_off_row(up: PointerEvent) {
-  held = @hold.take() else return
-  pointer = Rect { x: up.client_x, y: up.client_y, width: 1.0, height: 1.0 }
-  if up.button == 0 and held.place.overlaps(pointer) { game.press_row(held.deck, held.begun) }
+fn start_afresh() {
+  @hovered = none
+  hold.call_off_row()
 }
 
 view Row(connection: Connection) {
@@ -83,25 +53,15 @@ view Row(connection: Connection) {
     Window.scroll_into_view("connection-{connection.deck}")
   }
 
-  // A press that ends on its own row waits for the click, since Stet drops that if it's the second
-  // half of a double press on something else.
-  fn press(click: PointerEvent) {
-    is_by_key = click.click_count == 0
-    if is_by_key { return game.press_row(connection.deck, none) }
-    if @hold.take() is some(held) and held.deck == connection.deck {
-      game.press_row(held.deck, held.begun)
-    }
-  }
-
   <li id="connection-{connection.deck}">
     <button
       class="plain connection"
       class.open={@is_open}
       class.aimed={@is_aimed}
       aria-pressed={@is_marked}
-      on.pointerdown={take_hold(event, connection.deck)}
-      on.mouseup={if @hold?.deck == connection.deck { event.stop_propagation() }}
-      on.click={press(event)}
+      on.pointerdown={hold.go_down(:row(connection.deck), event)}
+      on.mouseup={hold.come_up_on_row(connection.deck, event)}
+      on.click={hold.click(:row(connection.deck), event)}
       on.pointerenter={if not event.touch { @hovered = connection.deck }}
     >
       <Swatch deck={connection.deck}/>

@@ -121,9 +121,9 @@ pub fn step() {
   }
 }
 
-pub fn begin_button_press() -> Deck? { @current.button_target() }
+pub fn button_target() -> Deck? { @current.button_target() }
 
-pub fn press_button(target: Deck?) {
+pub fn release_button(target: Deck?) {
   if @current.heeds_button(target) { step() }
 }
 
@@ -132,9 +132,11 @@ pub fn press_map(pressed: Deck?) {
   carry_out(@current.map_press(pressed))
 }
 
-pub fn begin_row_press(deck: Deck) -> DeckPress { @current.row_press(deck) }
+pub fn row_press(deck: Deck) -> DeckPress { @current.row_press(deck) }
 
-pub fn press_row(deck: Deck, begun: DeckPress?) { carry_out(@current.row_press(deck, begun)) }
+pub fn press_row(deck: Deck) { carry_out(row_press(deck)) }
+
+pub fn release_row(deck: Deck, begun: DeckPress) { carry_out(@current.held_row_press(deck, begun)) }
 
 fn carry_out(press: DeckPress) {
   match press {

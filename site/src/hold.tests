@@ -4,14 +4,14 @@ import ./player { beside_garnet, row_of, start_paused }
 with test_tabs
 
 test "the big button that goes down just after a skip ends steps only if it's held past the wait" {
-  (held, place) = each((0ms, ("Post Office", 13)), (400ms, ("Robin", 14)))
+  (time, place) = each((0ms, ("Post Office", 13)), (400ms, ("Robin", 14)))
   player = start_paused()
   player.tab.press("right")
   player.wait_until(13)
   wait(100ms)
   expect player.big_button() == "Step to Robin"
   player.hold(css(".step"), is_touch: false)
-  wait(held)
+  wait(time)
   player.let_go(is_touch: false)
   expect player.deck() == place.0 and player.tick() == place.1
 }

@@ -3,6 +3,7 @@ import icons { Icon }
 import widgets/shortcuts { KeyCaps }
 import ./fleet { Tower }
 import ./game
+import ./hold
 import ./leaving
 import ./plans
 import ./records
@@ -51,15 +52,7 @@ pub view Parcels() {
 }
 
 pub view Controls() {
-  // The deck that the pointer's latest press on the big button was for, as it went down.
-  var target: Deck? = none
-
-  fn press(click: PointerEvent) {
-    is_by_key = click.click_count == 0
-    if is_by_key { game.step() } else { game.press_button(@target.take()) }
-  }
-
-  <div class="controls in-play">
+  <div class="controls in-play" on.mount={hold.call_off_button()}>
     if game.plan.first() is some(next) { <PlanSummary next={next}/> }
     // The button isn't really disabled between ships, since that would take the focus from it.
     <button
@@ -67,8 +60,8 @@ pub view Controls() {
       autofocus
       class.idle={game.aim is none}
       aria-disabled={game.aim is none and not game.is_skipping}
-      on.pointerdown={@target = game.begin_button_press()}
-      on.click={press(event)}
+      on.pointerdown={hold.go_down(:big_button, event)}
+      on.click={hold.click(:big_button, event)}
     >
       <span role="status">
         if game.is_skipping {

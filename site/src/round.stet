@@ -98,7 +98,8 @@ pub type Round {
 // No press on the map or on a row does anything, wherever it is and whenever it went down.
 spec fn is_shut(round: Round) -> Bool {
   (every pressed: Deck? { round.map_press(pressed) == :ignore }) and every deck: Deck {
-    every begun: DeckPress? { round.row_press(deck, begun) == :ignore }
+    round.row_press(deck) == :ignore
+      and every begun: DeckPress { round.held_row_press(deck, begun) == :ignore }
   }
 }
 
@@ -297,25 +298,30 @@ pub fn Round.map_press(self, pressed: Deck?) -> DeckPress {
 
 // A row stands for its deck on the map. So if that's alongside while another has the highlight, a
 // press only marks it, since a step's destination is always highlighted beforehand.
-// A row acts when the pointer comes up, and `begun` is what the press meant when it went down.
-pub fn Round.row_press(self, deck: Deck, begun: DeckPress? = none) -> DeckPress {
+pub fn Round.row_press(self, deck: Deck) -> DeckPress {
   spec is_alongside = @courier.journey.sky.can_step(@courier.journey.deck(), deck, @tick())
-  spec is_fresh = begun is none or begun == :step
-  claim if is_fresh or is_after_step_or_help(self) {
-    result == @map_press(deck)
+  claim result == @map_press(deck)
+  claim if result == :step { is_alongside and @aim() == deck and @waits.is_steady() }
+  claim if not (is_alongside or is_after_step_or_help(self)) and deck != @courier.journey.deck() {
+    result == :set_mark(if @courier.mark == deck { none } else { some(deck) })
+  }
+
+  @map_press(deck)
+}
+
+// What a pointer does as it comes up, if its press on a row meant `begun` as it went down. It steps
+// only if it meant that both times.
+pub fn Round.held_row_press(self, deck: Deck, begun: DeckPress) -> DeckPress {
+  claim if begun == :step or is_after_step_or_help(self) {
+    result == @row_press(deck)
   } else {
     result == begun
   }
 
-  claim if result == :step { is_alongside and @aim() == deck and @waits.is_steady() }
-  claim if is_fresh
-      and not (is_alongside or is_after_step_or_help(self))
-      and deck != @courier.journey.deck() {
-    result == :set_mark(if @courier.mark == deck { none } else { some(deck) })
-  }
+  claim if result == :step { begun == :step and @row_press(deck) == :step }
 
   if @waits.blocks(:map_or_row) { return :ignore }
-  if begun is some(meant) and meant != :step { meant } else { @map_press(deck) }
+  if begun == :step { @row_press(deck) } else { begun }
 }
 
 // The deck that a pointer is for, as it goes down on the big button. The second half of a double
