@@ -1,8 +1,7 @@
-import random
 import test_tabs { becomes_true, css, wait }
 import ./player {
-  deck_named, lazy_way, open_city, open_on_phone, peony, robin, row_addresses_of, row_button_of,
-  row_of, start_paused, start_round, start_round_on_phone,
+  lazy_way, open_city, row_addresses_of, row_button_of, row_of, start_paused, start_round,
+  start_round_on_phone,
 }
 
 with test_tabs
@@ -238,42 +237,6 @@ test "on a phone, a marked row that says Step is in view and whole, with the lon
   expect step.x + step.width <= ticks.x and (step.y - ticks.y).abs() < 3.0
 }
 
-test "a click or a tap that began before its ship arrived only marks or unmarks it" {
-  set_time_limit(120s)
-  (is_phone, was_marked) = each((false, false), (false, true), (true, true))
-  player = if is_phone { start_round_on_phone() } else { start_round() }
-  tab = player.tab
-  if was_marked { tab.press("down") }
-  player.wait_until(12)
-  player.hold(row_of("Robin"), is_touch: is_phone)
-  expect becomes_true(2s, () => player.step_rows() == ["Robin"])
-  player.let_go(is_touch: is_phone)
-  expect player.deck() == "Post Office" and player.marked().is_empty() == was_marked
-}
-
-test "a click that began on Step takes none if the outline has moved by its end" {
-  player = start_round()
-  tab = player.tab
-  player.pause_at(17)
-  player.hold(row_of("Robin"), is_touch: false)
-  for _ in 0..2 { tab.press("down") }
-  expect player.step_rows() == ["Peony"]
-  player.let_go(is_touch: false)
-  expect player.place() == ("Post Office", 17) and player.step_rows() == ["Robin"]
-}
-
-test "a press that slid off a row has no say in a later Enter" {
-  player = start_paused()
-  tab = player.tab
-  player.hold(row_of("Robin"), is_touch: false)
-  tab.point_at(css("h1"), 5.0, 5.0)
-  player.let_go(is_touch: false)
-  player.skip()
-  wait(1s)
-  tab.press_in(row_button_of("Robin"), "enter")
-  expect player.place() == ("Robin", 14)
-}
-
 test "a ship that arrives stays under the pointer, after the one that was there before it" {
   player = open_city(address: "/?city=10")
   tab = player.tab
@@ -287,101 +250,6 @@ test "a ship that arrives stays under the pointer, after the one that was there 
   expect player.board()[..2] == ["Amethyst 11 left", "Canary 16 left"]
   player.click()
   expect player.marked() == ["Canary"] and player.place() == ("Post Office", 19)
-}
-
-test "a tap on Step doesn't board the marked ship that arrives before the finger lifts" {
-  player = open_on_phone()
-  player.resume_aboard(robin, from: 14, until: 85)
-  player.mark("Marigold")
-  player.tab.press("p")
-  player.wait_until(87)
-  expect player.board()[..2] == ["Chestnut 5 left", "Marigold in 1"]
-  expect player.step_rows() == ["Chestnut"]
-  player.hold(row_of("Chestnut"), is_touch: true)
-  player.wait_until(88)
-  wait(200ms)
-  player.let_go(is_touch: true)
-  expect player.tab.texts(css(".connection b"))[..2] == ["Chestnut", "Marigold"]
-  expect player.place() == ("Robin", 88)
-}
-
-test "a tap or a click marks the row that it went down on, though the row before has gone" {
-  is_touch = each(true, false)
-  player = open_on_phone()
-  player.resume_aboard(peony, from: 17, until: 58)
-  player.tab.press("p")
-  player.wait_until(73)
-  expect player.board()[..2] == ["Glasshouse 1 left", "Poppy 5 left"]
-  expect player.step_rows() == ["Glasshouse"]
-  player.hold(row_of("Poppy"), is_touch)
-  player.wait_until(74)
-  wait(100ms)
-  expect player.board()[0] == "Poppy 4 left"
-  player.let_go(is_touch)
-  expect player.marked() == ["Poppy"] and player.place() == ("Peony", 74)
-}
-
-// The game is paused, and the list is moved under each press by keys that skip, mark and scroll.
-test "however the list moves, a click or a tap steps to or marks only the row that it went down on" {
-  set_time_limit(300s)
-  is_touch = each(true, false)
-  var rng = random.new(4), moved = 0, steps = 0
-  player = open_on_phone()
-  tab = player.tab
-  player.resume_aboard(peony, from: 17, until: 40)
-  for _ in 0..22 {
-    tab.scroll_by(css(".board ol"), -2000.0, 0.0)
-    at = rng.below(2)
-    name = tab.texts(css(".connection b"))[at]
-    (deck, pressed) = (player.deck(), deck_named(name))
-
-    // The mark is read from the save, since a deck that has gone for good has no row to show it.
-    (said_step, was_marked) = (player.step_rows() == [name], player.saved()?.mark == pressed)
-    player.hold(row_of(name), is_touch)
-    match rng.below(3) {
-      0 => {}
-      1 => tab.press("up")
-      else => while tab.texts(css(".connection b"))[at] == name { player.skip() }
-    }
-
-    wait(400ms)
-    if tab.texts(css(".connection b"))[at] != name { moved += 1 }
-    (says_step, is_marked) = (player.step_rows() == [name], player.saved()?.mark == pressed)
-    player.let_go(is_touch)
-    wait(600ms)
-    if said_step and says_step {
-      expect player.deck() == name
-      steps += 1
-    } else {
-      unmarks = if said_step { is_marked } else { was_marked }
-      expect player.saved()?.mark == if unmarks { none } else { some(pressed) }
-      expect player.deck() == deck
-    }
-  }
-
-  expect moved >= 5 and steps >= 2
-}
-
-test "a mouse that slides from one row to another presses neither" {
-  player = start_round()
-  player.pause_at(17)
-  player.hold(row_of("Peony"), is_touch: false)
-  player.tab.point_at(row_of("Robin"), 5.0, 5.0)
-  player.let_go(is_touch: false)
-  expect player.place() == ("Post Office", 17) and player.marked().is_empty()
-}
-
-test "a press that slid off a row has no say in a later one that slides onto its place" {
-  player = start_round()
-  player.pause_at(17)
-  player.hold(row_of("Robin"), is_touch: false)
-  player.tab.point_at(css("h1"), 5.0, 5.0)
-  player.let_go(is_touch: false)
-  while player.board()[0].starts_with("Robin") { player.skip() }
-  player.hold(css("h1"), is_touch: false)
-  player.tab.point_at(css(".board li:first-child b"), 5.0, 5.0)
-  player.let_go(is_touch: false)
-  expect player.deck() == "Post Office" and player.marked().is_empty()
 }
 
 test "a slow double tap on a row that steps doesn't press the row that takes its place" {

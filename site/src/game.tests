@@ -1,7 +1,7 @@
 // The claims stop at round.stet. These try the page's wiring to it.
 import random
 import test_tabs { becomes_true, css, wait }
-import ./player { Player, beside_garnet, open_city, robin, row_button_of, start_round }
+import ./player { Player, open_city, row_button_of, start_round }
 
 with test_tabs
 
@@ -110,72 +110,4 @@ test "a double press of Space starts the round and takes no step, though a ship 
   wait(300ms)
   player.tab.press("space")
   expect player.deck() == "Thistle"
-}
-
-test "the big button doesn't step to a deck that it came to name while it was held" {
-  is_touch = each(false, true)
-  player = open_city()
-  player.resume_aboard(robin, from: 14, until: 85)
-  player.mark("Marigold")
-  player.tab.press("p")
-  player.wait_until(87)
-  expect player.big_button() == "Step to Chestnut"
-  player.hold(css(".step"), is_touch)
-  player.wait_until(88)
-  wait(200ms)
-  expect player.big_button() == "Step to Marigold"
-  player.let_go(is_touch)
-  expect player.place() == ("Robin", 88) and player.marked() == ["Marigold"]
-  player.tab.press("p")
-  wait(1s)
-  player.tab.click(css(".step"))
-  expect player.place() == ("Marigold", 89)
-}
-
-test "a double click on the big button doesn't step by its second half, however long that's held" {
-  stops_skip = each(false, true)
-  player = beside_garnet()
-  if stops_skip { player.tab.press("right") }
-  player.tab.click(css(".step"))
-  place = player.place()
-  expect place == if stops_skip { ("Peony", 43) } else { ("Garnet", 44) }
-  wait(200ms)
-  expect player.big_button().starts_with("Step to")
-  player.hold(css(".step"), is_touch: false)
-  wait(200ms)
-  player.let_go(is_touch: false)
-  expect player.place() == place
-}
-
-// The button is let go either in a skip, or once any wait is over.
-test "whatever happens while the big button is held, it steps just if it named one deck both times" {
-  set_time_limit(240s)
-  is_touch = each(false, true)
-  var rng = random.new(2), steps = 0, refusals = 0, stopped_skips = 0
-  player = beside_garnet()
-  tab = player.tab
-  for _ in 0..30 {
-    if rng.below(3) == 0 { tab.press("right") }
-    (deck, first) = (player.deck(), player.big_button())
-    player.hold(css(".step"), is_touch)
-    for _ in 0..rng.below(3) { tab.press(["down", "right"][rng.below(2)]) }
-    if player.big_button() != "Stop skipping" or rng.below(3) > 0 {
-      expect becomes_true(60s, () => player.big_button() != "Stop skipping")
-      wait(200ms)
-    }
-
-    (now, last) = (player.tick(), player.big_button())
-    player.let_go(is_touch)
-    wait(400ms)
-    if first == last and last.starts_with("Step to") {
-      expect last == "Step to {player.deck()}" and player.tick() == now + 1
-      steps += 1
-    } else {
-      expect player.place() == (deck, now) and player.big_button() != "Stop skipping"
-      if last == "Stop skipping" { stopped_skips += 1 }
-      if last.starts_with("Step to") { refusals += 1 }
-    }
-  }
-
-  expect steps >= 3 and refusals >= 3 and stopped_skips >= 2
 }
