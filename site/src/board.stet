@@ -97,16 +97,12 @@ spec fn has_no_deck_twice(rows: [Connection]) -> Bool {
 // The tick since which a deck that's alongside has been in the courier's reach, across any steps.
 fn came_at(journey: Journey, deck: Deck) -> Tick {
   claim result <= journey.tick()
-  claim every tick in result..journey.tick() { was_in_reach(journey, deck, tick) }
-  claim result == 0 or not was_in_reach(journey, deck, result - 1)
+  claim every tick in result..journey.tick() { journey.reaches(deck, tick) }
+  claim result == 0 or not journey.reaches(deck, result - 1)
 
   var first = journey.tick()
-  while first > 0 and was_in_reach(journey, deck, first - 1) { first -= 1 }
+  while first > 0 and journey.reaches(deck, first - 1) { first -= 1 }
   first
-}
-
-fn was_in_reach(journey: Journey, deck: Deck, tick: Tick) -> Bool {
-  journey.sky.can_step(journey.decks[tick], deck, tick)
 }
 
 // A row that's alongside is never overtaken. Whatever is ahead of it after a mark, a tick or a step
@@ -132,7 +128,7 @@ pub proof fn no_row_overtakes_one_alongside(before: Courier, after: Courier, was
     spec deck = later[ahead].deck
     prove later[ahead].opens == after.journey.tick()
     prove came_at(after.journey, deck) <= before.journey.tick()
-    prove before.journey.sky.can_step(before.journey.deck(), deck, before.journey.tick())
+    prove before.journey.reaches_now(deck)
     prove came_at(after.journey, deck) == came_at(before.journey, deck)
     prove next_for(before, deck) is some(next)
       and next.opens == before.journey.tick()
@@ -147,9 +143,7 @@ fn next_for(courier: Courier, deck: Deck) -> Connection? {
 
 spec fn must_be_listed(courier: Courier, next: Connection) -> Bool {
   journey = courier.journey
-  journey.sky.can_step(journey.deck(), next.deck, journey.tick())
-    or courier.mark == next.deck
-    or journey.is_due_at(next.deck)
+  journey.reaches_now(next.deck) or courier.mark == next.deck or journey.is_due_at(next.deck)
 }
 
 pub fn is_awaited(courier: Courier, deck: Deck) -> Bool {
@@ -219,7 +213,7 @@ pub fn skip_stop(courier: Courier) -> Connection? {
       invariant every passed in 0..deck { not is_stop(courier, passed, tick) }
 
       stops_here = if is_awaited(courier, deck) {
-        journey.sky.can_step(journey.deck(), deck, tick)
+        journey.reaches(deck, tick)
       } else {
         not is_for_mark and arrives(journey, deck, tick)
       }
@@ -240,7 +234,7 @@ pub spec fn misses_nothing(courier: Courier, until: Int) -> Bool {
   every tick: Tick {
     every deck: Deck {
       if journey.tick() < tick < until and (courier.mark == deck or journey.is_due_at(deck)) {
-        not journey.sky.can_step(journey.deck(), deck, tick)
+        not journey.reaches(deck, tick)
       }
     }
   }
@@ -248,8 +242,8 @@ pub spec fn misses_nothing(courier: Courier, until: Int) -> Bool {
 
 spec fn is_stop(courier: Courier, deck: Deck, tick: Tick) -> Bool {
   journey = courier.journey
-  is_arrival = tick >= 1 and not journey.sky.can_step(journey.deck(), deck, tick - 1)
-  journey.sky.can_step(journey.deck(), deck, tick)
+  is_arrival = tick >= 1 and not journey.reaches(deck, tick - 1)
+  journey.reaches(deck, tick)
     and (courier.mark == deck
       or journey.is_due_at(deck)
       or (is_arrival and not is_mark_coming(courier)))
@@ -264,17 +258,15 @@ spec fn has_no_stop_before(courier: Courier, until: Int) -> Bool {
 }
 
 fn arrives(journey: Journey, deck: Deck, tick: Tick) -> Bool {
-  journey.sky.can_step(journey.deck(), deck, tick)
-    and not journey.sky.can_step(journey.deck(), deck, tick - 1)
+  journey.reaches(deck, tick) and not journey.reaches(deck, tick - 1)
 }
 
 fn is_mark_coming(courier: Courier) -> Bool {
-  spec here = courier.journey.deck()
   spec now = courier.journey.tick()
   claim result
     == (courier.mark is some(deck)
-      and not courier.journey.sky.can_step(here, deck, now)
-      and any tick in now..now + horizon { courier.journey.sky.can_step(here, deck, tick) })
+      and not courier.journey.reaches_now(deck)
+      and any tick in now..now + horizon { courier.journey.reaches(deck, tick) })
 
   marked = courier.mark else return false
   next_for(courier, marked) is some(next) and next.opens > courier.journey.tick()

@@ -32,10 +32,10 @@ pub spec fn runs_past_its_end(sky: Sky, decks: [Deck]) -> Bool {
 pub spec fn is_fair_aim(journey: Journey, mark: Deck?, aim: Deck?) -> Bool {
   if journey.is_complete() { return aim is none }
   match aim {
-    some(to) => is_in_reach(journey, to)
-      and (if mark is some(marked) and is_in_reach(journey, marked) { to == marked })
+    some(to) => journey.reaches_now(to)
+      and (if mark is some(marked) and journey.reaches_now(marked) { to == marked })
       and (mark == to or is_first_choice(journey, to))
-    none => every to: Deck { not is_in_reach(journey, to) }
+    none => every to: Deck { not journey.reaches_now(to) }
   }
 }
 
@@ -43,7 +43,7 @@ pub spec fn is_fair_aim(journey: Journey, mark: Deck?, aim: Deck?) -> Bool {
 // the courier has just left is only offered if there's no other.
 spec fn is_first_choice(journey: Journey, to: Deck) -> Bool {
   every other: Deck {
-    if other != to and is_in_reach(journey, other) {
+    if other != to and journey.reaches_now(other) {
       (journey.is_due_at(to) or not journey.is_due_at(other)) and just_left(journey) != to
     }
   }
@@ -52,7 +52,7 @@ spec fn is_first_choice(journey: Journey, to: Deck) -> Bool {
 // The highlight doesn't move under a press without a cause. It leaves a deck that's still in reach
 // only for the marked one or for a delivery, or if that's the deck that the courier has just left.
 spec fn is_settled(journey: Journey, mark: Deck?, before: Deck?, after: Deck?) -> Bool {
-  if before is some(from) and after is some(to) and from != to and is_in_reach(journey, from) {
+  if before is some(from) and after is some(to) and from != to and journey.reaches_now(from) {
     mark == to or journey.is_due_at(to) or just_left(journey) == from
   }
 }
@@ -69,10 +69,6 @@ fn just_left(journey: Journey) -> Deck? {
   }
 
   journey.decks.last_where(earlier => earlier != journey.deck())
-}
-
-fn is_in_reach(journey: Journey, to: Deck) -> Bool {
-  journey.sky.can_step(journey.deck(), to, journey.tick())
 }
 
 pub fn Courier.new(sky: Frozen<Sky>) -> Courier {
@@ -221,7 +217,7 @@ fn choose_aim(journey: Journey, mark: Deck?, current: Deck?) -> Deck? {
   claim if is_fair_aim(journey, mark, current) { result == current }
 
   if journey.is_complete() { return none }
-  if mark is some(marked) and is_in_reach(journey, marked) { return marked }
+  if mark is some(marked) and journey.reaches_now(marked) { return marked }
   (sky, deck, tick) = (journey.sky, journey.deck(), journey.tick())
   previous = just_left(journey)
   sky.alongside(deck, tick).min_by(to => {

@@ -47,9 +47,24 @@ pub fn Journey.tick(self) -> Tick { @decks.size - 1 }
 
 pub fn Journey.deck(self) -> Deck { @decks[@tick()] }
 
+// Whether a deck is in the courier's reach at a tick. After the present one, that's if they stay
+// where they are. The claims share this with the code, so it has its own.
+pub fn Journey.reaches(self, deck: Deck, tick: Tick) -> Bool {
+  claim if tick < @decks.size { result == @sky.can_step(@decks[tick], deck, tick) }
+  claim if tick >= @tick() { result == @sky.can_step(@deck(), deck, tick) }
+
+  @sky.can_step(@decks[min(tick, @tick())], deck, tick)
+}
+
+pub fn Journey.reaches_now(self, deck: Deck) -> Bool {
+  claim result == @sky.can_step(@deck(), deck, @tick())
+
+  @reaches(deck, @tick())
+}
+
 // Spends one tick in going to a deck. Returns false, and spends nothing, if that's out of reach.
 pub fn Journey.go(edit self, to: Deck) -> Bool {
-  claim result == old (to == @deck() or @sky.can_step(@deck(), to, @tick()))
+  claim result == old (to == @deck() or @reaches_now(to))
   claim if result { @decks == old @decks + [to] } else { identical(self, old self) }
   claim identical(@sky, old @sky)
   claim @step_count == old @step_count + (if @deck() == old @deck() { 0 } else { 1 })

@@ -9,6 +9,13 @@ test "a step is refused until the ship is there, and a refusal costs nothing" {
   expect journey.tick() == 2 and journey.deck() == ferry
 }
 
+test "reach is from the deck that the courier was on at the time, or else is on now" {
+  journey = travel([depot, ferry])
+  expect journey.reaches(ferry, 1) and not journey.reaches(depot, 1)
+  expect journey.reaches_now(express) and not journey.reaches_now(near_tower)
+  expect journey.reaches(near_tower, 3) and not journey.reaches(ferry, 5)
+}
+
 test "passing a tower doesn't deliver its parcel" {
   journey = travel([depot, ferry, ferry, ferry, ferry])
   expect journey.delivered_at(0) is none and journey.is_due_at(near_tower)

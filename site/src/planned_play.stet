@@ -50,7 +50,7 @@ fn step_or_make(edit round: Round, move: Move) -> Bool {
   proved require is_following(round)
   spec before = old round.courier.journey
   spec plan = old round.courier.plan
-  spec has_chance = before.sky.can_step(before.deck(), plan[0], before.tick())
+  spec has_chance = before.reaches_now(plan[0])
   claim round.courier.journey.sky == before.sky
   claim if not round.courier.plan.is_empty() { is_following(round) }
   claim round.courier.plan == if result { plan[1..] } else { plan[..] }
@@ -72,12 +72,11 @@ fn step_or_make(edit round: Round, move: Move) -> Bool {
 }
 
 spec fn is_following(round: Round) -> Bool {
-  journey = round.courier.journey
   round.phase == :playing
     and not (round.is_planning or round.is_menu_open)
     and round.courier.plan.first() is some(next)
     and round.courier.mark == next
-    and not (round.is_skipping() and journey.sky.can_step(journey.deck(), next, journey.tick()))
+    and not (round.is_skipping() and round.courier.journey.reaches_now(next))
 }
 
 // No plan finishes sooner than the earliest journey, at whatever tick of a round it's made.

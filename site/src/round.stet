@@ -299,7 +299,7 @@ pub fn Round.map_press(self, pressed: Deck?) -> DeckPress {
 // A row stands for its deck on the map. So if that's alongside while another has the highlight, a
 // press only marks it, since a step's destination is always highlighted beforehand.
 pub fn Round.row_press(self, deck: Deck) -> DeckPress {
-  spec is_alongside = @courier.journey.sky.can_step(@courier.journey.deck(), deck, @tick())
+  spec is_alongside = @courier.journey.reaches_now(deck)
   claim result == @map_press(deck)
   claim if result == :step { is_alongside and @aim() == deck and @waits.is_steady() }
   claim if not (is_alongside or is_after_step_or_help(self)) and deck != @courier.journey.deck() {

@@ -126,7 +126,7 @@ fn has_as_good(reached: Reached, standing: Standing, steps: Int) -> Bool {
 fn with_step(journey: Journey, tick: Tick, to: Deck) -> Journey {
   spec sky = journey.sky
   spec standing = standing_of(sky, journey.decks)
-  proved require journey.tick() <= tick and sky.can_step(journey.deck(), to, tick)
+  proved require journey.tick() <= tick and journey.reaches(to, tick)
   claim is_filed_rightly(sky, after_step(sky, standing, to), result, tick + 1)
 
   var longer = journey
