@@ -1,55 +1,37 @@
-// The connections that are coming up, if the courier stays where they are.
+// The list of the connections that are coming up, if the courier stays where they are.
+import ./connection { Connection, horizon, next_connection, next_for }
 import ./courier { Courier }
 import ./journey { Journey }
 import ./sky { Deck, Sky, Tick }
 
-// How many ticks ahead the board looks. That's more than any ship's lap.
-const horizon = 480
 const usual_rows = 7
-
-// A deck is in reach from the tick `opens` until just before `closes`.
-pub data Connection { key deck: Deck, opens: Tick, closes: Tick }
-
-// The next time that one deck is in reach of another, which may be now.
-pub fn next_connection(sky: Sky, from: Deck, to: Deck, now: Tick) -> Connection? {
-  claim match result {
-    some(next) => next.deck == to
-      and now <= next.opens < next.closes <= now + horizon
-      and every tick in now..next.closes { sky.can_step(from, to, tick) == (tick >= next.opens) }
-    none => every tick in now..now + 480 { not sky.can_step(from, to, tick) }
-  }
-
-  for opens in now..now + horizon {
-    if not sky.can_step(from, to, opens) { continue }
-    var closes = opens + 1
-    while closes < now + horizon and sky.can_step(from, to, closes) { closes += 1 }
-    return Connection { deck: to, opens, closes }
-  }
-
-  none
-}
 
 // The first few connections in the order that they come, and after those any to the marked deck or
 // to an address.
 // Whatever is in reach now is listed however large the crowd, or the player couldn't choose it.
 pub fn connections(courier: Courier) -> List<Connection> {
-  claim every row in result { next_for(courier, row.deck) == row }
+  claim every row in result { next_for(courier.journey, row.deck) == row }
   claim every row in 1..result.size { result[row - 1].opens <= result[row].opens }
   claim are_in_turn(courier.journey, result)
   claim every deck in 0..courier.journey.sky.tracks.size {
-    if next_for(courier, deck) is some(next) and must_be_listed(courier, next) { result.has(next) }
+    if next_for(courier.journey, deck) is some(next) and must_be_listed(courier, next) {
+      result.has(next)
+    }
   }
 
   journey = courier.journey
   var all = List<Connection>()
   for deck in 0..journey.sky.tracks.size {
-    invariant every row in all { next_for(courier, row.deck) == row and row.deck < deck }
-    invariant has_no_deck_twice(all)
-    invariant every done in 0..deck {
-      if next_for(courier, done) is some(next) { all.has(next) }
+    invariant every row in all {
+      next_for(courier.journey, row.deck) == row and row.deck < deck
     }
 
-    all.push(next_for(courier, deck) else continue)
+    invariant has_no_deck_twice(all)
+    invariant every done in 0..deck {
+      if next_for(courier.journey, done) is some(next) { all.has(next) }
+    }
+
+    all.push(next_for(courier.journey, deck) else continue)
   }
 
   all.sort_by(connection => turn_of(journey, connection))
@@ -66,7 +48,7 @@ pub fn connections(courier: Courier) -> List<Connection> {
     }
 
     is_open = connection.opens == journey.tick()
-    if shown.size < usual_rows or is_open or is_awaited(courier, connection.deck) {
+    if shown.size < usual_rows or is_open or courier.is_awaited(connection.deck) {
       shown.push(connection)
     }
   }
@@ -130,24 +112,15 @@ pub proof fn no_row_overtakes_one_alongside(before: Courier, after: Courier, was
     prove came_at(after.journey, deck) <= before.journey.tick()
     prove before.journey.reaches_now(deck)
     prove came_at(after.journey, deck) == came_at(before.journey, deck)
-    prove next_for(before, deck) is some(next)
+    prove next_for(before.journey, deck) is some(next)
       and next.opens == before.journey.tick()
       and earlier.has(next)
   }
 }
 
-fn next_for(courier: Courier, deck: Deck) -> Connection? {
-  journey = courier.journey
-  next_connection(journey.sky, journey.deck(), deck, journey.tick())
-}
-
 spec fn must_be_listed(courier: Courier, next: Connection) -> Bool {
   journey = courier.journey
   journey.reaches_now(next.deck) or courier.mark == next.deck or journey.is_due_at(next.deck)
-}
-
-pub fn is_awaited(courier: Courier, deck: Deck) -> Bool {
-  courier.mark == deck or courier.journey.is_due_at(deck)
 }
 
 // The addresses still to be served that this deck passes, soonest first from the given tick.
@@ -188,88 +161,6 @@ spec fn are_in_passing_order(sky: Sky, deck: Deck, from: Int, addresses: [Deck])
       }
     }
   }
-}
-
-// Where a skip ends: at the marked connection, or if there's none to come, at the next of any kind.
-// It stops early for a chance to deliver a parcel, and while an awaited deck stays alongside it
-// goes just one tick. It can't go by the list, which has only the present pass of a deck that's
-// alongside, and not its next.
-pub fn skip_stop(courier: Courier) -> Connection? {
-  spec now = courier.journey.tick()
-  claim if result is some(stop) { misses_nothing(courier, stop.opens) }
-  claim match result {
-    some(stop) => stop.opens > now
-      and is_stop(courier, stop.deck, stop.opens)
-      and has_no_stop_before(courier, stop.opens)
-    none => has_no_stop_before(courier, now + horizon)
-  }
-
-  journey = courier.journey
-  is_for_mark = is_mark_coming(courier)
-  for tick in journey.tick() + 1..journey.tick() + horizon {
-    invariant has_no_stop_before(courier, tick)
-
-    for deck in 0..journey.sky.tracks.size {
-      invariant every passed in 0..deck { not is_stop(courier, passed, tick) }
-
-      stops_here = if is_awaited(courier, deck) {
-        journey.reaches(deck, tick)
-      } else {
-        not is_for_mark and arrives(journey, deck, tick)
-      }
-
-      if stops_here {
-        return next_connection(journey.sky, journey.deck(), deck, tick)
-      }
-    }
-  }
-
-  none
-}
-
-// This is the harm that a skip mustn't do: go by a tick at which the marked deck, or a tower that's
-// due a parcel, could be stepped to.
-pub spec fn misses_nothing(courier: Courier, until: Int) -> Bool {
-  journey = courier.journey
-  every tick: Tick {
-    every deck: Deck {
-      if journey.tick() < tick < until and (courier.mark == deck or journey.is_due_at(deck)) {
-        not journey.reaches(deck, tick)
-      }
-    }
-  }
-}
-
-spec fn is_stop(courier: Courier, deck: Deck, tick: Tick) -> Bool {
-  journey = courier.journey
-  is_arrival = tick >= 1 and not journey.reaches(deck, tick - 1)
-  journey.reaches(deck, tick)
-    and (courier.mark == deck
-      or journey.is_due_at(deck)
-      or (is_arrival and not is_mark_coming(courier)))
-}
-
-spec fn has_no_stop_before(courier: Courier, until: Int) -> Bool {
-  every tick: Tick {
-    every deck: Deck {
-      if courier.journey.tick() < tick < until { not is_stop(courier, deck, tick) }
-    }
-  }
-}
-
-fn arrives(journey: Journey, deck: Deck, tick: Tick) -> Bool {
-  journey.reaches(deck, tick) and not journey.reaches(deck, tick - 1)
-}
-
-fn is_mark_coming(courier: Courier) -> Bool {
-  spec now = courier.journey.tick()
-  claim result
-    == (courier.mark is some(deck)
-      and not courier.journey.reaches_now(deck)
-      and any tick in now..now + horizon { courier.journey.reaches(deck, tick) })
-
-  marked = courier.mark else return false
-  next_for(courier, marked) is some(next) and next.opens > courier.journey.tick()
 }
 
 // The deck that's one up or down from the marked one. Past either end, nothing is marked.

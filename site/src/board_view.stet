@@ -1,5 +1,6 @@
 // The list of what's coming alongside.
-import ./board { Connection }
+import ./board
+import ./connection { Connection }
 import ./fleet
 import ./game
 import ./hold
@@ -46,9 +47,9 @@ view Row(connection: Connection) {
     Window.scroll_into_view("connection-{connection.deck}")
   }
 
-  // The row has moved to the front by the time that it's wanted for a step.
+  // An awaited deck's row may be behind a crowd that came alongside before it.
   task bring_step_into_view {
-    run while @is_aimed and board.is_awaited(game.courier, connection.deck)
+    run while @is_aimed and game.courier.is_awaited(connection.deck)
 
     Window.scroll_into_view("connection-{connection.deck}")
   }

@@ -107,6 +107,9 @@ pub fn Courier.resume(
   Courier { aim: choose_aim(journey, marked, aim), journey, mark: marked, plan: kept, planned_end }
 }
 
+// The player is waiting for the marked deck, and for any tower that's due a parcel.
+pub fn Courier.is_awaited(self, deck: Deck) -> Bool { @mark == deck or @journey.is_due_at(deck) }
+
 // Lets a tick go by. The clock stops once the last parcel is delivered.
 pub fn Courier.wait(edit self) {
   claim if old @journey.is_complete() {

@@ -13,6 +13,7 @@ import ./plans
 import ./records
 import ./round { DeckPress, Round }
 import ./saves
+import ./skips
 import ./sky { Deck }
 import ./sound
 
@@ -36,7 +37,7 @@ pub live can_step_by_row = @aim is some(deck) and @current.row_press(deck) == :s
 pub live tick = @courier.journey.tick()
 pub live is_delivered = @courier.journey.is_complete()
 pub live connections = if @is_delivered { [] } else { board.connections(@courier) }
-pub live skip_stop = if @is_delivered { none } else { board.skip_stop(@courier) }
+pub live skip_stop = if @is_delivered { none } else { skips.skip_stop(@courier) }
 
 pub live plan = @courier.plan
 pub live arrivals = plans.arrivals(@courier.journey, @plan)

@@ -1,6 +1,6 @@
 // A plan is a list of decks. It holds no ticks, which are always worked out from where the courier
 // is now.
-import ./board { next_connection }
+import ./connection { next_connection }
 import ./journey { Journey }
 import ./legs { Leg }
 import ./sky { Deck, Sky, Tick }

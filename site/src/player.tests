@@ -1,13 +1,14 @@
 // Plays the page as a person would.
 import json
 import test_tabs { BrowserTab, TestColor, becomes_true, css, open_blank_tab, wait }
-import ./city { City }
+import ./city { City, CityNumber }
+import ./courier { Courier }
 import ./fleet
 import ./journey { Journey }
 import ./legs { legs_of }
 import ./point { Point }
 import ./saved_round { SavedRound }
-import ./sky { Deck, Tick }
+import ./sky { Deck, Sky, Tick }
 
 // These are decks of city 1. From the Post Office, Robin is in reach from tick 13 to 27, and Peony
 // from 16 to 26.
@@ -41,6 +42,13 @@ pub fn decks_named(names: [Str]) -> List<Deck> {
 pub fn deck_named(name: Str) -> Deck { decks_named([name])[0] }
 
 pub fn pixel_of(deck: Deck, tick: Tick) -> Point { Point.at(City(1).sky().spot(deck, tick)) / 2.0 }
+
+// A courier who has waited on one deck since tick 0.
+pub fn standing_on(deck: Deck, city: CityNumber = 1, tick: Tick = 0) -> Courier {
+  var courier = Courier(Frozen.of(Sky { ..City(city).sky().value, depot: deck }))
+  for _ in 0..tick { courier.wait() }
+  courier
+}
 
 pub fn start_round() -> Player {
   player = open_city()

@@ -1,9 +1,9 @@
 // One round in one city, and everything that the player or the clock can do to it.
-import ./board
 import ./city { City }
 import ./courier { Courier, PlanChange }
 import ./pacer { FrameTime, Pace, Pacer }
 import ./plans
+import ./skips
 import ./sky { Deck, Tick }
 import ./waits { Timer, Waits }
 
@@ -33,7 +33,7 @@ pub type Round {
   claim if @phase == :finished { @courier.journey.is_complete() }
   // A skip hasn't passed its stop, and nothing that's awaited is in reach before that.
   claim if @skip_until is some(stop) {
-    @courier.journey.tick() < stop and board.misses_nothing(@courier, stop)
+    @courier.journey.tick() < stop and skips.misses_nothing(@courier, stop)
   }
   claim if @is_planning {
     @is_paused and @skip_until is none and @phase == :playing and not @courier.journey.is_complete()
@@ -210,7 +210,7 @@ fn Round.pace(self) -> Pace {
   if @is_skipping() { return :skipping }
   if @phase != :playing or @is_paused or @is_delivered() { return :paused }
   aim = @aim() else return :open_sky
-  if board.is_awaited(@courier, aim) { :careful } else { :passing }
+  if @courier.is_awaited(aim) { :careful } else { :passing }
 }
 
 pub fn Round.run_frame(edit self, seconds: FrameTime) {
@@ -387,7 +387,7 @@ pub fn Round.set_mark(edit self, mark: Deck?) {
 }
 
 pub fn Round.skip(edit self) {
-  claim if old @is_under_way() and board.skip_stop(old @courier) is some(stop) {
+  claim if old @is_under_way() and skips.skip_stop(old @courier) is some(stop) {
     @skip_until == stop.opens
   } else {
     @skip_until == old @skip_until
@@ -395,7 +395,7 @@ pub fn Round.skip(edit self) {
 
   claim identical(self, Round { ..old self, skip_until: @skip_until })
 
-  if @is_under_way() and board.skip_stop(@courier) is some(stop) { @skip_until = stop.opens }
+  if @is_under_way() and skips.skip_stop(@courier) is some(stop) { @skip_until = stop.opens }
 }
 
 fn Round.stop_skipping(edit self) {

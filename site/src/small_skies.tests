@@ -1,4 +1,5 @@
 // Skies that are small enough to work out by hand, for the tests of the rules.
+import ./courier { Courier }
 import ./journey { Journey }
 import ./sky { Deck, Sky, Spot, Track }
 
@@ -42,4 +43,12 @@ pub fn travel(decks: [Deck]) -> Journey {
   }
 
   journey
+}
+
+// The courier is on the express at tick 3.
+pub fn on_express() -> Courier {
+  var courier = Courier(Frozen.of(two_ships()))
+  courier.wait()
+  expect courier.step() and courier.step()
+  courier
 }

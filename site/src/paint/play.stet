@@ -1,7 +1,7 @@
 // The picture of a round that's being played or planned.
 import browser
 import math { tau }
-import ../board { Connection }
+import ../connection { Connection }
 import ../fleet { Tower }
 import ../journey { Journey }
 import ../legs { Leg, legs_of }
