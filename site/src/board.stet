@@ -1,5 +1,5 @@
 // The list of the connections that are coming up, if the courier stays where they are.
-import ./connection { Connection, horizon, next_connection, next_for }
+import ./connection { Connection, horizon, next_for, passes_of }
 import ./courier { Courier }
 import ./journey { Journey }
 import ./sky { Deck, Sky, Tick }
@@ -129,8 +129,7 @@ pub fn addresses_passed(journey: Journey, deck: Deck, from: Tick) -> List<Deck> 
   claim are_all_passed(journey, deck, from, result)
 
   due = journey.sky.addresses.filter(address => journey.is_due_at(address))
-  passes = due.filter_map(address => next_connection(journey.sky, deck, address, from))
-  passes.sorted_by(pass => pass.opens).map(pass => pass.deck)
+  passes_of(journey.sky, deck, due, from).map(pass => pass.deck)
 }
 
 // The addresses that a connection leads to, in the order that a courier who takes it gets to them.

@@ -31,3 +31,19 @@ pub fn next_connection(sky: Sky, from: Deck, to: Deck, now: Tick) -> Connection?
 pub fn next_for(journey: Journey, deck: Deck) -> Connection? {
   next_connection(journey.sky, journey.deck(), deck, journey.tick())
 }
+
+// A ship's next connection to each of these addresses that it passes, soonest first.
+pub fn passes_of(sky: Sky, ship: Deck, addresses: [Deck], from: Tick) -> List<Connection> {
+  claim every pass in result {
+    addresses.has(pass.deck) and next_connection(sky, ship, pass.deck, from) == pass
+  }
+
+  claim every address in addresses {
+    if next_connection(sky, ship, address, from) is some(pass) { result.has(pass) }
+  }
+
+  claim every at in 1..result.size { result[at - 1].opens <= result[at].opens }
+
+  passes = addresses.filter_map(address => next_connection(sky, ship, address, from))
+  passes.sorted_by(pass => pass.opens)
+}

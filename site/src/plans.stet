@@ -1,6 +1,6 @@
 // A plan is a list of decks. It holds no ticks, which are always worked out from where the courier
 // is now.
-import ./connection { next_connection }
+import ./connection { next_connection, passes_of }
 import ./journey { Journey }
 import ./legs { Leg }
 import ./sky { Deck, Sky, Tick }
@@ -242,13 +242,9 @@ fn passes(journey: Journey, plan: [Deck], ship: Deck, boarded: Tick) -> List<Del
     }
   }
 
-  var found = List<Delivery>()
-  for address in journey.sky.addresses {
-    if not is_unserved(journey, plan, address) { continue }
-    tick = first_arrival(journey.sky, ship, address, boarded) else continue
-    found.push(Delivery { address, tick })
-  }
+  unserved = journey.sky.addresses.filter(address => is_unserved(journey, plan, address))
+  passed = passes_of(journey.sky, ship, unserved, boarded)
 
-  found.sort_by(pass => pass.tick)
-  found
+  // The step takes a tick.
+  passed.map(pass => Delivery { address: pass.deck, tick: pass.opens + 1 })
 }
