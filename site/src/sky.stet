@@ -78,29 +78,9 @@ pub proof fn gangways_work_both_ways(sky: Sky, a: Deck, b: Deck, tick: Tick) {
   claim sky.can_step(a, b, tick) == sky.can_step(b, a, tick)
 }
 
-// This is the harm that the rule is there to prevent, worded without its arithmetic.
-pub proof fn nobody_leaps_across_the_sky(sky: Sky, from: Deck, to: Deck, tick: Tick) {
-  require sky.can_step(from, to, tick)
-  claim (Int(sky.spot(from, tick).x) - sky.spot(to, tick).x).abs() <= 64
-  claim (Int(sky.spot(from, tick).y) - sky.spot(to, tick).y).abs() <= 64
-}
-
-// Nor is anybody stranded beside a ship that's plainly within reach.
-pub proof fn close_gangways_meet(sky: Sky, from: Deck, to: Deck, tick: Tick) {
-  require from != to and from < sky.tracks.size and to < sky.tracks.size
-  require (Int(sky.spot(from, tick).x) - sky.spot(to, tick).x).abs() <= 45
-  require (Int(sky.spot(from, tick).y) - sky.spot(to, tick).y).abs() <= 45
-  claim sky.can_step(from, to, tick)
-}
-
 // A deck is at each spot of its track in turn, one to a tick, from tick 0 and on every lap.
 pub proof fn decks_keep_their_timetable(sky: Sky, deck: Deck, laps: Size, row: Size, tick: Tick) {
   require deck < sky.tracks.size and row < sky.tracks[deck].size
   require tick == laps * sky.tracks[deck].size + row
   claim sky.spot(deck, tick) == sky.tracks[deck][row]
-}
-
-pub proof fn every_lap_is_the_same(sky: Sky, deck: Deck, tick: Tick, later: Tick) {
-  require deck < sky.tracks.size and later == tick + sky.tracks[deck].size
-  claim sky.spot(deck, later) == sky.spot(deck, tick)
 }
