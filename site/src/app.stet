@@ -22,14 +22,14 @@ view Page() {
       journey = game.courier.journey
       <Results key={(game.city.number, journey.decks)} city={game.city} journey={journey}/>
     } else {
-      <Round/>
+      <RoundScreen/>
     }
     <ConfirmDialog/>
     <ToastList/>
   </div>
 }
 
-view Round() {
+view RoundScreen() {
   // A marked deck may have no row, so the tests read the mark from here.
   <main
     class="game"

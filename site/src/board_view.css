@@ -61,7 +61,7 @@
   pointer-events: none;
 }
 
-.connection .swatch { grid-area: blimp }
+.connection :global(.swatch) { grid-area: blimp }
 .connection b { grid-area: name }
 .connection .when { grid-area: when; color: var(--dim); white-space: nowrap }
 .connection.open .when { color: var(--cream); font-weight: 700 }
@@ -77,21 +77,6 @@
 }
 
 .passes { color: var(--gold); white-space: normal }
-
-/* A ship's swatch is a little envelope, and a tower's is a little tower. */
-.swatch {
-  display: inline-block;
-  flex: none;
-  width: 1.4rem;
-  height: 0.7rem;
-  border-radius: 60% 45% 45% 60% / 50%;
-}
-
-.swatch.tower {
-  height: 1.1rem;
-  border-radius: 0;
-  clip-path: polygon(50% 0, 75% 35%, 62% 35%, 70% 100%, 30% 100%, 38% 35%, 25% 35%);
-}
 
 @media (max-aspect-ratio: 1), (max-height: 36rem) {
   .board { margin: 0 }
@@ -127,6 +112,6 @@
     gap: 0 0.2rem;
   }
 
-  .connection.aimed .swatch { display: none }
+  .connection.aimed :global(.swatch) { display: none }
   .connection .passes { font-size: 0.8rem; line-height: 1.15 }
 }

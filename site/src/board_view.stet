@@ -5,6 +5,7 @@ import ./fleet
 import ./game
 import ./hold
 import ./sky { Deck }
+import ./swatch { Swatch }
 
 // The deck whose row the pointer is on.
 pub var hovered: Deck? = none
@@ -87,12 +88,4 @@ fn good_for(connection: Connection) -> Text {
 
 fn bound_for(addresses: [Deck]) -> Text {
   if addresses.is_empty() { "" } else { "for {addresses.map(fleet.name_of).join(", ")}" }
-}
-
-pub view Swatch(deck: Deck) {
-  <span
-    class="swatch"
-    class.tower={not fleet.is_ship(deck)}
-    style.background-color={fleet.color_of(deck)}
-  ></span>
 }

@@ -1,11 +1,11 @@
 // The planner's two lists: the plan so far, and the decks that could come next.
 import icons { Icon }
 import widgets/list_keys
-import ./board_view { Swatch }
 import ./fleet
 import ./game
 import ./plans { Offer }
 import ./sky { Deck }
+import ./swatch { Swatch }
 
 // The offered deck whose row the pointer or the focus is on.
 pub var hovered: Deck? = none

@@ -2,7 +2,6 @@
 import browser
 import icons { Icon }
 import widgets/toasts
-import ./board_view { Swatch }
 import ./city { City }
 import ./fleet
 import ./game
@@ -15,6 +14,7 @@ import ./paint/trail { paint_trail }
 import ./records
 import ./replay
 import ./scene { Scene }
+import ./swatch { Swatch }
 import ./verdict
 
 pub view Results(city: City, journey: Journey) {

@@ -36,7 +36,8 @@ pub fn paint_tower_names(pen: Pen, scene: Scene, towers: [Tower], color: Str) {
   }
 }
 
-fn under(scene: Scene, tower: Deck) -> Point {
+// Where a tower's name goes.
+pub fn under(scene: Scene, tower: Deck) -> Point {
   scene.pixel(tower) + Point { y: 66.0 * scene.lens.sprite_scale() + 5.0 }
 }
 

@@ -9,7 +9,7 @@ import ../point { Point }
 import ../scene { Scene, outline_width }
 import ../sky { Deck, reach }
 import ./markers {
-  paint_addresses, paint_courier, paint_label, paint_names, paint_sparks, paint_tower_names,
+  paint_addresses, paint_courier, paint_label, paint_names, paint_sparks, paint_tower_names, under,
 }
 import ./pen { Pen, cream, disc, faded, line, night, ring }
 import ./ships { paint_ship }
@@ -29,13 +29,7 @@ pub fn paint_briefing(pen: Pen, scene: Scene, journey: Journey) {
   paint_addresses(pen, scene, journey)
   depot = scene.pixel(scene.sky.depot)
   paint_courier(pen, scene, depot, depot, 1.0)
-  paint_label(
-    pen,
-    scene,
-    "You start here",
-    depot + Point { y: 66.0 * scene.lens.sprite_scale() + 5.0 },
-    cream,
-  )
+  paint_label(pen, scene, "You start here", under(scene, scene.sky.depot), cream)
 }
 
 // `aim` is the deck that a press would step to, and `previewed` those whose loops are to be shown.
