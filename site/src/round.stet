@@ -140,6 +140,7 @@ pub fn Round.new(take city: City, is_started: Bool, is_race: Bool = false) -> Ro
   claim result.phase == if is_started { :playing } else { :briefing }
   claim if meaning_of_press(result) is :step(_) { not result.waits.is_steady() }
   claim result.waits.seconds_unsteady() == if is_started { 0.3 } else { 0.0 }
+  claim if is_started { result.waits.cause() == :press }
   claim result.courier.mark is none and result.is_race == is_race
   claim not (result.is_paused or result.is_menu_open or result.is_skipping())
   claim result.courier.plan.is_empty() and not result.is_planning
@@ -154,7 +155,7 @@ pub fn Round.new(take city: City, is_started: Bool, is_race: Bool = false) -> Ro
 pub fn Round.resume(take city: City, take courier: Courier, is_race: Bool) -> Round {
   proved require courier.journey.sky == city.best.sky
   claim identical(result.city, city) and identical(result.courier, courier)
-  claim result.is_race == is_race and is_waiting(result)
+  claim result.is_race == is_race and is_waiting(result) and result.waits.cause() == :press
 
   var waits = Waits()
   waits.start(:press)
@@ -359,6 +360,7 @@ pub fn Round.press(edit self) -> Bool {
   spec stops_skip = old (@is_skipping() and not has_just_closed_help(self))
   claim @waits.seconds_unsteady()
     == if result or stops_skip { 0.3 } else { old @waits.seconds_unsteady() }
+  claim if result { @waits.cause() == :step }
   claim if has_just_closed_help(old self) { identical(self, old self) } else { not @is_skipping() }
   claim @courier.mark == old @courier.mark
     or old @courier.mark == @courier.journey.deck()
