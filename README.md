@@ -1,303 +1,260 @@
 # Mind the Sky Gap
 
-A game in a web page. You're a courier with three parcels and no ticket. Thirty-six airships loop
-over a generated city, and you cross it by stepping between them as they pass. Afterward the page
-draws your journey beside the earliest one that the timetable allowed, and you can replay both or
-race its ghost.
+This is a game in a web page, about catching connections. You're a courier with three parcels and no
+ticket. Thirty-six airships loop over a generated city, and you cross it by stepping between them as
+they pass. Afterward the page draws your journey beside the earliest one that the timetable allowed,
+and you can replay both or race its ghost.
 
 It's written in Stet, whose pages are experimental. It has been tried only in Chromium.
 
-    stet run --watch     # serves it at http://127.0.0.1:8080
-    stet prove           # proves the claims
-    stet test            # runs the tests, of which the page's need Chromium
-    stet test --scripts  # also drives the built site in Chromium, from test/
-    stet release         # writes the site to site/dist
-
 ## How to play
 
-Stand on each of the three towers with a gold pin, in any order, in as few ticks as you can.
+Stand on each of the three towers with a gold pin, in any order, in as few ticks as you can. A
+*tick* is one beat of the timetable, and a *deck* is a ship or a tower. The list beside the map has
+a row for each deck that's alongside or coming soon.
 
-- **Step** to whatever is outlined in white, with Space, the big button, a press inside the outline,
-  or a click, a tap or Enter on its row in the list, which says "Step". If several are alongside, a
-  press on another's row marks that one, and a second steps there.
-- **Mark** a ship, on the map, in the list or with ↑ and ↓, to see its loop. It gets the outline
-  when it comes in reach. With Shift, those keys go through all the ships, listed or not.
-- **Skip** with → to the marked connection, or else to the next one. A skip stops early for a tower
-  that's due a parcel.
-- **Pause** with P. Only ticks count, and skips and steps work during a pause, so the game can be
-  played in turns.
-- **Plan** with L. Add decks by their rows or on the map, and see the tick that you'd reach each. ↑
-  and ↓ go through the rows, Enter adds or removes one, and L or Escape closes the planner.
+- **Step** to the deck that's outlined in white. Use Space, the big button, a press inside the
+  outline, or a click, a tap or Enter on its row.
+- **Mark** any other deck to see its loop, by a press on it or its row, or with ↑ and ↓. With Shift,
+  those keys go through all the ships, listed or not.
+- **Skip** ahead with →.
+- **Pause** with P. Skips and steps work in a pause, so you can play in turns.
+- **Plan** with L. Add decks by their rows or on the map, to see when you'd reach each. ↑ and ↓ go
+  through the rows, Enter adds or removes one, and L or Escape closes the planner.
+- **Open the help** with ?. It also has Start over and New city.
 
-There's a city for each day, by UTC, and `?city=123` opens any of 1 to 999999. Your best time in each
-is kept in the browser, and so is your round.
+### A first round
+
+Run this in the project's folder, and open <http://127.0.0.1:8080/?city=1>.
+
+    stet run --watch
+
+Choose **Start the round**, and press P straight away to pause. Peony's row says "for Opera,
+Cathedral, Windmill", so that ship passes all three addresses. Then take these turns, with half a
+second between presses. After each →, wait for the big button to name the deck.
+
+| Do this | You are then |
+|-|-|
+| Click Peony's row, press →, and press Space. | aboard Peony at tick 17. |
+| Click the Opera's row, press →, and press Space. | at the Opera at tick 95. |
+| Press Space. | aboard Peony at tick 96. |
+| Click the Cathedral's row, press →, and press Space. | at the Cathedral at tick 218. |
+| Press Space. | aboard Peony at tick 219. |
+| Click the Windmill's row, press →, and press Space. | at the Windmill at tick 257. |
+
+The results say "First-class post", and "You finished 43 ticks after the earliest journey." Yours
+took 257 ticks and 6 steps. The earliest takes 214 ticks and 9 steps, by changing to Jay.
 
 ## The rules
 
-1. A ship's place is given for each whole tick, and repeats every lap.
-2. A step succeeds only while two gangways are within 64 paces. It takes one tick.
-3. A step goes to the ship or tower that was highlighted before the press.
-4. The earliest journey is found under the same rules that bind the player.
+### The sky
 
-The brief left these open.
-
-- If several are in reach, the highlight goes to the marked one, or else to a tower that's due a
+- A ship's place is given for each whole tick, and repeats every lap. Only ticks count, and the
+  clock slows while something is in reach.
+- A step succeeds only while two gangways are within 64 paces. It takes one tick, and goes to the
+  deck that was outlined before the press. A press with nothing in reach costs nothing.
+- If several decks are in reach, the outline goes to the marked one, or else to a tower that's due a
   parcel. Otherwise it stays where it is, and the deck that you've just left comes last.
-- A press with nothing in reach costs nothing. A press is ignored for 0.3 seconds after one that
-  steps, stops a skip or starts the round. It's ignored for 0.15 after a skip ends by itself, or the
-  highlight jumps by itself from one deck to another. No tick ends in that time.
-- For 0.3 seconds after any step, a press on the map or on a row does nothing, not even to the mark.
-  ↑ and ↓ still mark.
-- However the help is closed, even by Start over or New city, presses are then ignored for 0.3
-  seconds. In that time the map and the rows, the planner's too, do nothing at all. Nor do Enter,
-  Space, Escape or the big button, even to stop a skip. The other keys work, so ↑ and ↓ still mark.
-- On the map, all that's on or inside the white outline belongs to that deck, even where another is
-  on top of it. Elsewhere a press goes to the nearest deck. The list has every deck that's in reach,
-  so one that's covered can be marked there.
-- For 0.3 seconds after the clock gives an unmarked deck the outline when no deck had it, a press on
-  that deck on the map marks it and doesn't step. Once it's marked, a press on it steps. That goes
-  for the end of a skip too, after the 0.15 seconds in which a press is ignored.
-- A click or a tap on the big button steps only if that named the same deck when it went down and
-  when it came up. One that goes down in the 0.3 seconds in which presses are ignored never steps,
-  however long it's held. In a skip it stops that, whatever it went down on.
-- A press on a row of the list does what one on its deck on the map would, with the same guards. So
-  the outlined deck's row steps, and any other marks or unmarks its deck. A row says "Step" only
-  while a press would step, and so not in a skip or while a guard holds. ↑ and ↓ only mark.
-- A click or a tap belongs to the row that it went down on, however the list moves before it comes
-  up. It steps only if that row said "Step" at both moments. One that began before the deck arrived
-  marks or unmarks it, however long it's held, and so does one whose row has stopped saying "Step".
-  Sliding off the row calls it off. For half a second, the rest of a double click or tap is dropped
-  if another row has come under the pointer.
-- Rows that are alongside keep the order in which they came, even across a step, and a newcomer goes
-  after them, marked or not. Decks that come in the same tick are in the fleet's order.
+- The earliest journey is found under the same rules that bind the player. A city is kept only if
+  that takes 150 to 320 ticks, with at least three steps from ship to ship.
+- There's a city for each day, by UTC, and `?city=123` opens any of 1 to 999999.
+
+### The map, the list and the big button
+
+- On the map, all that's on or inside the outline belongs to that deck, even under another.
+  Elsewhere a press goes to the nearest deck, or clears the mark if none is near.
+- A press on the outlined deck steps, and one on any other marks or unmarks it. So another deck
+  that's alongside takes two presses. A row does what its deck on the map would, and says "Step"
+  only while a press would step. ↑ and ↓ only mark.
+- The list has every deck that's in reach. Those rows keep the order in which they came, even across
+  a step and whatever is marked. Decks that come in the same tick are in the fleet's order.
 - When the marked deck or a tower that's due a parcel gets the outline, the list scrolls to its row.
-- The clock slows while something is in reach. During a skip nothing is highlighted, and Space or
-  the big button only stops the skip. Marking stops it too. During any skip the pause button says
-  Pause, and it and P stop the skip and leave the game paused. They still mean Pause for 0.3 seconds
-  after a skip ends by itself.
-- While the marked deck or a tower that's due a parcel is alongside, a skip goes just one tick. So
-  one → too many loses it only if that was its last tick in reach.
-- A city is kept only if its earliest journey takes 150 to 320 ticks, with at least three steps from
-  ship to ship.
+- A click or a tap on a row or the big button steps only if that offered the same step both when it
+  went down and when it came up.
+- A click or a tap belongs to the row that it went down on, however the list moves, and sliding off
+  calls it off. If it began before the deck arrived, or the row has stopped saying "Step", it marks
+  or unmarks that deck. For half a second, the rest of a double click or tap is dropped if another
+  row has come under the pointer.
+
+### Skips
+
+- A skip goes to the marked connection, or else to the next one, and stops early for a tower that's
+  due a parcel. While the marked deck or such a tower is alongside, it goes just one tick.
+- Nothing is outlined during a skip. Marking stops it, and so do Space and the big button, whatever
+  that said when it went down. P and the pause button, which says Pause, stop it and leave the game
+  paused.
+
+### Waits
+
+Just after something changes, a press was probably meant for what was there before. So each of these
+starts a short wait. Whatever a wait doesn't block still works, so ↑ and ↓ mark in any of them. Each
+of the first four blocks all that the one before it does.
+
+| After | Seconds | What happens meanwhile |
+|-|-|-|
+| A skip ends by itself, or the outline jumps by itself from one deck to another. | 0.15 | Nothing steps, no tick ends, and a press on the outlined deck is ignored. |
+| The round starts or comes back, Space or the big button stops a skip, or the planner closes. | 0.3 | Also, a press that goes down on the big button never steps, however long it's held. |
+| You step. | 0.3 | Also, the map and the rows do nothing, not even to the mark. |
+| The help closes, even by Start over or New city. | 0.3 | Also, the planner's map and rows do nothing, and nor do Enter, Space, Escape or the big button, even to stop a skip. |
+| The clock, or the end of a skip, outlines an unmarked deck when none was outlined. | 0.3 | A press on that deck or its row marks it, if presses aren't being ignored. Once it's marked, a press steps. |
+| A skip ends by itself. | 0.3 | P and the pause button still mean Pause. |
 
 ### Plans
 
-- A plan is a list of decks. Each is taken at its first chance after the one before, or from now for
-  the first, so its ticks always run from where the courier is. With no chance within 480 ticks an
-  entry says "no connection", the plan is broken, and later entries have no tick.
+- A plan is a list of decks. Each is taken at its first chance after the one before, starting from
+  where the courier is now. With no chance within 480 ticks an entry says "no connection", the plan
+  is broken, and later entries have no tick.
 - The planner offers every deck that comes in reach of the plan's end within 480 ticks, soonest
-  first. It offers none if the plan is broken or delivers every parcel that's left. It never suggests
-  a route. Its map shows the sky at the last timed entry, and a press there on a deck that isn't
-  offered does nothing.
+  first. It offers none if the plan is broken or delivers every parcel that's left, and it never
+  suggests a route. Its map shows the sky at the last timed entry, and only offered decks can be
+  added there.
 - Equal neighbors become one. A first entry that's the courier's own deck goes, and so do entries
   after the last parcel's, even in a broken plan.
-- Opening the planner stops any skip and pauses. While it's open nothing is outlined, and nothing
-  steps, skips or resumes. Closing leaves the game paused, and presses are ignored for 0.3 seconds.
+- Opening the planner stops any skip and pauses, and closing it leaves the game paused. While it's
+  open nothing is outlined, and nothing steps, skips, resumes, costs a tick or delivers a parcel.
 - Closing it marks the plan's first deck, and stepping there crosses that off and marks the next.
-  Both replace any other mark. Whenever nothing else is marked the first deck is, so that mark can't
-  be cleared, and it goes when its entry does. Marking something else leaves the plan alone.
-- In play the page shows the next entry, the last tick or that the plan is broken, and how far that
-  tick has moved since the planner was closed. A plan that was broken then has nothing to compare.
-- Planning never takes a step, costs a tick or delivers a parcel. Planned rounds count for best
-  times. Start over, Try again and Race the earliest begin with no plan.
+  Both replace any other mark. Whenever nothing else is marked the first deck is, so that mark goes
+  only with its entry. Marking something else leaves the plan alone.
+- In play the page shows the next entry, and the last tick or that the plan is broken. It also shows
+  how far that tick has moved since the planner was closed, unless the plan was broken then.
+- Planned rounds count for best times. Start over, Try again and Race the earliest begin with no
+  plan.
 
 ### Saved rounds
 
 In these rules, having a plan counts as having a step.
 
-- From its first step, a round is saved in the browser, one for each of the 20 cities played most
-  lately. Just opening a city doesn't count as playing it. Best times are never dropped.
-- Opening the city again gives the round as it was left: its tick, journey, deliveries, mark,
-  highlight, race, plan and how far that has moved. It's paused, with no skip, menu or planner, and
-  presses are ignored for 0.3 seconds. A finished round comes back as its results.
-- A round that's left with the planner open comes back as if that had been closed. A plan that names
-  an unknown deck is dropped, and its round kept. Emptying the plan of a round with no step drops
-  its save, but not one that another tab has made since.
-- Coming back never takes a step or costs a tick, and nothing saved can give a journey that the rules
-  forbid. A saved round that's damaged, or that the timetable doesn't allow, is dropped, and only
-  that city opens at its briefing.
+- From its first step a round is saved in the browser, one for each of the 20 cities played most
+  lately. Just opening a city isn't playing it. Your best time in each city is never dropped.
+- Opening the city again gives the round as it was left, with its tick, journey, deliveries, mark,
+  outline, race, plan and how far that has moved. It's paused, with no skip or help, and any planner
+  has been closed. A finished round comes back as its results.
+- Coming back never takes a step or costs a tick. A saved round that's damaged, or that the
+  timetable doesn't allow, is dropped, and only that city opens at its briefing. A plan that names
+  an unknown deck is dropped, and its round is kept.
 - Once a round has a step, its city is in the address, so a reload finds it after midnight. A fresh
   visit to the bare address opens today's city.
-- Start over asks first if the unfinished round has a step. It drops the city's saved round, and so
-  do Try again and Race the earliest.
-- Back, a reload and New city ask only if the round has a step and isn't the one that's saved. A
-  phone may not ask at a reload. If the browser won't save a round, play goes on, and its earlier
-  save is dropped, since that's not the round as it was left.
-- With one city in two tabs, neither changes what the other shows. Once one has saved the round, the
-  other plays on unsaved, and asks before it's left. Its clock never saves over that round, and nor
-  does pausing, resuming, hiding or showing it, or opening or closing its help or planner. If
-  that round is dropped, the clock saves again.
-- A step, a skip, a change of mark or a change of plan does save its tab's round over another's, and
-  that tab's clock then saves as usual. A browser has no lock on its storage, so if two tabs save
-  within a few milliseconds, either may win, and the other then asks before it's left.
+- Start over, Try again and Race the earliest drop the city's saved round. Start over asks first if
+  the unfinished round has a step. Emptying the plan of a round with no step drops its save too, but
+  not one that another tab has made since.
+- Back, a reload and New city ask only if the round has a step and isn't the one that's saved. If
+  the browser won't save a round, play goes on, and its earlier save is dropped.
+- With one city in two tabs, neither changes what the other shows. Once one has saved, the other
+  plays on unsaved until that round is dropped, or until you step, skip, or change the mark or the
+  plan there. Nothing else takes the save back: not its clock, a pause or its end, hiding or showing
+  the tab, or a visit to the help or the planner.
+
+## Known limits
+
+- A pinch that begins on the outlined deck steps.
+- At 960 by 1050, a plain turn of the wheel doesn't scroll the list.
+- In a skip, a double click on the row of a deck that's alongside marks it and boards it.
+- A double press on the planner's map can add two decks.
+- Try again drops another tab's unfinished round without asking.
+- One damaged best time costs the others.
+- At 390 by 664, the map turns when the planner closes with a plan.
+- If two tabs save within a few milliseconds, either may win, and the other asks before it's left.
+- A phone may not ask before a reload.
 
 ## What's proved
 
-These hold for every timetable, with three limits.
+The proofs hold for every timetable. They're about the rules, up to `Round` and its saved text, and
+not the page around them. They say what happens as ticks and frames pass, but not that those keep
+coming, and a hidden tab has none. "Outlined" here means `Round.aim`, which the big button names at
+once and the map draws in the next frame.
 
-- They're about the rules, and not the page around them. Which deck or row a pointer is on, what a
-  held press meant when it went down, passing each press on, drawing, and when a round is saved are
-  only tested.
-- They say what happens as ticks pass. That the clock, or a skip, keeps running is only tested.
-- Seconds are counted in frames, so they don't pass in a hidden tab.
-
-**The sky**
-
-- A deck is at each spot of its timetable in turn, one to a tick, on every lap. Two decks are in
-  reach exactly when they're within a circle of 64 paces, and that works both ways (sky.stet).
-- Every journey, the player's or the search's, starts at the depot, and in each tick either stays
-  put or takes a step that's in reach (journey.stet).
-- Wherever a courier has got to, in any city, there's a way to deliver the parcels that are left.
-  That says nothing of how long it takes, or of a deck that nobody can get to (way_back.stet).
-
-**The highlight and the press**
-
-- During play, outside a skip or the planner, a deck is highlighted exactly when one is in reach.
-  It's the marked one if that's in reach, and otherwise a tower that's due a parcel if one is. The
-  deck that you've just left comes last. The highlight leaves a deck that's in reach only for one of
-  those three reasons (courier.stet).
-- Whatever the order of frames, marks, skips, pauses and menus, the courier changes decks only by a
-  press, and then goes to the deck that's highlighted as the press takes effect. For the big button
-  and a row, that's when the pointer comes up. Space does step if a deck is highlighted, unless
-  presses are being ignored, the menu is open or the round hasn't begun. A round keeps to one city
-  (round.stet).
-- A click on the big button steps only to the deck that was highlighted both as it went down and as
-  it came up. It then does what Space would, unless it went down in a wait of 0.3 seconds. In a skip
-  it always does what Space would (round.stet).
-- Presses are ignored for 0.3 seconds after a step, the help's closing, the start of the round, or a
-  skip that Space or the big button stops. They're ignored for 0.15 after a skip ends, or the
-  highlight jumps, by itself. Marking or pausing starts no such wait, even if it stops a skip
-  (pacer.stet, round.stet).
-- In the wait after a step or the help, no press on the map or on a row of the list does anything,
-  whenever it went down. After the help, no press stops a skip or changes the plan either. The other
-  waits cover only steps and presses on the highlighted deck, so a press elsewhere can still change
-  or clear the mark (round.stet). That Start over and New city start the help's wait is only tested.
-- No tick ends while presses are ignored or the menu is open, or in a pause except by a step or a
-  skip. A frame ends at most one tick (round.stet).
-- A press on the map steps only if it's on the highlighted deck. For 0.3 seconds after the clock
-  outlines an unmarked deck when none was outlined, a press on that deck marks it instead. Otherwise,
-  or once it's marked, the press steps, unless presses are being ignored (round.stet).
-- Outside the wait after a step or the help, a press on a row does what one on its deck on the map
-  would. But if it didn't mean a step when the pointer went down on that row, it does what it meant
-  then. It steps only if that deck is in reach and highlighted, and presses aren't being ignored. The
-  row of a deck that's still to come marks or unmarks it, and marking never takes a step or costs a
-  tick (round.stet).
-- P during a skip, or within 0.3 seconds after one ends by itself, leaves the game paused with no
-  skip. Only P ends a pause, and never while the planner is open (round.stet).
-- A mark stays until the player changes it, steps to that deck or the plan's first, changes the plan
-  or closes the planner (courier.stet, round.stet).
-
-**Skips and the list**
-
-- After the tick that it starts from, a skip never runs past one at which the marked deck, or a
-  tower that's due a parcel, is in reach. Unless the player stops it, it ends at the first such
-  tick, or if the marked deck isn't on its way, at any earlier arrival (board.stet, round.stet).
-- Each row of the list is its deck's next connection, and the rows are in order. The list has every
-  deck that's in reach, and any marked deck or due tower that's coming. The list and the skip look
-  480 ticks ahead (board.stet). A deck stays in reach for all the ticks that its row has left. That
-  it's gone just after them is only tested.
-- A row that's alongside is never overtaken, by a newcomer or any other. Whatever is ahead of it after
-  a mark, a tick or a step was ahead of it before (board.stet).
-- A row names just the addresses still to be served that its ship passes, in the order that a
-  courier who boards it at the first chance gets to them (board.stet).
-
-**The earliest journey**
-
-- The search's journey delivers all three parcels, and no legal journey does so sooner. If it finds
-  none, there's none by its deadline (search.stet). Every city carries such a journey, of 150 to 320
-  ticks (city.stet), and no finished round in it comes out ahead of that one (verdict.stet).
-- With the clock running and frames of any length, a player who marks and presses between frames
-  can keep to that journey at every tick (perfect_play.stet).
-- The legs that a journey is split into cover each of its ticks once, on the right deck (legs.stet).
-
-**Plans**
-
-- Each entry's tick is that of its first chance after the one before, and the ticks stop just at an
-  entry with no chance in 480 (plans.stet).
-- A plan tells the truth. A player who closes the planner, marks nothing else, and steps to each
-  entry in the first tick that it's outlined, arrives at exactly the plan's ticks. That holds
-  whatever the frames, pauses and skips between (planned_play.stet).
-- Planning never takes a step, costs a tick or delivers a parcel. While the planner is open the game
-  is paused, with no skip and nothing highlighted. Closing it marks the first entry, and presses are
-  then ignored for 0.3 seconds (round.stet).
-- In every city, adding the earliest journey's decks at tick 0 gives a plan that finishes at its
-  tick. No plan finishes sooner, whenever it's made (planned_play.stet).
-- The offers are just the decks that come in reach of the plan's end within 480 ticks, soonest first,
-  and there are none after a broken or finished plan. Only those can be added. Each names just the
-  unserved addresses that it passes, with their first ticks (plans.stet, courier.stet).
-- A plan never has equal neighbors, begins with the courier's own deck, or goes on after its last
-  parcel. A step to its first deck crosses off just that entry and marks the next. Any other step
-  drops only entries after the last parcel's, and marks and ticks drop none. While there's a plan,
-  something is marked, and clearing the mark puts it on the first entry (courier.stet). That a
-  removal loses no more entries than it should is only tested, against a slow model.
-
-**Saved rounds**
-
-- A round with a step or a plan is read back from its saved text with the same journey, count of
-  steps, mark, highlight, race and plan, and the same tick to measure the plan's delay from. That
-  assumes that any mark is on a deck of its city (saved_round.stet).
-- A save whose text can be read is refused exactly when its journey breaks the timetable or goes on
-  after the last delivery, it has neither a step nor a plan, or its mark is on no deck. One that's
-  accepted has just the saved ticks, and no plan if that named an unknown deck. All that's proved
-  above holds of it (saved_round.stet).
-- It comes back paused, with no skip, menu or planner, and with presses ignored for 0.3 seconds. It's
-  at its results exactly when all three parcels are delivered (round.stet).
-
-The proofs stop at `Round` and its saved text. game.stet holds one, passes each key, button and tap
-on to it, saves it, and replaces it for a fresh start or another city. "Highlighted" above means
-`Round.aim`, which the big button names at once and the map outlines in the next frame.
+- **The sky.** Decks keep their timetable on every lap, and reach is a circle of 64 paces that works
+  both ways. Every journey, the player's or the search's, starts at the depot and takes only steps
+  that are in reach. Wherever a courier has got to, the parcels that are left can still be
+  delivered, though that may take long (sky, journey, way_back).
+- **The outline.** In play, outside a skip or the planner, a deck is outlined exactly when one is in
+  reach, and it's chosen by the rule above. A mark stays until the player changes it or the plan,
+  steps to that deck or the plan's first, or closes the planner (courier, round).
+- **A step.** The courier changes decks only by a press, and goes to the deck that's outlined as
+  that takes effect. Space does step to it, unless a wait blocks that, the help is open or the round
+  hasn't begun. A press on the map or a row steps just if it's on the outlined deck and no wait
+  blocks it. The row of a deck that's still to come marks or unmarks it, and marking costs no tick.
+  A held press steps only if it meant that step both times. If it did, or if it's on the big button
+  in a skip, it does what Space would. A round keeps to one city (round).
+- **The waits.** Each starts, lasts and blocks as the table says. Marking or pausing starts none,
+  even if it stops a skip. The page's part in the help's wait is only tested: the three keys, and
+  that Start over and New city start it (waits, round).
+- **The clock.** A frame ends at most one tick. None ends in the first four waits or while the help
+  is open, or in a pause except by a step or a skip. P in a skip leaves the game paused. Only P ends
+  a pause, and never in the planner (pacer, round).
+- **Skips.** After its first tick, a skip never runs past one at which the marked deck or a due
+  tower is in reach. Unless it's stopped, it ends at the first such tick, or if the marked deck
+  isn't on its way, at any earlier arrival (skips, round).
+- **The list.** Each row is its deck's next connection, in order, and one that's alongside is never
+  overtaken. The list has every deck in reach, and any marked deck or due tower that's coming. It
+  and a skip look 480 ticks ahead. A deck stays in reach for all the ticks that its row has left. A
+  row names just the unserved addresses that its ship passes, in the order that you'd get to them
+  (board, connection).
+- **The earliest journey.** It delivers all three parcels, and no legal journey does so sooner. If
+  the search finds none, there's none by its deadline. Every city carries one of 150 to 320 ticks,
+  and no finished round beats it. A player who acts between frames can keep to it with the clock
+  running. A journey's legs cover each of its ticks once, on the right deck (search, city, verdict,
+  perfect_play, legs).
+- **Plans.** The rules above hold for a plan's ticks, its offers and the addresses that they name,
+  its marks and the open planner. A plan never has equal neighbors, begins with the courier's own
+  deck, or goes on after its last parcel. Only a step or a change in the planner shortens it, and a
+  step drops only its own entry or those after the last parcel's. A player who steps to each entry
+  in the first tick that it's outlined, and marks nothing else, arrives at exactly the plan's ticks.
+  The earliest journey's decks make a plan that finishes with it, and no plan finishes sooner
+  (plans, courier, round, planned_play).
+- **Saved rounds.** A round whose mark is on a deck of its city is read back from its text as it was
+  left, paused or at its results. Text that can be read is refused exactly when its journey breaks
+  the timetable or goes on after the last delivery, it has neither a step nor a plan, or its mark is
+  on no deck. A round that's accepted has just the saved ticks, and no plan that names an unknown
+  deck, and all of these proofs hold of it (saved_round).
 
 ## What's only tested
 
-- That game.stet and the views pass things on rightly. One page test makes 120 random moves, and
-  checks that each step goes to the deck that the button offered. Another presses rows between 60
-  random moves, and checks that just those that say "Step" do.
-- That a click, a tap or Enter on a row steps, that such a step delivers, crosses off and is saved,
-  that a held press remembers how it began, and how "Step" fits a phone. Those are tried in city 1.
-- That a click or a tap belongs to the row that it went down on, and that the big button remembers
-  what it named. Two tests hold them through random skips and marks, with a mouse and with a finger.
-- That the second half of a double press on the help changes nothing else. That's tried with keys and
-  double clicks on each screen's controls. On a button other than the big one or a row, it's Stet
-  that drops such a click, and only if the browser counts it as a double one.
-- All that's drawn or listed, including that a ship is drawn at its timetable's spot and that the
-  outline is on the deck that the rules chose. Page tests read back pixels, figures and lists.
-  While the clock runs, ships are drawn between ticks, so one in reach can be just off the circle.
-- The planner's lists, map and keys, the figures shown for a plan in play, and how it fits a phone.
-  Page tests read those back in city 1.
-- Which deck a press on the map is on. That's tried in crowds, with a mouse and on a phone.
-- That the earliest journey can be played to its end. The page plays it in turns in city 1, and with
-  the clock running in three others. The rules alone play it in generated cities, at even and uneven
-  frame rates. The tests' player reacts within a frame, which a person won't.
-- When a round is saved, opened and dropped: the 20 cities, two tabs, full storage, damaged text,
-  midnight, an open planner, an emptied plan, and the questions before one is lost. A script tries
-  Back from another site, to a page that the browser has kept alive. One test makes random moves
-  between another tab's saves, heard and unheard, and checks whose round is stored.
-- How fast the clock runs, which rows fill the rest of the list, the keys, links and best times,
-  and which day it is.
-- That a number yields a city at all, that its ships keep moving and fly smoothly, that its earliest
-  journey has three steps from ship to ship, and that no lap is as long as 480 ticks. The tests try
-  those on some hundreds of cities at most.
+Page tests drive the game with keys, a mouse and a finger, mostly in city 1, and several make random
+moves. One plays the first round above. Only tests cover these things.
 
-All 999999 cities were also generated once, outside the tests. Each number yields one, and the
-longest lap is 390 ticks. Only No. 692318 has decks that are cut off from the rest: the Opera and
-the green ships, which no courier can get onto and no parcel goes to.
+- The page passes each press on to the rules. That includes which deck or row a pointer is on, and
+  remembering what a held press meant. If the second half of a double click on the help lands on a
+  button other than the big one or a row, it's Stet that drops it, and only if the browser counts it
+  as a double click.
+- What's drawn and listed is right, and fits a phone. While the clock runs, ships are drawn between
+  ticks, so one in reach can be just off the circle.
+- Rounds are saved, opened, dropped and asked about at the right times, with two tabs, full storage,
+  damaged text, midnight, and Back from another site.
+- The clock keeps its pace, and the earliest journey can be played to its end. The tests' player
+  reacts within a frame, which a person won't.
+- A deck is gone just after its row's last tick, and the right rows fill the rest of the list.
+  Removing an entry from a plan loses no more than it should.
+- The keys, the links, the best times and the day's city work.
+- A number yields a city, its ships keep moving and fly smoothly, its earliest journey has three
+  steps from ship to ship, and no lap is as long as 480 ticks. The tests try some hundreds of
+  cities.
 
-Nobody has listened to the sound. Only its switch is tested.
+All 999999 cities were also generated once, outside the tests, and the longest lap was 390 ticks.
+Only No. 692318 has decks that nobody can get to, the Opera and the green ships, and no parcel goes
+there. Nobody has listened to the sound, and only its switch is tested.
 
 ## The code
 
-It's all in site/src.
+    stet prove           # proves the claims
+    stet test            # runs the tests, of which the page's need Chromium
+    stet test --scripts  # also drives the built site in Chromium, from test/
+    stet release         # writes the site to site/dist
 
-- **Rules:** sky, journey, search, courier, board, plans, legs, verdict, pacer, round and saved_round.
-- **Proofs that the page doesn't run:** perfect_play, planned_play and way_back.
-- **The generator:** city, routes and fleet.
-- **State:** game, choice, saves, records, replay and sound.
-- **Views:** app, panel, board_view, planner_view, sky_view, map_view, menu, results and keys.
-- **Drawing:** paint/, with point, lens and scene for where things go.
+It's all in site/src, and the page tests share the helpers in player.tests.
+
+- **The rules** are in sky, journey, search, courier, connection, board, skips, plans, legs,
+  verdict, pacer, waits, round, moves and saved_round.
+- **Proofs that the page doesn't run** are in perfect_play, planned_play and way_back.
+- **The generator** is in city, routes and fleet.
+- **The page's state** is in game, hold, leaving, choice, autosave, saves, records, replay and
+  sound.
+- **The views** are in app, panel, board_view, planner_view, sky_view, map_view, swatch, menu,
+  results and keys.
+- **The drawing** is in paint/, with point, lens and scene for where things go.
 
 The page uses Stet's look, icons, dialog, list_keys, shortcuts and toasts. It leaves out
-extra/zoomable and extra/gestures, since planning needs the whole sky in view, so a tall screen turns
-the map on its side instead. It leaves out extra/data_table, since the connections, the offers and
-the legs are short lists of buttons whose order is their meaning, and extra/sortable, since each
-entry of a plan depends on the one before. The planner isn't a dialog, since the map has to take
-presses beside it.
+extra/zoomable and extra/gestures, since planning needs the whole sky in view, so a tall screen
+turns the map on its side instead. It leaves out extra/data_table, since its lists are short rows of
+buttons whose order is their meaning, and extra/sortable, since each entry of a plan depends on the
+one before. The planner isn't a dialog, since the map has to take presses beside it.

@@ -1,7 +1,7 @@
 import test_tabs { TestColor, css, wait }
 import ./player {
-  open_city, peony, pixel_of, post_office, red_coat, robin, row_button_of, start_round,
-  start_round_on_phone, white,
+  open_city, peony, pixel_of, post_office, red_coat, robin, row_addresses_of, row_button_of, row_of,
+  start_round, start_round_on_phone, white,
 }
 import ./point { Point }
 
@@ -119,4 +119,31 @@ test "pressing things at random breaks nothing" {
   tab = start_round().tab
   tab.run_random_steps(60)
   expect tab.count(css("h1")) == 1
+}
+
+test "the README's first round runs as it's shown" {
+  set_time_limit(120s)
+  player = start_round()
+  tab = player.tab
+  wait(1s)
+  tab.press("p")
+  expect tab.texts(row_addresses_of("Peony")) == ["for Opera, Cathedral, Windmill"]
+  for (name, is_far, tick) in [
+    ("Peony", true, 17), ("Opera", true, 95), ("Peony", false, 96), ("Cathedral", true, 218),
+    ("Peony", false, 219), ("Windmill", true, 257),
+  ] {
+    wait(500ms)
+    if is_far {
+      tab.click(row_of(name))
+      player.skip()
+    }
+
+    tab.press("space")
+    expect player.place() == (name, tick)
+  }
+
+  wait(2s)
+  expect tab.texts(css("h1")) == ["First-class post"]
+  expect tab.is_visible("You finished 43 ticks after the earliest journey.")
+  expect tab.texts(css(".journey header p")) == ["257 ticks, 6 steps", "214 ticks, 9 steps"]
 }
