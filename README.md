@@ -43,7 +43,7 @@ second between presses. After each →, wait for the big button to name the deck
 | Click the Windmill's row, press →, and press Space. | at the Windmill at tick 257. |
 
 The results say "First-class post", and "You finished 43 ticks after the earliest journey." Yours
-took 257 ticks and 6 steps. The earliest takes 214 ticks and 9 steps, by changing to Jay.
+took 257 ticks and 6 steps. The earliest takes 214 ticks and 9 steps, and leaves Peony for Jay.
 
 ## The rules
 
